@@ -1,0 +1,44 @@
+// A survey relay that connects callers to interviewers while their groups still need responses.
+// README.md describes the protocol.
+import cli
+import net
+import system
+import tasks
+import server/config
+import server/listener
+import server/saved_state
+import ./state { database }
+import ./survey
+import ./talk { Setup }
+
+data Options is cli.Cli {
+  listen: net.Address,  // where clients connect
+  survey: cli.File,     // the JSON file with the questions and quotas
+  data: cli.File,       // the folder that holds the counts and the active interviews
+}
+
+fn serve(address: net.Address, setup: Setup) {
+  has_listened = listener.serve(
+    address.host,
+    address.port,
+    talk.options,
+    port => Console.line("listening on {address.line_with_port(port)}"),
+    connection => talk.handle_connection(edit connection, setup),
+    talk.send_goodbye,
+  )
+  if not has_listened { tasks.quit(1) }
+}
+
+fn main() {
+  system.private_file_modes()  // so that this machine's other users can't read what it saves
+  options = cli.read<Options>("quota-gate")
+  setup = Setup {
+    survey: survey.load(options.survey.path()),
+    coordinators: config.tokens_from_env("COORDINATORS"),
+  }
+
+  with saved_state.Store = database.open_in(options.data.path()) {
+    state.revise(setup.survey.quotas)
+    database.upkeep().run(() => serve(options.listen, setup))
+  }
+}

@@ -1,0 +1,37 @@
+import ./scene { survey_file }
+
+fn problem_in(survey: Survey) -> Text {
+  survey.check() catch e { return e.problem }
+  ""
+}
+
+fn problem_after(part: Str, replacement: Str) -> Text {
+  problem_in(json.decode<Survey>(survey_file.replace(part, replacement)))
+}
+
+test "a mistake in a survey is named" {
+  expect problem_in(json.decode<Survey>(survey_file)) == ""
+  expect problem_after(`["en", "lg"]`, "[]") == "there are no languages"
+  expect problem_after(`"lg"]`, `"lg", "sw"]`) == "age has no prompt in sw"
+  expect problem_after(`"women"`, `"young"`) == "the quotas have young twice"
+  expect problem_after(`"name": "sex"`, `"name": "age"`) == "the questions have age twice"
+  expect problem_after(`"m"]`, `"f"]`) == "the answers to sex have f twice"
+  expect problem_after(`{"sex":`, `{"gender":`) == "women has the unknown question gender"
+  expect problem_after(`["f"]`, `["w"]`) == "women has the unknown answer sex=w"
+  expect problem_after(`["f"]`, "[]") == "there are no answers to sex in women"
+}
+
+test "a name or a prompt can't break a line of the protocol" {
+  for (part, replacement) in [(`"old"`, `"o,ld"`), (`"old"`, `"o ld"`), ("Age?", `Age?\nBYE`)] {
+    expect json.decode<Survey>(survey_file.replace(part, replacement)) fails json.Error { .. }
+  }
+}
+
+test "a survey has at most 20,000 combinations of answers" {
+  var survey = json.decode<Survey>(survey_file)
+  for i in 0..9_997 { survey.questions[0].answers.push("age-{i}") }
+  expect problem_in(survey) == ""
+
+  survey.questions[0].answers.push("one-more")
+  expect problem_in(survey) == "there are over 20000 combinations of answers"
+}

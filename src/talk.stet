@@ -1,0 +1,53 @@
+// Greets each connection, and finds out from its first line what kind of client it is.
+import net
+import tasks
+import server/auth_throttle
+import server/config
+import server/listener { Connection }
+import ./coordinators
+import ./survey { Survey }
+import ./wire
+
+pub const options: listener.Options = listener.Options {
+  idle_timeout: 5m,
+  request_read_timeout: 1m,
+  shutdown_timeout: 4s,
+  files_per_connection: 0,
+  limits: tasks.Limits { cpu: :per_slice(10s), memory: 16 << 20 },
+}
+
+pub data Setup { survey: Survey, coordinators: config.Tokens }
+
+pub fn handle_connection(edit connection: Connection, setup: Setup) {
+  wire.send(edit connection, "HELLO {setup.survey.languages.join(",")}")
+  request = wire.read_request(edit connection)
+  match request.verb {
+    "COORDINATOR" => if sign_in(edit connection, request.rest, setup.coordinators) {
+      coordinators.serve(edit connection)
+    }
+    else => wire.send(edit connection, "BYE bad-command")
+  }
+}
+
+// If this returns false, the client has been told why.
+fn sign_in(edit connection: Connection, token: Str, tokens: config.Tokens) -> Bool {
+  match auth_throttle.verify_token_text(connection.socket, token, tokens) {
+    :valid(_) => return true
+    :invalid => wire.send(edit connection, "BYE bad-token")
+    :try_later => wire.send(edit connection, "BYE busy")
+  }
+
+  false
+}
+
+pub fn send_goodbye(socket: net.Conn, reason: listener.EndReason) {
+  word = match reason {
+    :full => "busy"
+    :idle => "idle"
+    :draining => "restarting"
+    :too_long => "too-long"
+    :stopped(_) | :closed | :aborted => return
+  }
+
+  _ = Net.write(socket, "BYE {word}\n")
+}

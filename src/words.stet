@@ -1,0 +1,18 @@
+// The two kinds of text that the protocol carries. Each is checked where it comes in, so neither
+// can break a line apart or pass for another field when it's sent on.
+
+pub const max_speech_size = 2_000
+
+// The name of a language, a question, an answer or a quota.
+pub type Name = Text where is_name(it), "must be 1 to 32 of a-z, 0-9, '-', '+' and '_'"
+
+// Something for a person to read.
+pub type Speech = Text where is_speech(it), "must be 1 to 2000 bytes, with no control characters"
+
+fn is_name(text: Str) -> Bool {
+  1 <= text.size <= 32 and text.bytes.all(c => c is 'a'..='z' | '0'..='9' | '-' | '+' | '_')
+}
+
+fn is_speech(text: Str) -> Bool {
+  1 <= text.size <= max_speech_size and not text.chars.any(c => c.is_unsafe_to_print())
+}
