@@ -1,5 +1,6 @@
 // A coordinator's connection, after they have signed in.
 import server/listener { Connection }
+import ./sample { holders }
 import ./state { database }
 import ./wire
 
@@ -15,8 +16,10 @@ pub fn serve(edit connection: Connection) {
 }
 
 fn quota_lines() -> List<Text> {
-  database.state().sample.tallies.map(tally => {
-    "{tally.quota.name} target={tally.quota.target} completed={tally.completed}"
+  saved = database.state()
+  saved.sample.tallies.map(tally => {
+    counts = "completed={tally.completed} active={holders(saved.sample.active, tally.quota)}"
+    "{tally.quota.name} target={tally.quota.target} {counts} free={saved.sample.free_places(tally)}"
   })
 }
 

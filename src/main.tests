@@ -36,9 +36,9 @@ test "a coordinator sees the quotas" {
   with_server(() => {
     expect ask_as_coordinator("QUOTAS").lines() == [
       "OK 3",
-      "children target=0 completed=0",
-      "young target=2 completed=0",
-      "women target=3 completed=0",
+      "children target=0 completed=0 active=0 free=0",
+      "young target=2 completed=0 active=0 free=2",
+      "women target=3 completed=0 active=0 free=3",
     ]
   })
 }

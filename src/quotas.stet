@@ -10,3 +10,12 @@ pub type Answers = Map<Name, Name>
 
 // `group` has the answers that belong, for each question that matters. An empty one is everybody.
 pub data Quota { name: Name, target: Count, group: Map<Name, List<Name>> }
+
+pub fn Quota.covers(self, answers: Answers) -> Bool {
+  // A caller is in a group if they gave one of its answers to each of its questions.
+  claim result == every question, allowed in @group {
+    answers.get(question) is some(answer) and allowed.has(answer)
+  }
+
+  @group.all((question, allowed) => answers.get(question) is some(answer) and allowed.has(answer))
+}

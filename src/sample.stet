@@ -1,17 +1,152 @@
-// The sample so far: how many interviews each quota has had. Other modules can read it, but can
-// change it only through the methods here.
+// The sample so far: the interviews that each quota has completed, and those that hold a place in
+// it. Other modules can read it, but can change it only through the methods here.
+//
+// An active interview holds one place in each quota that covers its answers. There's no count of
+// held places to keep in step, so the interview takes them all as it's added, and gives them all
+// back as it's removed.
 import server/store
-import ./quotas { Count, Quota }
+import ./quotas { Answers, Count, Quota }
+import ./words { Name }
+
+pub const max_active = 1_000
+
+// The secret with which a caller resumes their interview.
+pub type Code = distinct Int
+
+// All that an interviewer may know about a caller.
+pub data Interview { number: Int, language: Name, answers: Answers }
 
 pub data Tally { quota: Quota, completed: Count = 0 }
 
-pub type Sample { pub readonly tallies: List<Tally> = [] }
+pub type Outcome = completed | canceled | withdrawn | expired
+pub type Refusal = unneeded | busy
+pub type Conflict = groups_changed | below_taken(quota: Name)
+
+pub type Sample {
+  pub readonly tallies: List<Tally> = [],
+  pub readonly active: Map<Code, Interview> = Map(),
+  pub readonly admitted: Size = 0,
+}
+  // allow(slow-guard): There are at most 1,000 quotas and 1,000 active interviews.
+  // **Completed and active interviews together never exceed any quota.**
+  claim every tally in @tallies {
+    tally.completed + holders(@active, tally.quota) <= tally.quota.target
+  }
 
 pub Sample is store.Row
 
 pub fn Sample.new() -> Sample { Sample {} }
 
-// Takes up the survey file's quotas.
-pub fn Sample.revise(edit self, revised: [Quota]) {
-  @tallies = revised.map(quota => Tally { quota })
+// Counts the interviews that hold a place in a quota.
+pub fn holders(active: Map<Code, Interview>, quota: Quota) -> Size {
+  active.count((_, interview) => quota.covers(interview.answers))
+}
+
+pub fn Sample.free_places(self, tally: Tally) -> Int {
+  tally.quota.target - tally.completed - holders(@active, tally.quota)
+}
+
+// How many places a caller should take in a quota.
+spec fn place(quota: Quota, answers: Answers) -> Int {
+  if quota.covers(answers) { 1 } else { 0 }
+}
+
+// A caller is needed if they're in some quota, and every quota that they're in has a free place.
+pub fn Sample.needs(self, answers: Answers) -> Bool {
+  @tallies.any(tally => tally.quota.covers(answers))
+    and @tallies.all(tally => not tally.quota.covers(answers) or @free_places(tally) > 0)
+}
+
+// Starts an interview, which holds a place in each of the caller's quotas.
+pub fn Sample.admit(edit self, code: Code, language: Name, answers: Answers) fails Refusal {
+  require not @active.has(code)
+
+  // A caller is admitted exactly when they're needed and there's room on the line.
+  spec is_in_some = any tally in old @tallies { tally.quota.covers(answers) }
+  spec all_have_room = every tally in old @tallies {
+    if tally.quota.covers(answers) {
+      tally.completed + holders(old @active, tally.quota) < tally.quota.target
+    }
+  }
+
+  claim succeeds == (is_in_some and all_have_room and old @active.size < max_active)
+  claim if is_in_some and all_have_room { never fails :unneeded }
+
+  // **A caller takes a place in all their quotas or in none.**
+  claim if fails { identical(self, old self) }
+  claim identical(@tallies, old @tallies)
+  claim if succeeds {
+    every tally in @tallies {
+      holders(@active, tally.quota)
+        == holders(old @active, tally.quota) + place(tally.quota, answers)
+    }
+  }
+
+  claim if succeeds {
+    @active.get(code) is some(added) and identical(added.answers, answers)
+  }
+
+  claim every other: Code {
+    other == code or identical(@active.get(other), (old @active).get(other))
+  }
+
+  if not @needs(answers) { fail Refusal.unneeded }
+  if @active.size >= max_active { fail Refusal.busy }
+  @admitted += 1
+  @active[code] = Interview { number: @admitted, language, answers }
+}
+
+// Ends an interview, which keeps its places only if it was completed. Returns false if it had
+// ended already.
+pub fn Sample.end(edit self, code: Code, outcome: Outcome) -> Bool {
+  // An interview ends only once, and no other is touched.
+  claim result == (old @active).has(code) and not @active.has(code)
+  claim every other: Code {
+    other == code or identical(@active.get(other), (old @active).get(other))
+  }
+
+  claim if not result { identical(self, old self) }
+
+  // **It gives back exactly what it held,** unless it was completed. Then it counts once in each of
+  // those quotas, and in no other.
+  claim @tallies.size == old @tallies.size
+  claim if (old @active).get(code) is some(ended) {
+    every i, before in old @tallies {
+      held = place(before.quota, ended.answers)
+      identical(@tallies[i].quota, before.quota)
+        and holders(@active, before.quota) == holders(old @active, before.quota) - held
+        and @tallies[i].completed == before.completed + if outcome is :completed { held } else { 0 }
+    }
+  }
+
+  interview = @active.swap_remove(code) else return false
+  if outcome is :completed {
+    for edit tally in @tallies {
+      if tally.quota.covers(interview.answers) { tally.completed += 1 }
+    }
+  }
+
+  true
+}
+
+// Takes up the survey file's quotas. Once a caller has been admitted, only their targets can
+// change, since the counts wouldn't be true of other groups.
+pub fn Sample.revise(edit self, revised: [Quota]) fails Conflict {
+  if @admitted > 0 and not @has_groups_of(revised) { fail Conflict.groups_changed }
+  tallies = revised.map(quota => Tally { quota, completed: @completed_in(quota.name) })
+  for tally in tallies {
+    if @free_places(tally) < 0 { fail Conflict.below_taken(tally.quota.name) }
+  }
+
+  @tallies = tallies
+}
+
+fn Sample.has_groups_of(self, revised: [Quota]) -> Bool {
+  revised.size == @tallies.size and @tallies.all(tally => {
+    revised.any(quota => quota.name == tally.quota.name and quota.group == tally.quota.group)
+  })
+}
+
+fn Sample.completed_in(self, name: Name) -> Count {
+  @tallies.first_where(tally => tally.quota.name == name)?.completed else 0
 }

@@ -1,0 +1,73 @@
+fn quota(name: Name, target: Count, group: [(Name, List<Name>)]) -> Quota {
+  Quota { name, target, group: Map.of_pairs(group) }
+}
+
+fn young_and_women(young: Count, women: Count) -> List<Quota> {
+  [quota("young", young, [("age", ["young"])]), quota("women", women, [("sex", ["f"])])]
+}
+
+fn sample_of(revised: [Quota]) -> Sample {
+  var sample = Sample.new()
+  sample.revise(revised)
+  sample
+}
+
+fn Sample.call(edit self, code: Int, age: Name, sex: Name) {
+  @admit(Code(code), "en", Map.of_pairs([("age", age), ("sex", sex)]))
+}
+
+fn Sample.free(self) -> List<Int> { @tallies.map(tally => @free_places(tally)) }
+
+test "a caller takes a place in all their quotas or in none" {
+  var sample = sample_of(young_and_women(1, 3))
+  sample.call(1, "young", "f")
+  expect sample.free() == [0, 2]
+  expect sample.call(2, "young", "f") fails :unneeded
+  expect sample.free() == [0, 2]
+  sample.call(2, "old", "f")
+  expect sample.free() == [0, 1]
+}
+
+test "a caller who is in no quota isn't needed, and an empty group is everybody" {
+  var sample = sample_of(young_and_women(1, 1))
+  expect sample.call(1, "old", "m") fails :unneeded
+
+  sample = sample_of([quota("all", 1, [])])
+  sample.call(1, "old", "m")
+  expect sample.call(2, "young", "f") fails :unneeded
+}
+
+test "an interview ends once, and keeps its places only if it was completed" {
+  var sample = sample_of(young_and_women(2, 3))
+  sample.call(1, "young", "m")
+  sample.call(2, "old", "f")
+  outcome = each(Outcome.all)
+  expect sample.end(Code(1), outcome)
+  expect not sample.end(Code(1), each(Outcome.all))
+  expect sample.free() == if outcome is :completed { [1, 2] } else { [2, 2] }
+  expect sample.tallies.map(tally => tally.completed)
+    == [if outcome is :completed { 1 } else { 0 }, 0]
+}
+
+test "there are at most 1,000 active interviews" {
+  var sample = sample_of([quota("all", 2_000, [])])
+  for code in 0..1_000 { sample.call(code, "old", "m") }
+  expect sample.call(1_000, "old", "m") fails :busy
+}
+
+test "once a caller is admitted, only targets can change, and not to below what's taken" {
+  var sample = sample_of([quota("draft", 1, [])])
+  sample.revise(young_and_women(2, 2))
+  sample.call(1, "young", "f")
+  sample.call(2, "young", "m")
+  expect sample.end(Code(1), :completed)
+
+  expect sample.revise(young_and_women(1, 2)) fails :below_taken("young")
+  expect sample.revise(young_and_women(2, 2)[..1]) fails :groups_changed
+  expect sample.revise(young_and_women(2, 2) + [quota("all", 9, [])]) fails :groups_changed
+  expect sample.revise([quota("young", 2, []), quota("women", 2, [])]) fails :groups_changed
+  expect sample.free() == [0, 1]
+
+  sample.revise(young_and_women(5, 1).reversed())
+  expect sample.free() == [0, 3]
+}
