@@ -5,13 +5,11 @@
 // held places to keep in step, so the interview takes them all as it's added, and gives them all
 // back as it's removed.
 import server/store
+import ./codes { Code }
 import ./quotas { Answers, Count, Quota }
 import ./words { Name }
 
 pub const max_active = 1_000
-
-// The secret with which a caller resumes their interview.
-pub type Code = distinct Int
 
 // All that an interviewer may know about a caller.
 pub data Interview { number: Int, language: Name, answers: Answers }

@@ -43,3 +43,26 @@ pub fn ask_as_coordinator(line: Str) -> Text {
   close("coordinator")
   reply
 }
+
+// Each quota's completed and active interviews, as in "young 1+0 women 1+2".
+pub fn counts() -> Text {
+  ask_as_coordinator("QUOTAS")
+    .lines()[2..]
+    .map(line => {
+      [name, _, completed, active, _] = line.words().list() else panic("a malformed line")
+      "{name} {completed.trim_prefix("completed=")}+{active.trim_prefix("active=")}"
+    })
+    .join(" ")
+}
+
+// Answers the screening questions, and returns the lines that follow the last answer.
+pub fn screen(caller: Str, language: Str, age: Str, sex: Str) -> Text {
+  expect dial(caller, "CALL {language}").starts_with("ASK age ")
+  expect send(caller, "ANSWER {age}").starts_with("ASK sex ")
+  send(caller, "ANSWER {sex}")
+}
+
+// Screens a caller who has to be admitted, and returns their code.
+pub fn admit(caller: Str, language: Str, age: Str, sex: Str) -> Text {
+  screen(caller, language, age, sex).lines()[0].strip_prefix("HELD ") else panic("not admitted")
+}

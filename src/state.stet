@@ -1,13 +1,16 @@
-// What's saved on disk.
+// What's saved on disk, and the changes to it. Each returns only once it's safely there.
+import error
 import server/config
 import server/rules
 import server/saved_state
 import server/store
-import ./quotas { Quota }
-import ./sample { Conflict, Sample }
+import ./codes { Code }
+import ./quotas { Answers, Quota }
+import ./sample { Conflict, Outcome, Sample }
+import ./words { Name }
 
 // The sample is one value and not a set of tables, so that its rules can be claims about its type.
-pub type State { pub sample: Sample = Sample.new() }
+pub type State { pub readonly sample: Sample = Sample.new() }
 
 pub State is store.Tables
 
@@ -16,6 +19,9 @@ pub State is saved_state.Stored {
 }
 
 pub const database = saved_state.Database<State>.new()
+
+// A change couldn't be confirmed. It may still turn out to have been saved.
+pub data Down {}
 
 pub fn revise(revised: [Quota]) {
   database.change(
@@ -27,4 +33,36 @@ pub fn revise(revised: [Quota]) {
       :below_taken(name) => "the target of {name} is below its completed and active interviews"
     })
   }
+}
+
+// Holds a caller's places, and returns the code of their interview.
+pub fn admit(language: Name, answers: Answers) -> Code {
+  database.change(rules.no_caller(), (state, _) => {
+    var code = codes.random()
+    while state.sample.active.has(code) { code = codes.random() }
+    state.sample.admit(code, language, answers)
+    code
+  }) catch error.Error(e) {
+    fail log_failure(e)
+  }
+}
+
+// Ends these interviews, and returns the ones that hadn't ended already.
+pub fn end(ending: [Code], outcome: Outcome) -> List<Code> {
+  database.change(rules.no_caller(), (state, tx) => {
+    tx.allow_when_full()
+    var ended = List<Code>()
+    for code in ending {
+      if state.sample.end(code, outcome) { ended.push(code) }
+    }
+
+    ended
+  }) catch e {
+    fail log_failure(e)
+  }
+}
+
+fn log_failure(failure: error.Error) -> Down {
+  Log.line("can't save a change: {failure}")
+  Down {}
 }

@@ -4,6 +4,7 @@ import tasks
 import server/auth_throttle
 import server/config
 import server/listener { Connection }
+import ./callers
 import ./coordinators
 import ./survey { Survey }
 import ./wire
@@ -22,6 +23,7 @@ pub fn handle_connection(edit connection: Connection, setup: Setup) {
   wire.send(edit connection, "HELLO {setup.survey.languages.join(",")}")
   request = wire.read_request(edit connection)
   match request.verb {
+    "CALL" => callers.call(edit connection, setup.survey, request.rest)
     "COORDINATOR" => if sign_in(edit connection, request.rest, setup.coordinators) {
       coordinators.serve(edit connection)
     }

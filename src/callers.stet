@@ -1,0 +1,64 @@
+// A caller's connection: the screening questions, and then the interview.
+import server/listener { Connection }
+import ./codes { Code }
+import ./quotas { Answers }
+import ./sample { Refusal }
+import ./state
+import ./survey { Question, Survey }
+import ./wire
+import ./words { Name }
+
+pub fn call(edit connection: Connection, survey: Survey, spoken: Str) {
+  language = survey.languages.first_where(name => name == spoken)
+    else return wire.send(edit connection, "BYE bad-language")
+
+  var answers: Answers = Map()
+  for question in survey.questions {
+    answers[question.name] = ask(edit connection, question, language) else return
+  }
+
+  code = state.admit(language, answers) catch e {
+    return wire.send(edit connection, match e {
+      Refusal(refusal) => "BYE {refusal.name}"
+      state.Down(_) => "BYE down"
+    })
+  }
+
+  attend(edit connection, code)
+}
+
+// Asks until it gets one of the question's answers. Returns none if the call is over.
+fn ask(edit connection: Connection, question: Question, language: Name) -> Name? {
+  loop {
+    choices = question.answers.join(",")
+    wire.send(edit connection, "ASK {question.name} {choices} {question.prompts[language]}")
+    request = wire.read_request(edit connection)
+    if request.verb != "ANSWER" {
+      wire.send(
+        edit connection,
+        if request.verb == "QUIT" { "BYE withdrawn" } else { "BYE bad-command" },
+      )
+      return none
+    }
+
+    if question.answers.first_where(answer => answer == request.rest) is some(answer) {
+      return answer
+    }
+
+    wire.send(edit connection, "ERR bad-answer")
+  }
+}
+
+fn attend(edit connection: Connection, code: Code) {
+  wire.send(edit connection, "HELD {codes.digits(code)}")
+  loop {
+    request = wire.read_request(edit connection)
+    if request.verb != "QUIT" { return wire.send(edit connection, "BYE bad-command") }
+    _ = state.end([code], :withdrawn) catch _ {
+      wire.send(edit connection, "ERR down")
+      continue
+    }
+
+    return wire.send(edit connection, "BYE withdrawn")
+  }
+}
