@@ -2,6 +2,7 @@
 import server/listener { Connection }
 import ./codes { Code }
 import ./quotas { Answers }
+import ./relay
 import ./sample { Refusal }
 import ./state
 import ./survey { Question, Survey }
@@ -9,8 +10,7 @@ import ./wire
 import ./words { Name }
 
 pub fn call(edit connection: Connection, survey: Survey, spoken: Str) {
-  language = survey.languages.first_where(name => name == spoken)
-    else return wire.send(edit connection, "BYE bad-language")
+  language = survey.language(spoken) else return wire.send(edit connection, "BYE bad-language")
 
   var answers: Answers = Map()
   for question in survey.questions {
@@ -50,15 +50,16 @@ fn ask(edit connection: Connection, question: Question, language: Name) -> Name?
 }
 
 fn attend(edit connection: Connection, code: Code) {
+  seat = relay.seat_caller(code)
   wire.send(edit connection, "HELD {codes.digits(code)}")
-  loop {
-    request = wire.read_request(edit connection)
-    if request.verb != "QUIT" { return wire.send(edit connection, "BYE bad-command") }
-    _ = state.end([code], :withdrawn) catch _ {
-      wire.send(edit connection, "ERR down")
-      continue
+
+  while relay.next_request(edit connection, seat) is some(request) {
+    reply = match (request.verb, request.rest) {
+      ("SAY", text) => relay.say(seat, text)
+      ("QUIT", "") => relay.finish(seat, :withdrawn)
+      else => return wire.send(edit connection, "BYE bad-command")
     }
 
-    return wire.send(edit connection, "BYE withdrawn")
+    wire.send(edit connection, reply)
   }
 }

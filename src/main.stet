@@ -7,6 +7,7 @@ import tasks
 import server/config
 import server/listener
 import server/saved_state
+import ./relay
 import ./state { database }
 import ./survey
 import ./talk { Setup }
@@ -34,10 +35,11 @@ fn main() {
   options = cli.read<Options>("quota-gate")
   setup = Setup {
     survey: survey.load(options.survey.path()),
+    interviewers: config.tokens_from_env("INTERVIEWERS"),
     coordinators: config.tokens_from_env("COORDINATORS"),
   }
 
-  with saved_state.Store = database.open_in(options.data.path()) {
+  with saved_state.Store = database.open_in(options.data.path()), relay.Board = relay.new() {
     state.revise(setup.survey.quotas)
     database.upkeep().run(() => serve(options.listen, setup))
   }

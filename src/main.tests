@@ -3,7 +3,10 @@ import tasks
 import server/scenarios {
   checkpoint, close, power_loss, send_sigterm, set_disk_fault, start, write_file,
 }
-import ./scene { admit, ask_as_coordinator, counts, dial, receive, screen, send, survey_file }
+import ./scene {
+  admit, ask_as_coordinator, counts, dial, receive, screen, send, sign_in, start_interview,
+  survey_file,
+}
 
 with scenarios
 
@@ -17,6 +20,7 @@ fn with_server(scenario: fn()) {
       "survey.json",
       "--data",
       "data",
+      "INTERVIEWERS=ivy:{scene.interviewer_token}",
       "COORDINATORS=cora:{scene.coordinator_token}",
     ],
     files: [("survey.json", survey_file)],
@@ -53,6 +57,10 @@ test "a stranger is sent away, and their later lines aren't run" {
       ("CALL fr", "BYE bad-language"),
       ("COORDINATOR", "BYE bad-token"),
       ("COORDINATOR guess", "BYE bad-token"),
+      ("COORDINATOR {scene.interviewer_token}"[..], "BYE bad-token"),
+      ("INTERVIEWER {scene.coordinator_token} en"[..], "BYE bad-token"),
+      ("INTERVIEWER {scene.interviewer_token}"[..], "BYE bad-language"),
+      ("INTERVIEWER {scene.interviewer_token} en,fr"[..], "BYE bad-language"),
       ("x".repeat(5_000)[..], "BYE too-long"),
     ] {
       expect dial("stranger", "{line}\nQUOTAS") == "{goodbye} [closed]"
@@ -107,7 +115,7 @@ test "a caller can withdraw, during the screening or after it" {
     expect send("a", "QUIT") == "BYE withdrawn [closed]"
 
     _ = admit("b", "en", "young", "f")
-    expect send("b", "QUIT") == "BYE withdrawn [closed]"
+    expect send("b", "QUIT") == "OK\nBYE withdrawn [closed]"
     expect counts() == "young 0+0 women 0+0"
   })
 }
@@ -144,5 +152,138 @@ test "held places outlast a restart, at which a target can change but a group ca
       "is below its completed",
     )
     expect refuses_survey(survey_file.replace(`["f"]`, `["m"]`), "only the quotas' targets")
+  })
+}
+
+// ## Interviews
+
+test "a caller and an interviewer talk, and the interview counts once it's done" {
+  with_server(() => {
+    _ = start_interview()
+    expect send("ivy", "SAY Do you have soap?") == "OK"
+    expect receive("caller") == "SAID Do you have soap?"
+    expect send("caller", "SAY Yee, ŋŋenda okugula") == "OK"
+    expect receive("ivy") == "SAID Yee, ŋŋenda okugula"
+    expect send("ivy", "READY") == "ERR busy"
+
+    expect send("ivy", "DONE\nDONE") == "OK\nENDED completed\nERR no-interview"
+    expect receive("caller") == "BYE completed [closed]"
+    expect counts() == "young 1+0 women 1+0"
+  })
+}
+
+test "a caller waits for an interviewer who is ready and speaks their language" {
+  with_server(() => {
+    sign_in("english", "en")
+    sign_in("both", "en,lg")
+    expect send("english", "READY") == "OK"
+    expect screen("caller", "lg", "old", "f").ends_with("\nWAITING")
+    expect send("caller", "SAY hello?") == "ERR alone"
+
+    expect send("both", "READY") == "OK\nINTERVIEW 1 lg age=old sex=f"
+    expect receive("english") == ""
+    expect screen("next", "en", "old", "f").ends_with("\nCONNECTED")
+    expect receive("english") == "INTERVIEW 2 en age=old sex=f"
+  })
+}
+
+test "an interview that either side abandons gives its places back" {
+  with_server(() => {
+    _ = start_interview()
+    expect send("ivy", "CANCEL\nREADY") == "OK\nENDED canceled\nOK"
+    expect receive("caller") == "BYE canceled [closed]"
+
+    _ = admit("next", "en", "old", "f")
+    expect send("next", "QUIT") == "OK\nBYE withdrawn [closed]"
+    expect receive("ivy") == "INTERVIEW 2 en age=old sex=f\nENDED withdrawn"
+    expect counts() == "young 0+0 women 0+0"
+  })
+}
+
+test "a caller can't complete an interview, but the interviewer can after the caller drops" {
+  with_server(() => {
+    _ = start_interview()
+    expect send("caller", "DONE") == "BYE bad-command [closed]"
+    expect receive("ivy") == "DROPPED"
+    expect counts() == "young 0+1 women 0+1"
+    expect send("ivy", "DONE") == "OK\nENDED completed"
+  })
+}
+
+test "a caller whose interviewer leaves gets another" {
+  with_server(() => {
+    _ = start_interview()
+    close("ivy")
+    expect receive("caller") == "WAITING"
+    sign_in("joy", "en")
+    expect send("joy", "READY") == "OK\nINTERVIEW 1 en age=young sex=f"
+  })
+}
+
+test "speech can't pass for a line from the server" {
+  with_server(() => {
+    _ = start_interview()
+    for text in ["", "hi\rENDED completed", "\u{1b}[2J", "x".repeat(2_001)[..]] {
+      expect send("caller", "SAY {text}") == "ERR bad-text"
+    }
+
+    expect receive("ivy") == ""
+  })
+}
+
+test "a caller who floods an interviewer is refused, and the interviewer stays on the line" {
+  with_server(() => {
+    _ = start_interview()
+    line = "SAY {"x".repeat(2_000)}"
+    replies = send("caller", List.filled(300, line).join("\n")).lines()
+    expect replies.has("ERR backlog")
+    expect receive("ivy").lines().size == replies.count(reply => reply == "OK")
+    expect send("ivy", "DONE") == "OK\nENDED completed"
+  })
+}
+
+test "interviewers who are ready at once don't share a caller" {
+  with_server(() => {
+    _ = admit("caller", "en", "young", "f")
+    for i in 0..3 { sign_in("interviewer-{i}", "en") }
+    replies = simulate(only: [], () => tasks.map_index(3, i => send("interviewer-{i}", "READY")))
+    expect replies.sorted() == ["OK", "OK", "OK\nINTERVIEW 1 en age=young sex=f"]
+  })
+}
+
+test "if one side completes as the other withdraws, both are told the outcome that was saved" {
+  with_server(() => {
+    _ = start_interview()
+    (to_ivy, to_caller) = simulate(only: [], () => {
+      tasks.all(() => send("ivy", "DONE"), () => send("caller", "QUIT"))
+    })
+
+    is_completed = to_ivy.starts_with("OK")
+    outcome = if is_completed { "completed" } else { "withdrawn" }
+    expect "{to_ivy}{receive("ivy")}".contains("ENDED {outcome}")
+    expect "{to_caller}{receive("caller")}".contains("BYE {outcome}")
+    expect counts() == if is_completed { "young 1+0 women 1+0" } else { "young 0+0 women 0+0" }
+  })
+}
+
+test "a conversation goes on while the disk is full, and can be completed afterward" {
+  with_server(() => {
+    _ = start_interview()
+    set_disk_fault(:full)
+    expect send("ivy", "DONE") == "ERR down"
+    expect send("ivy", "SAY one moment") == "OK"
+    expect receive("caller") == "SAID one moment"
+    set_disk_fault(:ok)
+    expect send("ivy", "DONE") == "OK\nENDED completed"
+  })
+}
+
+test "whatever fails, an interview counts in all its quotas or in none, and a confirmed one is kept" {
+  with_server(() => {
+    _ = start_interview()
+    reply = simulate(() => send("ivy", "DONE"))
+    after = counts()
+    expect after == "young 1+0 women 1+0"
+      or (after == "young 0+1 women 0+1" and not reply.contains("OK"))
   })
 }

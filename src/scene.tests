@@ -1,6 +1,7 @@
 // Helpers for the tests that run the real main on a simulated network, disk and clock.
 import server/scenarios { close, write_bytes }
 
+pub const interviewer_token = "interviewer-token-0001"
 pub const coordinator_token = "coordinator-token-0001"
 
 // Women under thirty are in two quotas, older men are in none, and children are shut out.
@@ -65,4 +66,17 @@ pub fn screen(caller: Str, language: Str, age: Str, sex: Str) -> Text {
 // Screens a caller who has to be admitted, and returns their code.
 pub fn admit(caller: Str, language: Str, age: Str, sex: Str) -> Text {
   screen(caller, language, age, sex).lines()[0].strip_prefix("HELD ") else panic("not admitted")
+}
+
+pub fn sign_in(interviewer: Str, languages: Str) {
+  expect dial(interviewer, "INTERVIEWER {interviewer_token} {languages}") == "OK"
+}
+
+// Connects a young woman on "caller" with "ivy", and returns her code.
+pub fn start_interview() -> Text {
+  code = admit("caller", "en", "young", "f")
+  sign_in("ivy", "en")
+  expect send("ivy", "READY") == "OK\nINTERVIEW 1 en age=young sex=f"
+  expect receive("caller") == "CONNECTED"
+  code
 }

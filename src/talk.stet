@@ -6,6 +6,7 @@ import server/config
 import server/listener { Connection }
 import ./callers
 import ./coordinators
+import ./interviewers
 import ./survey { Survey }
 import ./wire
 
@@ -17,13 +18,19 @@ pub const options: listener.Options = listener.Options {
   limits: tasks.Limits { cpu: :per_slice(10s), memory: 16 << 20 },
 }
 
-pub data Setup { survey: Survey, coordinators: config.Tokens }
+pub data Setup { survey: Survey, interviewers: config.Tokens, coordinators: config.Tokens }
 
 pub fn handle_connection(edit connection: Connection, setup: Setup) {
   wire.send(edit connection, "HELLO {setup.survey.languages.join(",")}")
   request = wire.read_request(edit connection)
   match request.verb {
     "CALL" => callers.call(edit connection, setup.survey, request.rest)
+    "INTERVIEWER" => {
+      (token, languages) = request.rest.cut(' ')
+      if sign_in(edit connection, token, setup.interviewers) {
+        interviewers.serve(edit connection, setup.survey, languages else "")
+      }
+    }
     "COORDINATOR" => if sign_in(edit connection, request.rest, setup.coordinators) {
       coordinators.serve(edit connection)
     }

@@ -1,5 +1,6 @@
 // Reading requests and sending replies, for every kind of client.
 import server/listener { Connection }
+import ./quotas { Answers }
 import ./words
 
 pub const max_line_size = 2 * words.max_speech_size
@@ -19,3 +20,7 @@ pub fn read_request(edit connection: Connection) -> Request {
 }
 
 pub fn send(edit connection: Connection, line: Str) { connection.send("{line}\n") }
+
+pub fn describe_answers(answers: Answers) -> Text {
+  answers.map((question, answer) => "{question}={answer}").join(" ")
+}

@@ -1,0 +1,39 @@
+// An interviewer's connection, after they have signed in.
+import server/listener { Connection }
+import ./relay { Seat }
+import ./survey { Survey }
+import ./wire
+import ./words { Name }
+
+pub fn serve(edit connection: Connection, survey: Survey, spoken: Str) {
+  languages =
+    parse_languages(survey, spoken) else return wire.send(edit connection, "BYE bad-language")
+  seat = relay.seat_interviewer(languages)
+  wire.send(edit connection, "OK")
+
+  while relay.next_request(edit connection, seat) is some(request) {
+    reply = match (request.verb, request.rest) {
+      ("READY", "") => make_ready(seat)
+      ("SAY", text) => relay.say(seat, text)
+      ("DONE", "") => relay.finish(seat, :completed)
+      ("CANCEL", "") => relay.finish(seat, :canceled)
+      else => return wire.send(edit connection, "BYE bad-command")
+    }
+
+    wire.send(edit connection, reply)
+  }
+}
+
+fn parse_languages(survey: Survey, spoken: Str) -> List<Name>? {
+  var languages = List<Name>()
+  for word in spoken.split(',') { languages.push(try survey.language(word)) }
+  languages
+}
+
+fn make_ready(seat: Seat) -> Text {
+  relay.change((board, sample) => board.make_ready(sample, seat.client)) catch obstacle {
+    return "ERR {obstacle.name}"
+  }
+
+  "OK"
+}

@@ -1,0 +1,108 @@
+// Joins the connections of callers and interviewers to the switchboard and the saved sample.
+import shared_state { SharedState }
+import tasks
+import server/listener { Connection }
+import ./codes { Code }
+import ./sample { Outcome, Sample }
+import ./state { database }
+import ./switchboard { ClientId, Notice, Switchboard }
+import ./wire { Request }
+import ./words { Name, Speech }
+
+const notice_added = tasks.Notify.new()
+
+pub shared port Board = SharedState<Switchboard>
+
+pub fn new() -> SharedState<Switchboard> {
+  shared_state.new(Switchboard.new(), Switchboard.visit_tables)
+}
+
+// Changes the switchboard in the light of the saved sample, and wakes whoever was told something.
+pub fn change<T: Owned, E>(apply: pure fn(edit Switchboard, Sample) -> T fails E) -> T {
+  saved = database.state()
+  shared_state.change(Board, (board, tx) => {
+    value = apply(edit board, saved.sample)
+    for client in board.take_notified() { tx.wake_all(notice_added.derive(Int(client))) }
+    value
+  })
+}
+
+// A client's place on the switchboard, which it gives up however its connection ends.
+pub unique type Seat { pub readonly client: ClientId } cleanup leave(client)
+
+pub fn seat_caller(code: Code) -> Seat {
+  Seat { client: change((board, sample) => board.add_caller(sample, code)) }
+}
+
+pub fn seat_interviewer(languages: [Name]) -> Seat {
+  Seat { client: change((board, _) => board.add_interviewer(languages)) }
+}
+
+fn leave(client: ClientId) {
+  change((board, sample) => board.remove_client(sample, client))
+}
+
+// Sends a client's notices until it makes a request. Returns none after a notice that's a goodbye.
+pub fn next_request(edit connection: Connection, seat: Seat) -> Request? {
+  client = seat.client
+  connection.idle_timeout = forever  // It may only be listening.
+  loop {
+    for notice in change((board, _) => board.take_notices(client)) {
+      line = describe(notice)
+      wire.send(edit connection, line)
+      if line.starts_with("BYE ") { return none }
+    }
+
+    connection.mark_idle()
+    line = connection.read_line_or(
+      wire.max_line_size,
+      notice_added.derive(Int(client)),
+      () => shared_state.read(Board, board => board.has_notices(client)),
+    ) else continue
+    return wire.parse(line)
+  }
+}
+
+fn describe(notice: Notice) -> Text {
+  match notice {
+    :said(speech) => "SAID {speech}"
+    :waiting => "WAITING"
+    :connected => "CONNECTED"
+    :over(outcome) => "BYE {outcome.name}"
+    :interview(interview) =>
+      "INTERVIEW {interview.number} {interview.language} {wire.describe_answers(interview.answers)}"
+    :dropped => "DROPPED"
+    :ended(outcome) => "ENDED {outcome.name}"
+  }
+}
+
+// ## Requests that both sides can make
+// Each returns its reply.
+
+pub fn say(seat: Seat, text: Str) -> Text {
+  speech = Speech.of(text) else return "ERR bad-text"
+  change((board, _) => board.say(seat.client, speech)) catch obstacle {
+    return "ERR {obstacle.name}"
+  }
+
+  "OK"
+}
+
+// Ends the interview that a client is in.
+pub fn finish(seat: Seat, outcome: Outcome) -> Text {
+  code = call_of(seat) else return "ERR no-interview"
+  ended = end([code], outcome) catch _ { return "ERR down" }
+  if ended.is_empty() { "ERR no-interview" } else { "OK" }
+}
+
+fn call_of(seat: Seat) -> Code? {
+  shared_state.read(Board, board => board.call_of(seat.client))
+}
+
+// If two tasks end an interview at once, the store decides between them, and only the one that
+// ended it tells its two sides.
+fn end(ending: [Code], outcome: Outcome) -> List<Code> {
+  ended = state.end(ending, outcome)
+  change((board, _) => for code in ended { board.end_call(code, outcome) })
+  ended
+}

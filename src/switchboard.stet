@@ -1,0 +1,178 @@
+// Who is connected, who is waiting and who is talking to whom. None of this is saved, so a slow
+// disk doesn't hold up a conversation, and nothing here can change a quota.
+//
+// A client is known only by a counter, so there's no network address here to give away.
+import shared_state { KeyQueue, Table, Visitor }
+import ./codes { Code }
+import ./sample { Interview, Outcome, Sample }
+import ./words { Name, Speech }
+
+// How many notices a client can fall behind before speech to it is refused.
+const max_backlog = 100
+
+pub type ClientId = distinct Int
+
+// Something that a client is told without having asked.
+pub type Notice =
+  // To either side:
+  | said(Speech)
+  // To a caller:
+  | waiting
+  | connected
+  | over(Outcome)
+  // To an interviewer:
+  | interview(Interview)
+  | dropped
+  | ended(Outcome)
+
+pub type Obstacle = alone | backlog | busy
+
+// `languages` is empty for a caller.
+data Client { languages: List<Name> = [], call: Code? = none, outbox: List<Notice> = [] }
+
+// The two sides of an active interview. It's waiting if it has a caller and no interviewer.
+data Call { caller: ClientId? = none, interviewer: ClientId? = none }
+
+pub type Switchboard {
+  clients: Table<ClientId, Client> = Table(),
+  calls: Table<Code, Call> = Table(),
+  ready: KeyQueue<ClientId> = KeyQueue(),  // The free interviewers, longest free first.
+  client_count: Int = 0,
+  notified: List<ClientId> = [],
+}
+
+pub fn Switchboard.new() -> Switchboard { Switchboard {} }
+
+pub fn Switchboard.visit_tables(edit self, edit visitor: Visitor) {
+  @clients.visit(edit visitor)
+  @calls.visit(edit visitor)
+  @ready.visit(edit visitor)
+}
+
+// ## Notices
+
+fn Switchboard.tell(edit self, client: ClientId, take notice: Notice) {
+  @clients.at_to_edit(client).outbox.push(notice)
+  @notified.push(client)
+}
+
+// Returns the clients who have been told something since the last call.
+pub fn Switchboard.take_notified(edit self) -> List<ClientId> { replace(edit @notified, []) }
+
+pub fn Switchboard.has_notices(self, client: ClientId) -> Bool {
+  not @clients.at(client).outbox.is_empty()
+}
+
+pub fn Switchboard.take_notices(edit self, client: ClientId) -> List<Notice> {
+  replace(edit @clients.at_to_edit(client).outbox, [])
+}
+
+// ## Arriving and leaving
+
+fn Switchboard.add_client(edit self, take client: Client) -> ClientId {
+  @client_count += 1
+  @clients.put(ClientId(@client_count), client)
+  ClientId(@client_count)
+}
+
+pub fn Switchboard.add_interviewer(edit self, languages: [Name]) -> ClientId {
+  @add_client(Client { languages })
+}
+
+pub fn Switchboard.add_caller(edit self, sample: Sample, code: Code) -> ClientId {
+  caller = @add_client(Client { call: code })
+  @calls.put(code, Call { caller })
+  @find_interviewer(sample, code, caller)
+  caller
+}
+
+// This is safe to repeat.
+pub fn Switchboard.remove_client(edit self, sample: Sample, client: ClientId) {
+  if not @clients.has(client) { return }
+  @leave_call(sample, client)
+  @ready.remove(client)
+  @clients.remove(client)
+}
+
+// An interviewer stays on a call that its caller leaves, since it may be ready to complete.
+fn Switchboard.leave_call(edit self, sample: Sample, client: ClientId) {
+  code = @clients.at_to_edit(client).call.take() else return
+  call = @calls.at(code)
+  if call.caller == client {
+    @calls.at_to_edit(code).caller = none
+    if call.interviewer is some(interviewer) { @tell(interviewer, :dropped) }
+  } else {
+    @calls.at_to_edit(code).interviewer = none
+    if call.caller is some(caller) { @find_interviewer(sample, code, caller) }
+  }
+}
+
+// ## Connecting
+
+// Offers an interviewer one call, which is the first that they can take.
+pub fn Switchboard.make_ready(edit self, sample: Sample, interviewer: ClientId) fails Obstacle {
+  if @partner_of(interviewer) is not none { fail Obstacle.busy }
+  if @ready.has(interviewer) { return }
+  @leave_call(sample, interviewer)
+
+  languages = @clients.at(interviewer).languages
+  waiting = @calls.keys_where((code, call) => {
+    call.caller is not none and call.interviewer is none and can_serve(languages, sample, code)
+  })
+
+  if waiting.min_by(code => sample.active[code].number) is some(code) {
+    @connect(sample, code, interviewer)
+  } else {
+    @ready.push_back(interviewer)
+  }
+}
+
+// An interview that has just ended may still have its call here.
+fn can_serve(languages: [Name], sample: Sample, code: Code) -> Bool {
+  sample.active.get(code) is some(interview) and languages.has(interview.language)
+}
+
+// Nobody else is waiting for an interviewer who is ready, so this caller isn't jumping the line.
+fn Switchboard.find_interviewer(edit self, sample: Sample, code: Code, caller: ClientId) {
+  ready = @ready.keys()
+  interviewer = ready.first_where(id => can_serve(@clients.at(id).languages, sample, code))
+    else return @tell(caller, :waiting)
+  @ready.remove(interviewer)
+  @connect(sample, code, interviewer)
+}
+
+fn Switchboard.connect(edit self, sample: Sample, code: Code, interviewer: ClientId) {
+  @calls.at_to_edit(code).interviewer = interviewer
+  @clients.at_to_edit(interviewer).call = code
+  @tell(interviewer, :interview(sample.active[code]))
+  @tell(@calls.at(code).caller else panic("only a waiting call is connected"), :connected)
+}
+
+// ## During a call
+
+pub fn Switchboard.call_of(self, client: ClientId) -> Code? { @clients.at(client).call }
+
+fn Switchboard.partner_of(self, client: ClientId) -> ClientId? {
+  call = @calls.at(try @call_of(client))
+  if call.caller == client { call.interviewer } else { call.caller }
+}
+
+// A flood is refused at its source, so that a caller can't force an interviewer off the line.
+pub fn Switchboard.say(edit self, speaker: ClientId, speech: Speech) fails Obstacle {
+  partner = @partner_of(speaker) else fail Obstacle.alone
+  if @clients.at(partner).outbox.size >= max_backlog { fail Obstacle.backlog }
+  @tell(partner, :said(speech))
+}
+
+// Tells both sides how their interview has ended, and takes them off the call.
+pub fn Switchboard.end_call(edit self, code: Code, outcome: Outcome) {
+  call = @calls.get(code) else return
+  if call.caller is some(caller) { @dismiss(caller, :over(outcome)) }
+  if call.interviewer is some(interviewer) { @dismiss(interviewer, :ended(outcome)) }
+  @calls.remove(code)
+}
+
+fn Switchboard.dismiss(edit self, client: ClientId, take notice: Notice) {
+  @clients.at_to_edit(client).call = none
+  @tell(client, notice)
+}
