@@ -187,6 +187,22 @@ test "a caller waits for an interviewer who is ready and speaks their language" 
   })
 }
 
+test "the scarcest group is served first, and equals in the order that they called" {
+  with_server(() => {
+    _ = start_interview()
+    expect send("ivy", "DONE") == "OK\nENDED completed"
+
+    // The young have 1 of 2, and women have 1 of 3.
+    _ = admit("man", "en", "young", "m")
+    for woman in ["first", "second"] { _ = admit(woman, "en", "old", "f") }
+    expect send("ivy", "READY") == "OK\nINTERVIEW 3 en age=old sex=f"
+
+    // Now women have 2 of 3.
+    expect send("ivy", "DONE\nREADY").ends_with("INTERVIEW 2 en age=young sex=m")
+    expect send("ivy", "DONE\nREADY").ends_with("INTERVIEW 4 en age=old sex=f")
+  })
+}
+
 test "an interview that either side abandons gives its places back" {
   with_server(() => {
     _ = start_interview()

@@ -4,6 +4,7 @@
 // A client is known only by a counter, so there's no network address here to give away.
 import shared_state { KeyQueue, Table, Visitor }
 import ./codes { Code }
+import ./priority { can_serve }
 import ./sample { Interview, Outcome, Sample }
 import ./words { Name, Speech }
 
@@ -109,27 +110,18 @@ fn Switchboard.leave_call(edit self, sample: Sample, client: ClientId) {
 
 // ## Connecting
 
-// Offers an interviewer one call, which is the first that they can take.
+// Makes an interviewer available for one call.
 pub fn Switchboard.make_ready(edit self, sample: Sample, interviewer: ClientId) fails Obstacle {
   if @partner_of(interviewer) is not none { fail Obstacle.busy }
   if @ready.has(interviewer) { return }
   @leave_call(sample, interviewer)
 
-  languages = @clients.at(interviewer).languages
-  waiting = @calls.keys_where((code, call) => {
-    call.caller is not none and call.interviewer is none and can_serve(languages, sample, code)
-  })
-
-  if waiting.min_by(code => sample.active[code].number) is some(code) {
+  waiting = @calls.keys_where((_, call) => call.caller is not none and call.interviewer is none)
+  if priority.next_caller(sample, @clients.at(interviewer).languages, waiting) is some(code) {
     @connect(sample, code, interviewer)
   } else {
     @ready.push_back(interviewer)
   }
-}
-
-// An interview that has just ended may still have its call here.
-fn can_serve(languages: [Name], sample: Sample, code: Code) -> Bool {
-  sample.active.get(code) is some(interview) and languages.has(interview.language)
 }
 
 // Nobody else is waiting for an interviewer who is ready, so this caller isn't jumping the line.
