@@ -1,9 +1,10 @@
 // An interviewer's connection, after they have signed in.
 import server/listener { Connection }
 import ./relay { Seat }
+import ./state
 import ./survey { Survey }
 import ./wire
-import ./words { Name }
+import ./words { Name, Note }
 
 pub fn serve(edit connection: Connection, survey: Survey, spoken: Str) {
   languages =
@@ -15,6 +16,7 @@ pub fn serve(edit connection: Connection, survey: Survey, spoken: Str) {
     reply = match (request.verb, request.rest) {
       ("READY", "") => make_ready(seat)
       ("SAY", text) => relay.say(seat, text)
+      ("NOTE", text) => save_note(seat, text)
       ("DONE", "") => relay.finish(seat, :completed)
       ("CANCEL", "") => relay.finish(seat, :canceled)
       else => return wire.send(edit connection, "BYE bad-command")
@@ -36,4 +38,11 @@ fn make_ready(seat: Seat) -> Text {
   }
 
   "OK"
+}
+
+fn save_note(seat: Seat, text: Str) -> Text {
+  note = Note.of(text) else return "ERR bad-text"
+  code = relay.call_of(seat) else return "ERR no-interview"
+  is_saved = state.set_note(code, note) catch _ { return "ERR down" }
+  if is_saved { "OK" } else { "ERR no-interview" }
 }

@@ -54,6 +54,7 @@ test "a stranger is sent away, and their later lines aren't run" {
     for (line, goodbye) in [
       ("QUOTAS", "BYE bad-command"),
       ("", "BYE bad-command"),
+      ("RESUME 123456789012", "BYE bad-code"),
       ("CALL fr", "BYE bad-language"),
       ("COORDINATOR", "BYE bad-token"),
       ("COORDINATOR guess", "BYE bad-token"),
@@ -301,5 +302,78 @@ test "whatever fails, an interview counts in all its quotas or in none, and a co
     after = counts()
     expect after == "young 1+0 women 1+0"
       or (after == "young 0+1 women 0+1" and not reply.contains("OK"))
+  })
+}
+
+// ## Resuming
+
+test "a caller who resumes gets their interviewer back, and takes no more places" {
+  with_server(() => {
+    code = start_interview()
+    close("caller")
+    expect receive("ivy") == "DROPPED"
+    expect send("ivy", "SAY hello?") == "ERR alone"
+
+    expect dial("again", "RESUME {code}") == "HELD {code}\nCONNECTED"
+    expect receive("ivy") == "RESUMED"
+    expect counts() == "young 0+1 women 0+1"
+
+    expect send("ivy", "DONE") == "OK\nENDED completed"
+    expect dial("late", "RESUME {code}") == "BYE bad-code [closed]"
+  })
+}
+
+test "if the interviewer has moved on, the next one gets their note" {
+  with_server(() => {
+    code = start_interview()
+    expect send("ivy", "NOTE {"x".repeat(201)}") == "ERR bad-text"
+    expect send("ivy", "NOTE next is question 4") == "OK"
+    close("caller")
+    expect receive("ivy") == "DROPPED"
+    expect send("ivy", "READY\nDONE\nNOTE more") == "OK\nERR no-interview\nERR no-interview"
+    close("ivy")
+
+    expect dial("again", "RESUME {code}") == "HELD {code}\nWAITING"
+    sign_in("joy", "en")
+    expect send("joy", "READY") == "OK\nINTERVIEW 1 en age=young sex=f\nNOTE next is question 4"
+  })
+}
+
+test "a code and a note outlast a power failure" {
+  with_server(() => {
+    code = start_interview()
+    expect send("ivy", "NOTE halfway") == "OK"
+    power_loss()
+    start([])
+    expect dial("again", "RESUME {code}") == "HELD {code}\nWAITING"
+    sign_in("joy", "en")
+    expect send("joy", "READY") == "OK\nINTERVIEW 1 en age=young sex=f\nNOTE halfway"
+  })
+}
+
+test "of several connections with one code, just one stays on the call" {
+  with_server(() => {
+    code = start_interview()
+    replies = simulate(only: [], () => tasks.map_index(2, i => dial("again-{i}", "RESUME {code}")))
+    expect replies.count(reply => reply.ends_with("BYE replaced [closed]")) == 1
+    expect receive("caller") == "BYE replaced [closed]"
+
+    expect send("ivy", "SAY still there?").lines().sorted() == ["OK", "RESUMED", "RESUMED"]
+    winner = replies.find_where(reply => reply.ends_with("CONNECTED")) else panic("nobody stayed")
+    expect receive("again-{winner}") == "SAID still there?"
+  })
+}
+
+test "whatever fails, a code that has been given out can be resumed" {
+  with_server(() => {
+    _ = dial("caller", "CALL en\nANSWER young")
+    reply = simulate(() => send("caller", "ANSWER f"))
+    if reply.strip_prefix("HELD ") is some(rest) {
+      code = rest.first_bytes(12)
+      expect dial("again", "RESUME {code}") == "HELD {code}\nWAITING"
+      expect counts() == "young 0+1 women 0+1"
+    } else {
+      expect counts() is "young 0+0 women 0+0" | "young 0+1 women 0+1"
+    }
   })
 }

@@ -3,7 +3,7 @@ import shared_state { SharedState }
 import tasks
 import server/listener { Connection }
 import ./codes { Code }
-import ./sample { Outcome, Sample }
+import ./sample { Interview, Outcome, Sample }
 import ./state { database }
 import ./switchboard { ClientId, Notice, Switchboard }
 import ./wire { Request }
@@ -69,11 +69,18 @@ fn describe(notice: Notice) -> Text {
     :waiting => "WAITING"
     :connected => "CONNECTED"
     :over(outcome) => "BYE {outcome.name}"
-    :interview(interview) =>
-      "INTERVIEW {interview.number} {interview.language} {wire.describe_answers(interview.answers)}"
+    :replaced => "BYE replaced"
+    :interview(interview) => describe_interview(interview)
+    :resumed => "RESUMED"
     :dropped => "DROPPED"
     :ended(outcome) => "ENDED {outcome.name}"
   }
+}
+
+fn describe_interview(interview: Interview) -> Text {
+  answers = wire.describe_answers(interview.answers)
+  line = "INTERVIEW {interview.number} {interview.language} {answers}"
+  if interview.note is some(note) { "{line}\nNOTE {note}" } else { line }
 }
 
 // ## Requests that both sides can make
@@ -95,7 +102,7 @@ pub fn finish(seat: Seat, outcome: Outcome) -> Text {
   if ended.is_empty() { "ERR no-interview" } else { "OK" }
 }
 
-fn call_of(seat: Seat) -> Code? {
+pub fn call_of(seat: Seat) -> Code? {
   shared_state.read(Board, board => board.call_of(seat.client))
 }
 

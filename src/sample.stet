@@ -7,12 +7,12 @@
 import server/store
 import ./codes { Code }
 import ./quotas { Answers, Count, Quota }
-import ./words { Name }
+import ./words { Name, Note }
 
 pub const max_active = 1_000
 
 // All that an interviewer may know about a caller.
-pub data Interview { number: Int, language: Name, answers: Answers }
+pub data Interview { number: Int, language: Name, answers: Answers, note: Note? = none }
 
 pub data Tally { quota: Quota, completed: Count = 0 }
 
@@ -92,6 +92,13 @@ pub fn Sample.admit(edit self, code: Code, language: Name, answers: Answers) fai
   if @active.size >= max_active { fail Refusal.busy }
   @admitted += 1
   @active[code] = Interview { number: @admitted, language, answers }
+}
+
+// Returns false if the interview has ended.
+pub fn Sample.set_note(edit self, code: Code, note: Note) -> Bool {
+  edit interview = @active.get(code) else return false
+  interview.note = note
+  true
 }
 
 // Ends an interview, which keeps its places only if it was completed. Returns false if it had

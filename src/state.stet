@@ -7,7 +7,7 @@ import server/store
 import ./codes { Code }
 import ./quotas { Answers, Quota }
 import ./sample { Conflict, Outcome, Sample }
-import ./words { Name }
+import ./words { Name, Note }
 
 // The sample is one value and not a set of tables, so that its rules can be claims about its type.
 pub type State { pub readonly sample: Sample = Sample.new() }
@@ -43,6 +43,13 @@ pub fn admit(language: Name, answers: Answers) -> Code {
     state.sample.admit(code, language, answers)
     code
   }) catch error.Error(e) {
+    fail log_failure(e)
+  }
+}
+
+// Returns false if the interview has ended.
+pub fn set_note(code: Code, note: Note) -> Bool {
+  database.change(rules.no_caller(), (state, _) => state.sample.set_note(code, note)) catch e {
     fail log_failure(e)
   }
 }

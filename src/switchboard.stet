@@ -21,9 +21,11 @@ pub type Notice =
   | waiting
   | connected
   | over(Outcome)
+  | replaced
   // To an interviewer:
   | interview(Interview)
   | dropped
+  | resumed
   | ended(Outcome)
 
 pub type Obstacle = alone | backlog | busy
@@ -80,10 +82,20 @@ pub fn Switchboard.add_interviewer(edit self, languages: [Name]) -> ClientId {
   @add_client(Client { languages })
 }
 
+// Adds a caller whose interview is new or resumed. They take over from an earlier connection with
+// the same code, since that may be dead without the server knowing yet.
 pub fn Switchboard.add_caller(edit self, sample: Sample, code: Code) -> ClientId {
   caller = @add_client(Client { call: code })
-  @calls.put(code, Call { caller })
-  @find_interviewer(sample, code, caller)
+  before = @calls.get(code) else Call {}
+  @calls.put(code, Call { ..before, caller })
+  if before.caller is some(earlier) { @dismiss(earlier, :replaced) }
+  if before.interviewer is some(interviewer) {
+    @tell(interviewer, :resumed)
+    @tell(caller, :connected)
+  } else {
+    @find_interviewer(sample, code, caller)
+  }
+
   caller
 }
 

@@ -25,6 +25,7 @@ pub fn handle_connection(edit connection: Connection, setup: Setup) {
   request = wire.read_request(edit connection)
   match request.verb {
     "CALL" => callers.call(edit connection, setup.survey, request.rest)
+    "RESUME" => callers.resume(edit connection, request.rest)
     "INTERVIEWER" => {
       (token, languages) = request.rest.cut(' ')
       if sign_in(edit connection, token, setup.interviewers) {

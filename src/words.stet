@@ -1,4 +1,4 @@
-// The two kinds of text that the protocol carries. Each is checked where it comes in, so neither
+// The kinds of text that the protocol carries. Each is checked where it comes in, so none
 // can break a line apart or pass for another field when it's sent on.
 
 pub const max_speech_size = 2_000
@@ -8,6 +8,9 @@ pub type Name = Text where is_name(it), "must be 1 to 32 of a-z, 0-9, '-', '+' a
 
 // Something for a person to read.
 pub type Speech = Text where is_speech(it), "must be 1 to 2000 bytes, with no control characters"
+
+// An interviewer's record of how far an interview has got. It's short, because it's saved.
+pub type Note = Text where is_speech(it) and it.size <= 200
 
 fn is_name(text: Str) -> Bool {
   1 <= text.size <= 32 and text.bytes.all(c => c is 'a'..='z' | '0'..='9' | '-' | '+' | '_')
