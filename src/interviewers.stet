@@ -42,7 +42,7 @@ fn make_ready(seat: Seat) -> Text {
 
 fn save_note(seat: Seat, text: Str) -> Text {
   note = Note.of(text) else return "ERR bad-text"
-  code = relay.call_of(seat) else return "ERR no-interview"
+  code = relay.record_activity(seat) else return "ERR no-interview"
   is_saved = state.set_note(code, note) catch _ { return "ERR down" }
   if is_saved { "OK" } else { "ERR no-interview" }
 }

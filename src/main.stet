@@ -26,6 +26,7 @@ fn serve(address: net.Address, setup: Setup) {
     port => Console.line("listening on {address.line_with_port(port)}"),
     connection => talk.handle_connection(edit connection, setup),
     talk.send_goodbye,
+    background: () => relay.expire_interviews(1m * setup.survey.hold_minutes),
   )
   if not has_listened { tasks.quit(1) }
 }

@@ -1,7 +1,7 @@
 // These tests run the real main on a simulated network, disk and clock.
 import tasks
 import server/scenarios {
-  checkpoint, close, power_loss, send_sigterm, set_disk_fault, start, write_file,
+  checkpoint, close, power_loss, send_sigterm, set_disk_fault, start, wait, write_file,
 }
 import ./scene {
   admit, ask_as_coordinator, counts, dial, receive, screen, send, sign_in, start_interview,
@@ -375,5 +375,92 @@ test "whatever fails, a code that has been given out can be resumed" {
     } else {
       expect counts() is "young 0+0 women 0+0" | "young 0+1 women 0+1"
     }
+  })
+}
+
+// ## Expiry
+
+test "a dropped interview expires, and gives back exactly what it held" {
+  with_server(() => {
+    code = start_interview()
+    close("caller")
+    wait(9m)
+    _ = admit("other", "en", "young", "m")
+    expect screen("late", "en", "young", "f") == "BYE unneeded [closed]"
+
+    wait(65s)
+    expect receive("ivy") == "DROPPED\nENDED expired"
+    expect send("ivy", "DONE") == "ERR no-interview"
+    expect counts() == "young 0+1 women 0+0"
+    expect dial("again", "RESUME {code}") == "BYE bad-code [closed]"
+    _ = admit("late", "en", "young", "f")
+  })
+}
+
+test "a caller whom nobody serves doesn't hold their places forever" {
+  with_server(() => {
+    _ = admit("caller", "lg", "young", "f")
+    wait(10m + 2s)
+    expect receive("caller") == "BYE expired [closed]"
+    expect counts() == "young 0+0 women 0+0"
+  })
+}
+
+test "talking, dropping and resuming each put off the expiry" {
+  with_server(() => {
+    code = start_interview()
+    for step in [0, 1, 2, 3] {
+      match step {
+        0 | 1 => expect send("ivy", "SAY take your time") == "OK"
+        2 => close("caller")
+        else => expect dial("again", "RESUME {code}").starts_with("HELD ")
+      }
+
+      wait(9m)
+      expect counts() == "young 0+1 women 0+1"
+    }
+  })
+}
+
+test "after a restart, an interview gets its whole time again, and then expires" {
+  with_server(() => {
+    _ = start_interview()
+    power_loss()
+    wait(1h, jumps: 1)
+    start([])
+    wait(9m)
+    expect counts() == "young 0+1 women 0+1"
+    wait(65s)
+    expect counts() == "young 0+0 women 0+0"
+  })
+}
+
+test "an expiry that can't be saved is tried again" {
+  with_server(() => {
+    _ = admit("caller", "en", "young", "f")
+    wait(9m + 55s)
+    set_disk_fault(:full)
+    wait(10s)
+    expect receive("caller") == ""
+    set_disk_fault(:ok)
+    wait(5s)
+    expect receive("caller") == "BYE expired [closed]"
+  })
+}
+
+test "an interview that's completed as it expires has just one outcome" {
+  with_server(() => {
+    _ = start_interview()
+    close("caller")
+    wait(9m + 57s)
+    set_disk_fault(:slow(2s))
+    wait(1s * each(0..7))
+    heard = send("ivy", "DONE")
+    wait(10s)
+    lines = "{heard}\n{receive("ivy")}".lines()
+    is_completed = lines.has("OK")
+    expect lines.filter(line => line.starts_with("ENDED "))
+      == [if is_completed { "ENDED completed" } else { "ENDED expired" }]
+    expect counts() == if is_completed { "young 1+0 women 1+0" } else { "young 0+0 women 0+0" }
   })
 }

@@ -21,6 +21,7 @@ pub fn new() -> SharedState<Switchboard> {
 pub fn change<T: Owned, E>(apply: pure fn(edit Switchboard, Sample) -> T fails E) -> T {
   saved = database.state()
   shared_state.change(Board, (board, tx) => {
+    board.now = Clock.monotonic()
     value = apply(edit board, saved.sample)
     for client in board.take_notified() { tx.wake_all(notice_added.derive(Int(client))) }
     value
@@ -84,8 +85,8 @@ fn describe_interview(interview: Interview) -> Text {
 }
 
 // ## Requests that both sides can make
-// Each returns its reply.
 
+// Returns the reply.
 pub fn say(seat: Seat, text: Str) -> Text {
   speech = Speech.of(text) else return "ERR bad-text"
   change((board, _) => board.say(seat.client, speech)) catch obstacle {
@@ -95,15 +96,15 @@ pub fn say(seat: Seat, text: Str) -> Text {
   "OK"
 }
 
-// Ends the interview that a client is in.
+// Ends the interview that a client is in, and returns the reply.
 pub fn finish(seat: Seat, outcome: Outcome) -> Text {
-  code = call_of(seat) else return "ERR no-interview"
+  code = record_activity(seat) else return "ERR no-interview"
   ended = end([code], outcome) catch _ { return "ERR down" }
   if ended.is_empty() { "ERR no-interview" } else { "OK" }
 }
 
-pub fn call_of(seat: Seat) -> Code? {
-  shared_state.read(Board, board => board.call_of(seat.client))
+pub fn record_activity(seat: Seat) -> Code? {
+  change((board, _) => board.record_activity(seat.client))
 }
 
 // If two tasks end an interview at once, the store decides between them, and only the one that
@@ -112,4 +113,19 @@ fn end(ending: [Code], outcome: Outcome) -> List<Code> {
   ended = state.end(ending, outcome)
   change((board, _) => for code in ended { board.end_call(code, outcome) })
   ended
+}
+
+// ## Expiry
+
+// Runs until it's canceled.
+pub fn expire_interviews(hold: Duration) {
+  while tasks.sleep(1s) is :woke {
+    tasks.isolated(() => expire_due(hold)) catch why { Log.line("a sweep failed: {why}") }
+  }
+}
+
+fn expire_due(hold: Duration) {
+  due = change((board, sample) => board.sweep(sample, hold))
+  if due.is_empty() { return }
+  _ = end(due, :expired) catch _ { return }  // They're still due, so the next sweep tries again.
 }

@@ -8,6 +8,7 @@ pub const coordinator_token = "coordinator-token-0001"
 pub const survey_file = """
   \{
     "languages": ["en", "lg"],
+    "hold_minutes": 10,
     "questions": [
       \{"name": "age", "answers": ["child", "young", "old"], "prompts": \{"en": "Age?", "lg": "Emyaka?"}},
       \{"name": "sex", "answers": ["f", "m"], "prompts": \{"en": "Sex?", "lg": "Ekikula?"}}

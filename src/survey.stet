@@ -10,7 +10,14 @@ const max_quotas = 1_000
 const max_combinations = 20_000
 
 pub data Question { name: Name, answers: List<Name>, prompts: Map<Name, Speech> }
-pub data Survey { languages: List<Name>, questions: List<Question>, quotas: List<Quota> }
+pub type Minutes = Int where 1 <= it <= 30 * 24 * 60
+
+pub data Survey {
+  languages: List<Name>,
+  questions: List<Question>,
+  quotas: List<Quota>,
+  hold_minutes: Minutes = 30,  // How long an interview lasts without activity.
+}
 
 pub Survey is Json
 

@@ -34,7 +34,7 @@ pub type Obstacle = alone | backlog | busy
 data Client { languages: List<Name> = [], call: Code? = none, outbox: List<Notice> = [] }
 
 // The two sides of an active interview. It's waiting if it has a caller and no interviewer.
-data Call { caller: ClientId? = none, interviewer: ClientId? = none }
+data Call { caller: ClientId? = none, interviewer: ClientId? = none, last_active: MonotonicTime }
 
 pub type Switchboard {
   clients: Table<ClientId, Client> = Table(),
@@ -42,6 +42,7 @@ pub type Switchboard {
   ready: KeyQueue<ClientId> = KeyQueue(),  // The free interviewers, longest free first.
   client_count: Int = 0,
   notified: List<ClientId> = [],
+  pub now: MonotonicTime = MonotonicTime.distant_past(),  // This is set before each change.
 }
 
 pub fn Switchboard.new() -> Switchboard { Switchboard {} }
@@ -86,8 +87,8 @@ pub fn Switchboard.add_interviewer(edit self, languages: [Name]) -> ClientId {
 // the same code, since that may be dead without the server knowing yet.
 pub fn Switchboard.add_caller(edit self, sample: Sample, code: Code) -> ClientId {
   caller = @add_client(Client { call: code })
-  before = @calls.get(code) else Call {}
-  @calls.put(code, Call { ..before, caller })
+  before = @calls.get(code) else Call { last_active: @now }
+  @calls.put(code, Call { ..before, caller, last_active: @now })
   if before.caller is some(earlier) { @dismiss(earlier, :replaced) }
   if before.interviewer is some(interviewer) {
     @tell(interviewer, :resumed)
@@ -109,7 +110,8 @@ pub fn Switchboard.remove_client(edit self, sample: Sample, client: ClientId) {
 
 // An interviewer stays on a call that its caller leaves, since it may be ready to complete.
 fn Switchboard.leave_call(edit self, sample: Sample, client: ClientId) {
-  code = @clients.at_to_edit(client).call.take() else return
+  code = @record_activity(client) else return
+  @clients.at_to_edit(client).call = none
   call = @calls.at(code)
   if call.caller == client {
     @calls.at_to_edit(code).caller = none
@@ -147,6 +149,7 @@ fn Switchboard.find_interviewer(edit self, sample: Sample, code: Code, caller: C
 
 fn Switchboard.connect(edit self, sample: Sample, code: Code, interviewer: ClientId) {
   @calls.at_to_edit(code).interviewer = interviewer
+  @calls.at_to_edit(code).last_active = @now
   @clients.at_to_edit(interviewer).call = code
   @tell(interviewer, :interview(sample.active[code]))
   @tell(@calls.at(code).caller else panic("only a waiting call is connected"), :connected)
@@ -154,10 +157,15 @@ fn Switchboard.connect(edit self, sample: Sample, code: Code, interviewer: Clien
 
 // ## During a call
 
-pub fn Switchboard.call_of(self, client: ClientId) -> Code? { @clients.at(client).call }
+// Puts off the expiry of the call that a client is on, and returns its code.
+pub fn Switchboard.record_activity(edit self, client: ClientId) -> Code? {
+  code = try @clients.at(client).call
+  @calls.at_to_edit(code).last_active = @now
+  code
+}
 
 fn Switchboard.partner_of(self, client: ClientId) -> ClientId? {
-  call = @calls.at(try @call_of(client))
+  call = @calls.at(try @clients.at(client).call)
   if call.caller == client { call.interviewer } else { call.caller }
 }
 
@@ -165,6 +173,7 @@ fn Switchboard.partner_of(self, client: ClientId) -> ClientId? {
 pub fn Switchboard.say(edit self, speaker: ClientId, speech: Speech) fails Obstacle {
   partner = @partner_of(speaker) else fail Obstacle.alone
   if @clients.at(partner).outbox.size >= max_backlog { fail Obstacle.backlog }
+  _ = @record_activity(speaker)
   @tell(partner, :said(speech))
 }
 
@@ -179,4 +188,24 @@ pub fn Switchboard.end_call(edit self, code: Code, outcome: Outcome) {
 fn Switchboard.dismiss(edit self, client: ClientId, take notice: Notice) {
   @clients.at_to_edit(client).call = none
   @tell(client, notice)
+}
+
+// ## Expiry
+
+// Returns the active interviews that have had no activity for as long as `hold`.
+pub fn Switchboard.sweep(edit self, sample: Sample, hold: Duration) -> List<Code> {
+  // An interview has no call after a restart, or if its caller never heard that it was saved. Its
+  // time starts now.
+  for code, _ in sample.active {
+    if not @calls.has(code) { @calls.put(code, Call { last_active: @now }) }
+  }
+
+  now = @now
+  var due = List<Code>()
+  for code in @calls.keys_where((_, call) => now - call.last_active >= hold) {
+    // A call outlives its interview if the task that ended that was stopped before it got here.
+    if sample.active.has(code) { due.push(code) } else { @end_call(code, :expired) }
+  }
+
+  due
 }
