@@ -464,3 +464,22 @@ test "an interview that's completed as it expires has just one outcome" {
     expect counts() == if is_completed { "young 1+0 women 1+0" } else { "young 0+0 women 0+0" }
   })
 }
+
+test "a caller who gets no answer for five minutes goes to another interviewer" {
+  with_server(() => {
+    _ = start_interview()
+    sign_in("joy", "en")
+    expect send("joy", "READY") == "OK"
+    wait(4m)
+    expect send("caller", "SAY hello?") == "OK"
+    wait(62s)
+    expect receive("ivy") == "SAID hello?\nBYE idle [closed]"
+    expect receive("caller") == "CONNECTED"
+    expect receive("joy") == "INTERVIEW 1 en age=young sex=f"
+
+    // An interviewer who is waiting for the caller is left alone.
+    expect send("joy", "SAY Do you have soap?") == "OK"
+    wait(9m)
+    expect send("joy", "DONE") == "OK\nENDED completed"
+  })
+}

@@ -75,6 +75,7 @@ fn describe(notice: Notice) -> Text {
     :resumed => "RESUMED"
     :dropped => "DROPPED"
     :ended(outcome) => "ENDED {outcome.name}"
+    :unresponsive => "BYE idle"
   }
 }
 
@@ -125,6 +126,7 @@ pub fn expire_interviews(hold: Duration) {
 }
 
 fn expire_due(hold: Duration) {
+  change((board, sample) => board.dismiss_unresponsive(sample))
   due = change((board, sample) => board.sweep(sample, hold))
   if due.is_empty() { return }
   _ = end(due, :expired) catch _ { return }  // They're still due, so the next sweep tries again.

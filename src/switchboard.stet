@@ -11,6 +11,9 @@ import ./words { Name, Speech }
 // How many notices a client can fall behind before speech to it is refused.
 const max_backlog = 100
 
+// How long an interviewer can leave a caller without an answer.
+const patience = 5m
+
 pub type ClientId = distinct Int
 
 // Something that a client is told without having asked.
@@ -27,6 +30,7 @@ pub type Notice =
   | dropped
   | resumed
   | ended(Outcome)
+  | unresponsive
 
 pub type Obstacle = alone | backlog | busy
 
@@ -34,7 +38,12 @@ pub type Obstacle = alone | backlog | busy
 data Client { languages: List<Name> = [], call: Code? = none, outbox: List<Notice> = [] }
 
 // The two sides of an active interview. It's waiting if it has a caller and no interviewer.
-data Call { caller: ClientId? = none, interviewer: ClientId? = none, last_active: MonotonicTime }
+data Call {
+  caller: ClientId? = none,
+  interviewer: ClientId? = none,
+  last_active: MonotonicTime,
+  answer_due: MonotonicTime? = none,  // This only matters while the call has both sides.
+}
 
 pub type Switchboard {
   clients: Table<ClientId, Client> = Table(),
@@ -88,7 +97,7 @@ pub fn Switchboard.add_interviewer(edit self, languages: [Name]) -> ClientId {
 pub fn Switchboard.add_caller(edit self, sample: Sample, code: Code) -> ClientId {
   caller = @add_client(Client { call: code })
   before = @calls.get(code) else Call { last_active: @now }
-  @calls.put(code, Call { ..before, caller, last_active: @now })
+  @calls.put(code, Call { ..before, caller, last_active: @now, answer_due: @now + patience })
   if before.caller is some(earlier) { @dismiss(earlier, :replaced) }
   if before.interviewer is some(interviewer) {
     @tell(interviewer, :resumed)
@@ -148,8 +157,13 @@ fn Switchboard.find_interviewer(edit self, sample: Sample, code: Code, caller: C
 }
 
 fn Switchboard.connect(edit self, sample: Sample, code: Code, interviewer: ClientId) {
-  @calls.at_to_edit(code).interviewer = interviewer
-  @calls.at_to_edit(code).last_active = @now
+  @calls.put(code, Call {
+    ..@calls.at(code),
+    interviewer,
+    last_active: @now,
+    answer_due: @now + patience,
+  })
+
   @clients.at_to_edit(interviewer).call = code
   @tell(interviewer, :interview(sample.active[code]))
   @tell(@calls.at(code).caller else panic("only a waiting call is connected"), :connected)
@@ -160,7 +174,9 @@ fn Switchboard.connect(edit self, sample: Sample, code: Code, interviewer: Clien
 // Puts off the expiry of the call that a client is on, and returns its code.
 pub fn Switchboard.record_activity(edit self, client: ClientId) -> Code? {
   code = try @clients.at(client).call
-  @calls.at_to_edit(code).last_active = @now
+  edit call = @calls.at_to_edit(code)
+  call.last_active = @now
+  call.answer_due = if call.caller == client { call.answer_due else @now + patience } else { none }
   code
 }
 
@@ -191,6 +207,18 @@ fn Switchboard.dismiss(edit self, client: ClientId, take notice: Notice) {
 }
 
 // ## Expiry
+
+// An interviewer who has walked away, or whose connection is dead, mustn't strand a caller.
+pub fn Switchboard.dismiss_unresponsive(edit self, sample: Sample) {
+  for code in @calls.keys() {
+    call = @calls.at(code)
+    is_overdue = call.caller is not none and call.answer_due is some(due) and @now >= due
+    if is_overdue and call.interviewer is some(interviewer) {
+      @leave_call(sample, interviewer)
+      @tell(interviewer, :unresponsive)
+    }
+  }
+}
 
 // Returns the active interviews that have had no activity for as long as `hold`.
 pub fn Switchboard.sweep(edit self, sample: Sample, hold: Duration) -> List<Code> {
