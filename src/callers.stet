@@ -42,10 +42,7 @@ fn ask(edit connection: Connection, question: Question, language: Name) -> Name?
       return none
     }
 
-    if question.answers.first_where(answer => answer == request.rest) is some(answer) {
-      return answer
-    }
-
+    if question.answer(request.rest) is some(answer) { return answer }
     wire.send(edit connection, "ERR bad-answer")
   }
 }

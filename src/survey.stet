@@ -40,6 +40,8 @@ pub fn Survey.question(self, name: Str) -> read Question? {
   @questions.first_where(question => question.name == name)
 }
 
+pub fn Question.answer(self, name: Str) -> Name? { @answers.first_where(answer => answer == name) }
+
 fn Survey.check(self) {
   check_names("languages", @languages)
   check_names("questions", @questions.map(question => question.name))

@@ -33,7 +33,7 @@ pub fn handle_connection(edit connection: Connection, setup: Setup) {
       }
     }
     "COORDINATOR" => if sign_in(edit connection, request.rest, setup.coordinators) {
-      coordinators.serve(edit connection)
+      coordinators.serve(edit connection, setup.survey)
     }
     else => wire.send(edit connection, "BYE bad-command")
   }
