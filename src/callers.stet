@@ -1,11 +1,11 @@
 // A caller's connection: the screening questions, and then the interview.
-import server/auth_throttle
 import server/listener { Connection }
 import ./codes { Code }
+import ./doorway
 import ./quotas { Answers }
 import ./relay
 import ./sample { Refusal }
-import ./state { database }
+import ./state
 import ./survey { Question, Survey }
 import ./wire
 import ./words { Name }
@@ -48,19 +48,11 @@ fn ask(edit connection: Connection, question: Question, language: Name) -> Name?
 }
 
 pub fn resume(edit connection: Connection, digits: Str) {
-  match auth_throttle.attempt(
-    auth_throttle.from_conn(connection.socket),
-    () => active_code(digits),
-  ) {
+  match doorway.check_code(connection.socket, digits) {
     :valid(code) => attend(edit connection, code)
     :invalid => wire.send(edit connection, "BYE bad-code")
     :try_later => wire.send(edit connection, "BYE busy")
   }
-}
-
-fn active_code(digits: Str) -> Code? {
-  code = try codes.parse(digits)
-  if database.state().sample.active.has(code) { code } else { none }
 }
 
 fn attend(edit connection: Connection, code: Code) {

@@ -7,15 +7,17 @@ import tasks
 import server/config
 import server/listener
 import server/saved_state
+import ./doorway { CallsPerHour }
 import ./relay
 import ./state { database }
 import ./survey
 import ./talk { Setup }
 
 data Options is cli.Cli {
-  listen: net.Address,  // where clients connect
-  survey: cli.File,     // the JSON file with the questions and quotas
-  data: cli.File,       // the folder that holds the counts and the active interviews
+  listen: net.Address,                 // where clients connect
+  survey: cli.File,                    // the JSON file with the questions and quotas
+  data: cli.File,                      // the folder that holds the counts and the active interviews
+  calls_per_hour: CallsPerHour = 120,  // how many new calls one Internet address may make
 }
 
 fn serve(address: net.Address, setup: Setup) {
@@ -38,6 +40,7 @@ fn main() {
     survey: survey.load(options.survey.path()),
     interviewers: config.tokens_from_env("INTERVIEWERS"),
     coordinators: config.tokens_from_env("COORDINATORS"),
+    calls_per_hour: options.calls_per_hour,
   }
 
   with saved_state.Store = database.open_in(options.data.path()), relay.Board = relay.new() {

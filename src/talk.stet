@@ -1,11 +1,11 @@
 // Greets each connection, and finds out from its first line what kind of client it is.
 import net
 import tasks
-import server/auth_throttle
 import server/config
 import server/listener { Connection }
 import ./callers
 import ./coordinators
+import ./doorway { CallsPerHour }
 import ./interviewers
 import ./survey { Survey }
 import ./wire
@@ -18,13 +18,34 @@ pub const options: listener.Options = listener.Options {
   limits: tasks.Limits { cpu: :per_slice(10s), memory: 16 << 20 },
 }
 
-pub data Setup { survey: Survey, interviewers: config.Tokens, coordinators: config.Tokens }
+pub data Setup {
+  survey: Survey,
+  interviewers: config.Tokens,
+  coordinators: config.Tokens,
+  calls_per_hour: CallsPerHour,
+}
 
 pub fn handle_connection(edit connection: Connection, setup: Setup) {
+  // **Interviewers never see the caller's network address.** Outside the doorway, the code that
+  // serves clients can only read and write lines, so it has no address to pass on.
+  claim never uses network except [
+    Connection.send,
+    Connection.flush,
+    Connection.read_line,
+    Connection.read_line_or,
+    doorway.check_token,
+    doorway.check_code,
+    doorway.may_call,
+  ]
+
   wire.send(edit connection, "HELLO {setup.survey.languages.join(",")}")
   request = wire.read_request(edit connection)
   match request.verb {
-    "CALL" => callers.call(edit connection, setup.survey, request.rest)
+    "CALL" => if doorway.may_call(connection.socket, setup.calls_per_hour) {
+      callers.call(edit connection, setup.survey, request.rest)
+    } else {
+      wire.send(edit connection, "BYE busy")
+    }
     "RESUME" => callers.resume(edit connection, request.rest)
     "INTERVIEWER" => {
       (token, languages) = request.rest.cut(' ')
@@ -41,7 +62,7 @@ pub fn handle_connection(edit connection: Connection, setup: Setup) {
 
 // If this returns false, the client has been told why.
 fn sign_in(edit connection: Connection, token: Str, tokens: config.Tokens) -> Bool {
-  match auth_throttle.verify_token_text(connection.socket, token, tokens) {
+  match doorway.check_token(connection.socket, token, tokens) {
     :valid(_) => return true
     :invalid => wire.send(edit connection, "BYE bad-token")
     :try_later => wire.send(edit connection, "BYE busy")
