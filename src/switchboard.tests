@@ -1,0 +1,166 @@
+// Random days at the call center. After every step, the switchboard has to be in order.
+import sim
+import ./quotas { Quota }
+
+const hold = 10m
+
+type Step = call | resume | sign_in | hang_up | ready | say | finish | pass_time
+
+type Center {
+  sample: Sample,
+  board: Switchboard = Switchboard.new(),
+  // The number of the interview that each interviewer was last told to start, until it ends.
+  assigned: Map<ClientId, Int> = Map(),
+}
+
+fn open_center() -> Center {
+  var sample = Sample.new()
+  sample.revise([
+    Quota { name: "women", target: 7, group: Map.of_pairs([("sex", ["f"])]) },
+    Quota { name: "men", target: 4, group: Map.of_pairs([("sex", ["m"])]) },
+  ])
+  Center { sample }
+}
+
+fn any_of<T: Copy + Owned>(items: [T]) -> T? {
+  if items.is_empty() { none } else { sim.one_of(items) }
+}
+
+fn Center.interviewers(self) -> List<ClientId> {
+  @board.clients.keys_where((_, client) => not client.languages.is_empty())
+}
+
+fn Center.take_step(edit self, step: Step) {
+  match step {
+    :call => {
+      code = Code(@sample.admitted)
+      language: Name = if Sim.below(2) == 0 { "en" } else { "lg" }
+      sex: Name = if Sim.below(2) == 0 { "f" } else { "m" }
+      @sample.admit(code, language, Map.of_pairs([("sex", sex)])) catch _ { return }
+      _ = @board.add_caller(@sample, code)
+    }
+    :resume => _ = @board.add_caller(@sample, any_of(@sample.active.keys()) else return)
+    :sign_in => {
+      choices: List<List<Name>> = [["en"], ["lg"], ["en", "lg"]]
+      _ = @board.add_interviewer(sim.one_of(choices))
+    }
+    :hang_up => @board.remove_client(@sample, any_of(@board.clients.keys()) else return)
+    :ready => @make_ready(any_of(@interviewers()) else return)
+    :say => @say(any_of(@board.clients.keys()) else return)
+    :finish => {
+      code = @board.record_activity(any_of(@board.clients.keys()) else return) else return
+      @end(code, sim.one_of(Outcome.all))
+    }
+    :pass_time => {
+      @board.now += 1m * Sim.below(7)
+      @board.dismiss_unresponsive(@sample)
+      for code in @board.sweep(@sample, hold) { @end(code, :expired) }
+    }
+  }
+}
+
+fn Center.end(edit self, code: Code, outcome: Outcome) {
+  expect @sample.end(code, outcome)
+  @board.end_call(code, outcome)
+}
+
+fn Center.waiting_for(self, interviewer: ClientId) -> List<Interview> {
+  languages = @board.clients.at(interviewer).languages
+  @board.calls
+    .keys_where((_, call) => call.caller is not none and call.interviewer is none)
+    .map(code => @sample.active[code])
+    .filter(interview => languages.has(interview.language))
+}
+
+// The share of a group that's completed, in 28ths.
+fn Center.share(self, interview: Interview) -> Int {
+  if interview.answers["sex"] == "f" {
+    4 * @sample.tallies[0].completed
+  } else {
+    7 * @sample.tallies[1].completed
+  }
+}
+
+fn Center.make_ready(edit self, interviewer: ClientId) {
+  waiting = @waiting_for(interviewer)
+  @board.make_ready(@sample, interviewer) catch _ { return }
+  @assigned.swap_remove(interviewer)
+  first = waiting.min_by(interview => (@share(interview), interview.number))
+  expect @board.clients.at(interviewer).outbox
+    == if first is some(due) { [:interview(due)] } else { [] }
+}
+
+// Which interview a client is in, going by the code that they gave or the notice that they got.
+fn Center.interview_of(self, client: ClientId) -> Int? {
+  if @interviewers().has(client) { return @assigned.get(client) }
+  @sample.active[try @board.clients.at(client).call].number
+}
+
+fn Center.say(edit self, speaker: ClientId) {
+  number = @interview_of(speaker)
+  others = @board.clients.keys()
+    .filter(client => client != speaker and number is not none and @interview_of(client) == number)
+  @board.say(speaker, "hello") catch obstacle { expect obstacle is :alone and others.is_empty() }
+  expect others.size <= 1
+  expect @board.clients.keys_where((_, client) => not client.outbox.is_empty()) == others
+}
+
+fn Center.deliver_notices(edit self) {
+  woken = @board.take_notified()
+  for client in @board.clients.keys() {
+    for notice in @board.take_notices(client) {
+      expect woken.has(client)
+      match notice {
+        :interview(interview) => {
+          expect @board.clients.at(client).languages.has(interview.language)
+          expect not @assigned.has(client)
+          @assigned[client] = interview.number
+        }
+        :ended(_) | :unresponsive => expect @assigned.swap_remove(client) is not none
+        :said(_) | :waiting | :connected | :over(_) | :replaced | :dropped | :resumed => {}
+      }
+    }
+  }
+}
+
+fn Center.check(self) {
+  // Every active interview can expire, and nobody waits while somebody who could serve them is
+  // free.
+  expect Set.of(@board.calls.keys()) == Set.of(@sample.active.keys())
+  for interviewer in @board.ready.keys() {
+    expect @waiting_for(interviewer).is_empty() and not @assigned.has(interviewer)
+  }
+
+  // Clients and calls agree about who is on which.
+  for code in @board.calls.keys() {
+    call = @board.calls.at(code)
+    sides = [call.caller, call.interviewer].filter_map(side => side)
+    expect Set.of(sides) == Set.of(@board.clients.keys_where((_, client) => client.call == code))
+  }
+}
+
+test "callers are served in their language and in turn, and speech reaches only the other side" {
+  simulate(() => {
+    var center = open_center()
+    for _ in 0..150 {
+      center.take_step(sim.one_of(Step.all))
+      center.deliver_notices()
+      center.check()
+    }
+  })
+}
+
+test "a call that has outlived its interview is never connected, and is cleared away" {
+  var center = open_center()
+  center.sample.admit(Code(1), "en", Map.of_pairs([("sex", "f")]))
+  caller = center.board.add_caller(center.sample, Code(1))
+  expect center.sample.end(Code(1), :withdrawn)
+
+  interviewer = center.board.add_interviewer(["en"])
+  center.board.make_ready(center.sample, interviewer)
+  expect not center.board.has_notices(interviewer)
+
+  center.board.now += hold
+  expect center.board.sweep(center.sample, hold).is_empty()
+  expect center.board.take_notices(caller) == [:waiting, :over(:expired)]
+}
