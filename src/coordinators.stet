@@ -2,10 +2,9 @@
 import cores
 import server/listener { Connection }
 import ./needs
-import ./quotas { Answers }
 import ./sample { holders }
 import ./state { database }
-import ./survey { Survey }
+import ./survey { Question, Survey }
 import ./wire
 
 pub fn serve(edit connection: Connection, survey: Survey) {
@@ -13,49 +12,51 @@ pub fn serve(edit connection: Connection, survey: Survey) {
   loop {
     request = wire.read_request(edit connection)
     match (request.verb, request.rest) {
-      ("QUOTAS", "") => send_listing(edit connection, quota_lines())
+      ("QUOTAS", "") => send_quotas(edit connection)
       ("NEEDED", filter) => send_needs(edit connection, survey, filter)
       else => return wire.send(edit connection, "BYE bad-command")
     }
   }
 }
 
-fn quota_lines() -> List<Text> {
+fn send_quotas(edit connection: Connection) {
   saved = database.state()
-  saved.sample.tallies.map(tally => {
+  wire.send(edit connection, "OK {saved.sample.tallies.size}")
+  for tally in saved.sample.tallies {
     counts = "completed={tally.completed} active={holders(saved.sample.active, tally.quota)}"
-    "{tally.quota.name} target={tally.quota.target} {counts} free={saved.sample.free_places(tally)}"
-  })
+    free = saved.sample.free_places(tally)
+    wire.send(
+      edit connection,
+      "{tally.quota.name} target={tally.quota.target} {counts} free={free}",
+    )
+  }
 }
 
 fn send_needs(edit connection: Connection, survey: Survey, filter: Str) {
-  fixed = parse_filter(survey, filter) else return wire.send(edit connection, "ERR bad-answer")
+  questions =
+    narrow(survey.questions, filter) else return wire.send(edit connection, "ERR bad-answer")
   connection.flush()
 
   // A large survey takes a while, and conversations have to go on meanwhile.
   saved = database.state()
-  lines = cores.compute(() => {
-    needs.list(saved.sample, survey.questions, fixed)
-      .map(need => { "{need.free} {wire.describe_answers(need.answers)}" })
-  }) else return wire.send(edit connection, "ERR busy")
+  needed = cores.compute(() => needs.list(saved.sample, questions))
+    else return wire.send(edit connection, "ERR busy")
 
-  send_listing(edit connection, lines)
+  wire.send(edit connection, "OK {needed.size}")
+  for need in needed {
+    answers = needs.combination(questions, need.position)
+    wire.send(edit connection, "{need.free} {wire.describe_answers(answers)}")
+  }
 }
 
-// Reads words such as "sex=female area=rural".
-fn parse_filter(survey: Survey, filter: Str) -> Answers? {
-  var fixed: Answers = Map()
+// Leaves just one answer to each question that's in a filter such as "sex=female area=rural".
+fn narrow(questions: [Question], filter: Str) -> List<Question>? {
+  var narrowed = copy questions
   for word in filter.words() {
     (name, answer) = word.cut('=')
-    question = try survey.question(name)
-    if fixed.has(question.name) { return none }
-    fixed[question.name] = try question.answer(try answer)
+    edit question = narrowed.first_where(each => each.name == name) else return none
+    question.answers = [try question.answer(try answer)]
   }
 
-  fixed
-}
-
-fn send_listing(edit connection: Connection, lines: [Text]) {
-  wire.send(edit connection, "OK {lines.size}")
-  for line in lines { wire.send(edit connection, line) }
+  narrowed
 }

@@ -6,20 +6,22 @@ import ./survey { Question }
 
 // `free` is how many such callers could be admitted, if nobody else called. Combinations share
 // quotas, so their numbers don't add up.
-pub data Need { answers: Answers, free: Int }
+// A combination is kept as its position, because thousands of Answers would take too much memory.
+pub data Need { position: Int, free: Int, rank: Int }
 
-// Lists the needed combinations that agree with `fixed`, in the order that they'd be served.
-pub fn list(sample: Sample, questions: [Question], fixed: Answers) -> List<Need> {
+// Lists the needed combinations of these questions' answers, in the order that they'd be served.
+pub fn list(sample: Sample, questions: [Question]) -> List<Need> {
   free_places = sample.tallies.map(tally => sample.free_places(tally))
-  var needs = List<(Int, Need)>()
-  for answers in take combinations(questions, fixed) {
+  var needs = List<Need>()
+  for position in 0..combination_count(questions) {
+    answers = combination(questions, position)
     if room_for(sample, free_places, answers) is some(free) and free > 0 {
-      needs.push((priority.rank(sample, answers), Need { answers, free }))
+      needs.push(Need { position, free, rank: priority.rank(sample, answers) })
     }
   }
 
-  needs.sort_by_int(((rank, _)) => rank)
-  needs.map(((_, need)) => need)
+  needs.sort_by_int(need => need.rank)
+  needs
 }
 
 // The free places in the tightest quota that covers these answers, or none if no quota does.
@@ -49,16 +51,19 @@ fn room_for(sample: Sample, free_places: [Int], answers: Answers) -> Int? {
   tightest
 }
 
-fn combinations(questions: [Question], fixed: Answers) -> List<Answers> {
-  var so_far: List<Answers> = [Map()]
+fn combination_count(questions: [Question]) -> Int {
+  var count = 1
+  for question in questions { count *= question.answers.size }
+  count
+}
+
+// Positions count like an odometer, with the last question's answer changing fastest.
+pub fn combination(questions: [Question], position: Int) -> Answers {
+  var answers: Answers = Map(), step = combination_count(questions)
   for question in questions {
-    choices = if fixed.get(question.name) is some(answer) { [answer] } else { question.answers }
-    so_far = so_far.flat_map(earlier => choices.map(answer => {
-      var answers = copy earlier
-      answers[question.name] = answer
-      answers
-    }))
+    step /= question.answers.size
+    answers[question.name] = question.answers[position / step % question.answers.size]
   }
 
-  so_far
+  answers
 }

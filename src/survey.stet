@@ -36,7 +36,7 @@ pub fn Survey.language(self, name: Str) -> Name? {
   @languages.first_where(language => language == name)
 }
 
-pub fn Survey.question(self, name: Str) -> read Question? {
+fn Survey.question(self, name: Str) -> read Question? {
   @questions.first_where(question => question.name == name)
 }
 
