@@ -7,6 +7,8 @@
   client. The interviewer records the survey's answers, and the relay keeps none of them.
 - **When does an interview expire?** Here it's after a time without activity that the survey sets,
   whether the caller has dropped, is still waiting, or has gone quiet.
+- **Can one person answer twice?** Yes. Callers are anonymous, so nothing stops a second call or a
+  false answer, apart from the limit on each address and an interviewer's `CANCEL`.
 
 ## Rules that must always hold
 1. Completed and active interviews together never exceed any quota.
@@ -19,3 +21,25 @@
    first, and what's said reaches only the other person on that call.
 6. A code that has been given out, and a completion that has been confirmed, survive a crash.
 7. Only interviewers can complete an interview, and only coordinators can see the counts.
+
+## Other rules
+- A caller who is in no quota is turned away as unneeded. So is one whose quota is full only of held
+  places, though those may come back.
+- Places are held from the last screening answer, even if no interviewer is signed in.
+- Activity is being admitted, connected or resumed, either side's speech or leaving, and a note.
+  Speech that reaches nobody doesn't count.
+- After a restart, every active interview gets its whole time again. Callers have to resume and
+  interviewers have to sign in again.
+- A resumed caller goes back to their interviewer if that one hasn't moved on. Otherwise they wait
+  like any caller, and keep their original turn among equals.
+- A new caller goes to the interviewer who has been ready the longest, of those who speak their
+  language.
+- If an interviewer disconnects, or leaves a caller with neither speech nor a note for five minutes,
+  the caller goes back in line. That interviewer can't then complete the interview, unless they're
+  given it again.
+- A client that's silent for five minutes is disconnected, unless it's an admitted caller or a
+  signed-in interviewer.
+- Speech isn't saved, so a line that's on its way when a connection drops is lost. An interview's
+  screening answers and note are deleted when it ends, and leave the data files within a day.
+- A command that's unknown, or isn't for that kind of client, closes the connection.
+- An Internet address that sends 30 wrong codes or tokens is slowed to one try every two seconds.

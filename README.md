@@ -1,4 +1,117 @@
 # Interview Quota Gate
 
-A survey relay that screens volunteers who call in, and connects them to interviewers only while
-their groups still need responses. SPEC.md has the brief.
+A relay for an anonymous call-in survey. It screens each caller, holds a place for them in every
+quota that they match, and connects them to an interviewer who speaks their language, scarcest group
+first. It speaks lines of text over TCP, so a client can be `nc`, an app or a phone gateway.
+
+## Running it
+
+    stet build
+    export INTERVIEWERS=ivy:change-me-interviewer COORDINATORS=cora:change-me-coordinator
+    tmp/main --listen 127.0.0.1:7000 --survey survey.example.json --data data
+
+Each variable is a comma-separated list of `name:token`. Make real tokens from 16 random bytes.
+There's no TLS, so on an untrusted network put a TLS proxy or a VPN in front.
+
+Then run `nc 127.0.0.1 7000` in two terminals. Here `>` marks what you type.
+
+    Caller                                  Interviewer
+      HELLO en,lg                             HELLO en,lg
+    > CALL en                               > INTERVIEWER change-me-interviewer en,lg
+      ASK age under-18,18-29,30-49,50+ …      OK
+    > ANSWER 18-29
+      (and so on: female, gulu, rural)
+      HELD 482019377561
+      WAITING                               > READY
+                                              OK
+      CONNECTED                               INTERVIEW 1 en age=18-29 sex=female district=gulu area=rural
+                                            > SAY Is there soap at home today?
+      SAID Is there soap at home today?       OK
+                                            > DONE
+                                              OK
+      BYE completed                           ENDED completed
+
+## The survey file
+[survey.example.json](survey.example.json) shows the form. Each question has its answers and a
+prompt in every language. Each quota has a `target` and a `group`, which lists the answers that
+belong for each question that matters. An empty group is everybody, and a target of 0 shuts a group
+out. `hold_minutes` (30 by default) is how long an interview lasts without activity.
+
+The file is read at startup. Once a caller has been admitted, a quota's target can still change, but
+not to below its completed and active interviews, and the quotas and their groups can't.
+
+## The protocol
+The server sends `HELLO` with its languages, and the client's first line says who it is. A request
+gets `OK` or `ERR word` unless it's shown with another reply. Notices can come between replies.
+`BYE word` comes last, and the server then closes the connection.
+
+| A caller sends | |
+|-|-|
+| `CALL language` | Starts the screening. Each question comes as `ASK name answer,answer,… prompt` |
+| `ANSWER answer` | Gets the next question. After the last, it gets `HELD code` or `BYE unneeded` |
+| `RESUME code` | In place of `CALL`, goes back to an interrupted interview. It gets `HELD code` |
+| `SAY text` | Speaks to the interviewer |
+| `QUIT` | Withdraws, and gives the places back. Just hanging up keeps them until they expire |
+
+A caller's notices are `WAITING`, `CONNECTED`, `SAID text`, and `BYE outcome`. An outcome is
+`completed`, `canceled`, `withdrawn` or `expired`.
+
+| An interviewer sends | |
+|-|-|
+| `INTERVIEWER token language,…` | Signs in. To sign out, close the connection |
+| `READY` | Asks for one caller, and leaves an interview whose caller has dropped |
+| `SAY text` | Speaks to the caller |
+| `NOTE text` | Saves how far the interview has got, for whoever takes it over |
+| `DONE` | Completes the interview, even if the caller has dropped |
+| `CANCEL` | Ends it without counting it |
+
+An interviewer's notices are `INTERVIEW number language question=answer …`, followed by `NOTE text`
+if it has one, and `SAID text`, `DROPPED`, `RESUMED` and `ENDED outcome`.
+
+| A coordinator sends | |
+|-|-|
+| `COORDINATOR token` | Signs in |
+| `QUOTAS` | Gets `OK n` and n lines such as `gulu target=150 completed=1 active=0 free=149` |
+| `NEEDED [question=answer …]` | Gets `OK n` and the n combinations that are still needed, scarcest first, such as `149 age=18-29 sex=female district=gulu area=rural`. The number is how many such callers would fit. Combinations share quotas, so the numbers don't add up |
+
+| After `ERR` or `BYE` | |
+|-|-|
+| `bad-command`, `bad-language`, `bad-answer`, `bad-code`, `bad-token`, `bad-text`, `too-long` | The line isn't acceptable |
+| `alone`, `no-interview` | There's nobody to speak to, or no interview to act on |
+| `backlog` | The other side isn't reading, so this wasn't passed on |
+| `busy` | Try later. After `READY`, it means that your caller is still on the line |
+| `down` | The change couldn't be confirmed on disk. Try again |
+| `replaced` | Another connection has resumed this interview |
+| `idle`, `restarting` | You were silent for too long, or the server is stopping |
+
+## What's proved
+- Completed and active interviews together never exceed any quota.
+- A caller is admitted exactly when they're in some quota, all their quotas have room, and fewer
+  than 1,000 interviews are active. They then take one place in each of those quotas and in no
+  other. A refusal changes nothing.
+- An interview ends at most once. It then gives back exactly what it held, or if it was completed,
+  counts once in each of those quotas.
+- From the callers who are found waiting, a ready interviewer is given one whose language they speak
+  if there is any: the one in the scarcest group, and of equals the one who was admitted first.
+- A combination's number in `NEEDED` is above 0 exactly when its quotas would take such a caller.
+- The code that serves clients can't read a network address, apart from three small functions in
+  src/doorway.stet that limit abuse. They return only a verdict, a token's owner or the code given.
+
+The rest is only tested. That includes keeping track of who is waiting and ready, that speech
+reaches only the other side, that interviewers aren't shown the code, sign-in, when an interview
+expires, listing every combination, keeping the counts when targets change, and that what's
+confirmed survives a crash or a power failure.
+
+## Limits
+A survey can have 20 questions, 20,000 combinations of answers and 1,000 quotas, and 1,000
+interviews can be active. Each saved change writes all the quotas and active interviews, so with all
+of those at their limits, one takes about a tenth of a second (slow/full-line.sh). Speech can be
+2,000 bytes and a note 200. One Internet address can start 120 calls an hour (`--calls-per-hour`).
+Local and private addresses aren't limited, so a proxy or a gateway there has to do that itself.
+
+## The code
+- **sample** and **quotas** have the quota rules, and **state** saves them.
+- **switchboard** has who is waiting and talking, **priority** says who is next, and **needs** works
+  out the combinations. None of them waits or touches the network.
+- **talk** greets a connection and hands it to **callers**, **interviewers** or **coordinators**.
+  **relay** joins those to the switchboard and the saved sample, and runs the expiry.

@@ -28,7 +28,7 @@ pub fn list(sample: Sample, questions: [Question]) -> List<Need> {
 fn room_for(sample: Sample, free_places: [Int], answers: Answers) -> Int? {
   proved require free_places == sample.tallies.map(tally => sample.free_places(tally))
 
-  // **A combination is shown as needed exactly when the gate would take such a caller.**
+  // **A combination is shown as needed exactly when its quotas would take such a caller.**
   claim (result is some(free) and free > 0) == sample.needs(answers)
 
   var tightest: Int? = none
