@@ -91,16 +91,18 @@ if it has one, and `SAID text`, `DROPPED`, `RESUMED` and `ENDED outcome`.
   other. A refusal changes nothing.
 - An interview ends at most once. It then gives back exactly what it held, or if it was completed,
   counts once in each of those quotas.
-- From the callers who are found waiting, a ready interviewer is given one whose language they speak
-  if there is any: the one in the scarcest group, and of equals the one who was admitted first.
+- When an interviewer sends `READY`, the choice among the callers who are found waiting is one whose
+  language they speak, if there is any: the one in the scarcest group, and of equals the one who was
+  admitted first.
 - A combination's number in `NEEDED` is above 0 exactly when its quotas would take such a caller.
 - The code that serves clients can't read a network address, apart from three small functions in
   src/doorway.stet that limit abuse. They return only a verdict, a token's owner or the code given.
 
-The rest is only tested. That includes keeping track of who is waiting and ready, that speech
-reaches only the other side, that interviewers aren't shown the code, sign-in, when an interview
-expires, listing every combination, keeping the counts when targets change, and that what's
-confirmed survives a crash or a power failure.
+The rest is only tested. That includes keeping track of who is waiting and ready, connecting a new
+caller to an interviewer who was ready already, that speech reaches only the other side, that
+interviewers aren't shown the code, sign-in, when an interview expires, listing every combination,
+keeping the counts when targets change, and that what's confirmed survives a crash or a power
+failure.
 
 ## Limits
 A survey can have 20 questions, 20,000 combinations of answers and 1,000 quotas, and 1,000

@@ -63,11 +63,6 @@ pub proof fn progress_is_exact(a: Tally, b: Tally) {
   claim (progress(a) <= progress(b))
     == (a.completed * b.quota.target <= b.completed * a.quota.target)
 
-  spec (a_target, b_target) = (a.quota.target, b.quota.target)
-  prove a_target * b_target <= whole
-  prove a.completed * whole * b_target < (progress(a) + 1) * a_target * b_target
-  prove progress(b) * a_target * b_target <= b.completed * whole * a_target
-  prove if progress(a) <= progress(b) {
-    progress(a) * a_target * b_target <= progress(b) * a_target * b_target
-  }
+  // Progress is rounded down.
+  prove progress(b) * a.quota.target * b.quota.target <= b.completed * whole * a.quota.target
 }
