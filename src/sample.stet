@@ -31,6 +31,9 @@ pub type Sample {
     tally.completed + holders(@active, tally.quota) <= tally.quota.target
   }
 
+  // So no number is given out twice, and groups that have been fixed stay so.
+  claim every method { @admitted >= old @admitted }
+
 pub Sample is store.Row
 
 pub fn Sample.new() -> Sample { Sample {} }
@@ -80,8 +83,12 @@ pub fn Sample.admit(edit self, code: Code, language: Name, answers: Answers) fai
     }
   }
 
+  // It's recorded in the caller's language and with the next number, which decide who serves it and
+  // when. Nothing in it comes from the code.
   claim if succeeds {
-    @active.get(code) is some(added) and identical(added.answers, answers)
+    @admitted == old @admitted + 1
+      and @active.get(code) is some(added)
+      and identical(added, Interview { number: @admitted, language, answers, note: none })
   }
 
   claim every other: Code {
@@ -96,6 +103,24 @@ pub fn Sample.admit(edit self, code: Code, language: Name, answers: Answers) fai
 
 // Returns false if the interview has ended.
 pub fn Sample.set_note(edit self, code: Code, note: Note) -> Bool {
+  claim result == (old @active).has(code)
+  claim if not result { identical(self, old self) }
+
+  // Only this interview's note changes.
+  claim if (old @active).get(code) is some(before) {
+    @active.get(code) is some(after) and identical(after, Interview { ..before, note })
+  }
+
+  claim every other: Code {
+    other == code or identical(@active.get(other), (old @active).get(other))
+  }
+
+  // No place is taken or given back.
+  claim identical(@tallies, old @tallies)
+  claim every tally in @tallies {
+    holders(@active, tally.quota) == holders(old @active, tally.quota)
+  }
+
   edit interview = @active.get(code) else return false
   interview.note = note
   true
