@@ -156,6 +156,25 @@ test "held places outlast a restart, at which a target can change but a group ca
   })
 }
 
+test "completed counts outlast a restart that reorders the quotas, and still fill them" {
+  with_server(() => {
+    _ = start_interview()
+    _ = admit("man", "en", "young", "m")
+    expect send("ivy", "DONE\nREADY\nDONE").ends_with("OK\nENDED completed")
+    power_loss()
+
+    young = `{"name": "young", "target": 2, "group": {"age": ["young"]}}`
+    women = `{"name": "women", "target": 3, "group": {"sex": ["f"]}}`
+    write_file(
+      "survey.json",
+      survey_file.replace(young, "@").replace(women, young).replace("@", women),
+    )
+    start([])
+    expect counts() == "women 1+0 young 2+0"
+    expect screen("late", "en", "young", "f") == "BYE unneeded [closed]"
+  })
+}
+
 // ## Interviews
 
 test "a caller and an interviewer talk, and the interview counts once it's done" {

@@ -31,6 +31,12 @@ pub type Sample {
     tally.completed + holders(@active, tally.quota) <= tally.quota.target
   }
 
+  // allow(slow-guard): There are at most 1,000 quotas.
+  // A quota's count is found by its name at the next start.
+  claim every j in 0..@tallies.size {
+    every i in 0..j { @tallies[i].quota.name != @tallies[j].quota.name }
+  }
+
   // So no number is given out twice, and groups that have been fixed stay so.
   claim every method { @admitted >= old @admitted }
 
@@ -162,6 +168,39 @@ pub fn Sample.end(edit self, code: Code, outcome: Outcome) -> Bool {
 // Takes up the survey file's quotas. Once a caller has been admitted, only their targets can
 // change, since the counts wouldn't be true of other groups.
 pub fn Sample.revise(edit self, revised: [Quota]) fails Conflict {
+  // allow(slow-guard): There are at most 1,000 quotas, and this runs once.
+  require every j in 0..revised.size {
+    every i in 0..j { revised[i].name != revised[j].name }
+  }
+
+  claim if fails { identical(self, old self) }
+  claim identical(@active, old @active) and @admitted == old @admitted
+  claim if succeeds {
+    @tallies.size == revised.size
+      and every i, quota in revised { identical(@tallies[i].quota, quota) }
+  }
+
+  // **No completed interview is lost, or moved to another group.**
+  claim if succeeds and old @admitted > 0 {
+    @tallies.size == old @tallies.size and every before in old @tallies {
+      any after in @tallies {
+        is_same_group(after.quota, before.quota) and after.completed == before.completed
+      }
+    }
+  }
+
+  // It's refused only for the reason that it gives.
+  spec keeps_groups = revised.size == old @tallies.size and every before in old @tallies {
+    any quota in revised { is_same_group(quota, before.quota) }
+  }
+
+  claim (fails :groups_changed) == (old @admitted > 0 and not keeps_groups)
+  claim if fails :below_taken(name) {
+    any quota in revised {
+      quota.name == name and quota.target < (old self).completed_in(name) + holders(@active, quota)
+    }
+  }
+
   if @admitted > 0 and not @has_groups_of(revised) { fail Conflict.groups_changed }
   tallies = revised.map(quota => Tally { quota, completed: @completed_in(quota.name) })
   for tally in tallies {
@@ -171,6 +210,8 @@ pub fn Sample.revise(edit self, revised: [Quota]) fails Conflict {
   @tallies = tallies
 }
 
+spec fn is_same_group(a: Quota, b: Quota) -> Bool { a.name == b.name and a.group == b.group }
+
 fn Sample.has_groups_of(self, revised: [Quota]) -> Bool {
   revised.size == @tallies.size and @tallies.all(tally => {
     revised.any(quota => quota.name == tally.quota.name and quota.group == tally.quota.group)
@@ -178,5 +219,11 @@ fn Sample.has_groups_of(self, revised: [Quota]) -> Bool {
 }
 
 fn Sample.completed_in(self, name: Name) -> Count {
+  claim every tally in @tallies {
+    if tally.quota.name == name { result == tally.completed }
+  }
+
+  claim result == 0 or any tally in @tallies { tally.quota.name == name }
+
   @tallies.first_where(tally => tally.quota.name == name)?.completed else 0
 }
