@@ -56,7 +56,7 @@ pub fn resume(edit connection: Connection, digits: Str) {
 }
 
 fn attend(edit connection: Connection, code: Code) {
-  seat = relay.seat_caller(code)
+  seat = relay.seat_caller(code) else return wire.send(edit connection, "BYE bad-code")
   wire.send(edit connection, "HELD {codes.digits(code)}")
 
   while relay.next_request(edit connection, seat) is some(request) {

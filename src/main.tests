@@ -4,8 +4,8 @@ import server/scenarios {
   checkpoint, close, power_loss, send_sigterm, set_disk_fault, start, wait, write_file,
 }
 import ./scene {
-  admit, ask_as_coordinator, counts, dial, receive, screen, send, sign_in, start_interview,
-  survey_file,
+  admit, ask_as_coordinator, counts, dial, receive, screen, send, send_and_listen, sign_in,
+  start_interview, survey_file,
 }
 
 with scenarios
@@ -380,6 +380,29 @@ test "of several connections with one code, just one stays on the call" {
     expect send("ivy", "SAY still there?").lines().sorted() == ["OK", "RESUMED", "RESUMED"]
     winner = replies.find_where(reply => reply.ends_with("CONNECTED")) else panic("nobody stayed")
     expect receive("again-{winner}") == "SAID still there?"
+  })
+}
+
+test "a caller who resumes as their interview is completed is told so, or finds it gone" {
+  with_server(() => {
+    code = start_interview()
+    close("caller")
+    expect receive("again") == "HELLO en,lg"
+    set_disk_fault(:slow(2s))
+    delay = 1s * each(0..4)
+    (_, heard) = simulate(only: [], () => {
+      tasks.all(
+        () => send("ivy", "DONE"),
+        () => {
+          wait(delay)
+          send_and_listen("again", "RESUME {code}")
+        },
+      )
+    })
+
+    expect heard == "HELD {code}\nCONNECTED\nBYE completed [closed]"
+      or heard == "BYE bad-code [closed]"
+    expect counts() == "young 1+0 women 1+0"
   })
 }
 

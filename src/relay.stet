@@ -31,8 +31,9 @@ pub fn change<T: Owned, E>(apply: pure fn(edit Switchboard, Sample) -> T fails E
 // A client's place on the switchboard, which it gives up however its connection ends.
 pub unique type Seat { pub readonly client: ClientId } cleanup leave(client)
 
-pub fn seat_caller(code: Code) -> Seat {
-  Seat { client: change((board, sample) => board.add_caller(sample, code)) }
+// Returns none if the interview is over.
+pub fn seat_caller(code: Code) -> Seat? {
+  Seat { client: try change((board, sample) => board.add_caller(sample, code)) }
 }
 
 pub fn seat_interviewer(languages: [Name]) -> Seat {

@@ -1,5 +1,5 @@
 // Helpers for the tests that run the real main on a simulated network, disk and clock.
-import server/scenarios { close, write_bytes }
+import server/scenarios { Reply, close, write_bytes, write_bytes_until }
 
 pub const interviewer_token = "interviewer-token-0001"
 pub const coordinator_token = "coordinator-token-0001"
@@ -27,8 +27,14 @@ pub fn send(connection: Str, line: Str) -> Text { exchange(connection, "{line}\n
 
 pub fn receive(connection: Str) -> Text { exchange(connection, "") }
 
-fn exchange(connection: Str, text: Str) -> Text {
-  reply = write_bytes(connection, text, 1s)
+// Like `send`, but goes on listening for long enough that a slow disk has finished.
+pub fn send_and_listen(connection: Str, line: Str) -> Text {
+  describe(write_bytes_until(connection, "{line}\n", 15s, _ => false))
+}
+
+fn exchange(connection: Str, text: Str) -> Text { describe(write_bytes(connection, text, 1s)) }
+
+fn describe(reply: Reply) -> Text {
   lines = reply.bytes().utf8_lossy()
   if reply.is_closed() { "{lines.trim_end()} [closed]" } else { lines.trim_end() }
 }

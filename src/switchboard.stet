@@ -93,8 +93,10 @@ pub fn Switchboard.add_interviewer(edit self, languages: [Name]) -> ClientId {
 }
 
 // Adds a caller whose interview is new or resumed. They take over from an earlier connection with
-// the same code, since that may be dead without the server knowing yet.
-pub fn Switchboard.add_caller(edit self, sample: Sample, code: Code) -> ClientId {
+// the same code, since that may be dead without the server knowing yet. Returns none if the
+// interview has ended since its code was checked.
+pub fn Switchboard.add_caller(edit self, sample: Sample, code: Code) -> ClientId? {
+  if not sample.active.has(code) { return none }
   caller = @add_client(Client { call: code })
   before = @calls.get(code) else Call { last_active: @now }
   @calls.put(code, Call { ..before, caller, last_active: @now, answer_due: @now + patience })

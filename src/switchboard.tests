@@ -153,7 +153,7 @@ test "callers are served in their language and in turn, and speech reaches only 
 test "a call that has outlived its interview is never connected, and is cleared away" {
   var center = open_center()
   center.sample.admit(Code(1), "en", Map.of_pairs([("sex", "f")]))
-  caller = center.board.add_caller(center.sample, Code(1))
+  caller = center.board.add_caller(center.sample, Code(1)) else panic("not seated")
   expect center.sample.end(Code(1), :withdrawn)
 
   interviewer = center.board.add_interviewer(["en"])
@@ -163,4 +163,14 @@ test "a call that has outlived its interview is never connected, and is cleared 
   center.board.now += hold
   expect center.board.sweep(center.sample, hold).is_empty()
   expect center.board.take_notices(caller) == [:waiting, :over(:expired)]
+}
+
+test "a caller isn't seated if their interview has ended since their code was checked" {
+  var center = open_center()
+  center.sample.admit(Code(1), "en", Map.of_pairs([("sex", "f")]))
+  _ = center.board.add_caller(center.sample, Code(1))
+  center.end(Code(1), each(Outcome.all))
+
+  expect center.board.add_caller(center.sample, Code(1)) is none
+  expect center.board.calls.is_empty()
 }
