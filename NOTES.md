@@ -21,6 +21,7 @@
    first, and what's said reaches only the other person on that call.
 6. A code that has been given out, and a completion that has been confirmed, survive a crash.
 7. Only interviewers can complete an interview, and only coordinators can see the counts.
+8. Activity that the server has accepted puts off the interview's expiry for the whole time.
 
 ## Other rules
 - A caller who is in no quota is turned away as unneeded. So is one whose quota is full only of held
@@ -28,6 +29,11 @@
 - Places are held from the last screening answer, even if no interviewer is signed in.
 - Activity is being admitted, connected or resumed, either side's speech or leaving, and a note.
   Speech that reaches nobody doesn't count.
+- An interview is over as soon as it's found to be idle, though it keeps its places and nobody is
+  told until that's on disk. Meanwhile `RESUME` gets `BYE bad-code`, speech gets `ERR alone`, and
+  `NOTE`, `DONE`, `CANCEL` and `QUIT` get `ERR no-interview`. A `DONE` that came earlier still counts.
+- While a `DONE`, `CANCEL` or `QUIT` is being saved, the interview goes on, since the save may fail.
+  A caller who resumes then gets `HELD`, followed by the outcome.
 - After a restart, every active interview gets its whole time again. Callers have to resume and
   interviewers have to sign in again.
 - A resumed caller goes back to their interviewer if that one hasn't moved on. Otherwise they wait

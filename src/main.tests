@@ -507,6 +507,91 @@ test "an interview that's completed as it expires has just one outcome" {
   })
 }
 
+// Lets ten minutes pass since the last activity, and returns while the expiry is still being saved.
+fn wait_until_expiring() {
+  wait(9m + 50s)
+  set_disk_fault(:slow(20s))
+  wait(13s)
+}
+
+fn finish_saving() {
+  set_disk_fault(:ok)
+  wait(1m)
+}
+
+test "a caller can't resume while their expiry is being saved" {
+  with_server(() => {
+    code = start_interview()
+    close("caller")
+    wait_until_expiring()
+    expect dial("again", "RESUME {code}") == "BYE bad-code [closed]"
+
+    finish_saving()
+    expect receive("ivy") == "DROPPED\nENDED expired"
+    expect counts() == "young 0+0 women 0+0"
+  })
+}
+
+test "nobody can speak, add a note or finish while an expiry is being saved" {
+  with_server(() => {
+    _ = start_interview()
+    expect send("ivy", "SAY take your time") == "OK"
+    expect receive("caller") == "SAID take your time"
+    wait_until_expiring()
+    expect send("caller", "SAY I'm back\nQUIT") == "ERR alone\nERR no-interview"
+    expect send("ivy", "SAY hello?\nNOTE slow\nDONE")
+      == "ERR alone\nERR no-interview\nERR no-interview"
+
+    finish_saving()
+    expect receive("caller") == "BYE expired [closed]"
+    expect receive("ivy") == "ENDED expired"
+    expect counts() == "young 0+0 women 0+0"
+  })
+}
+
+test "an interviewer isn't given a caller whose expiry is being saved" {
+  with_server(() => {
+    _ = admit("caller", "en", "young", "f")
+    sign_in("ivy", "en")
+    wait_until_expiring()
+    expect send("ivy", "READY") == "OK"
+
+    finish_saving()
+    expect receive("caller") == "BYE expired [closed]"
+    expect screen("next", "en", "old", "f").ends_with("\nCONNECTED")
+    expect receive("ivy") == "INTERVIEW 2 en age=old sex=f"
+  })
+}
+
+test "a caller who resumes just as their time runs out either gets it all again, or is refused" {
+  with_server(() => {
+    code = start_interview()
+    close("caller")
+    wait(9m + 57s)
+    expect receive("again") == "HELLO en,lg"
+    set_disk_fault(:slow(2s), optional: true)
+    wait(1s * each(0..8))
+    heard = send_and_listen("again", "RESUME {code}")
+    is_resumed = heard == "HELD {code}\nCONNECTED"
+    expect is_resumed or heard == "BYE bad-code [closed]"
+    finish_saving()
+    expect counts() == if is_resumed { "young 0+1 women 0+1" } else { "young 0+0 women 0+0" }
+  })
+}
+
+test "an interview whose completion is still being saved when its time runs out is completed" {
+  with_server(() => {
+    _ = start_interview()
+    set_disk_fault(:slow(11m))
+    expect send("ivy", "DONE") == ""
+    set_disk_fault(:ok)
+    wait(12m)
+    expect receive("ivy") == "OK\nENDED completed"
+    expect receive("caller") == "BYE completed [closed]"
+    expect counts() == "young 1+0 women 1+0"
+  })
+}
+
 test "a caller who gets no answer for five minutes goes to another interviewer" {
   with_server(() => {
     _ = start_interview()

@@ -37,12 +37,19 @@ pub type Obstacle = alone | backlog | busy
 // `languages` is empty for a caller.
 data Client { languages: List<Name> = [], call: Code? = none, outbox: List<Notice> = [] }
 
-// The two sides of an active interview. It's waiting if it has a caller and no interviewer.
+// The two sides of an active interview.
 data Call {
   caller: ClientId? = none,
   interviewer: ClientId? = none,
   last_active: MonotonicTime,
   answer_due: MonotonicTime? = none,  // This only matters while the call has both sides.
+  // Saving an expiry takes time, and can't be called off. So from when a sweep sets this, the call
+  // takes no more activity, though its sides aren't told until the expiry is on disk.
+  is_expiring: Bool = false,
+}
+
+fn Call.is_waiting(self) -> Bool {
+  @caller is not none and @interviewer is none and not @is_expiring
 }
 
 pub type Switchboard {
@@ -94,11 +101,11 @@ pub fn Switchboard.add_interviewer(edit self, languages: [Name]) -> ClientId {
 
 // Adds a caller whose interview is new or resumed. They take over from an earlier connection with
 // the same code, since that may be dead without the server knowing yet. Returns none if the
-// interview has ended since its code was checked.
+// interview has ended since its code was checked, or is expiring.
 pub fn Switchboard.add_caller(edit self, sample: Sample, code: Code) -> ClientId? {
-  if not sample.active.has(code) { return none }
-  caller = @add_client(Client { call: code })
   before = @calls.get(code) else Call { last_active: @now }
+  if not sample.active.has(code) or before.is_expiring { return none }
+  caller = @add_client(Client { call: code })
   @calls.put(code, Call { ..before, caller, last_active: @now, answer_due: @now + patience })
   if before.caller is some(earlier) { @dismiss(earlier, :replaced) }
   if before.interviewer is some(interviewer) {
@@ -121,7 +128,8 @@ pub fn Switchboard.remove_client(edit self, sample: Sample, client: ClientId) {
 
 // An interviewer stays on a call that its caller leaves, since it may be ready to complete.
 fn Switchboard.leave_call(edit self, sample: Sample, client: ClientId) {
-  code = @record_activity(client) else return
+  code = @clients.at(client).call else return
+  _ = @record_activity(client)
   @clients.at_to_edit(client).call = none
   call = @calls.at(code)
   if call.caller == client {
@@ -141,7 +149,7 @@ pub fn Switchboard.make_ready(edit self, sample: Sample, interviewer: ClientId) 
   if @ready.has(interviewer) { return }
   @leave_call(sample, interviewer)
 
-  waiting = @calls.keys_where((_, call) => call.caller is not none and call.interviewer is none)
+  waiting = @calls.keys_where((_, call) => call.is_waiting())
   if priority.next_caller(sample, @clients.at(interviewer).languages, waiting) is some(code) {
     @connect(sample, code, interviewer)
   } else {
@@ -151,6 +159,7 @@ pub fn Switchboard.make_ready(edit self, sample: Sample, interviewer: ClientId) 
 
 // Nobody else is waiting for an interviewer who is ready, so this caller isn't jumping the line.
 fn Switchboard.find_interviewer(edit self, sample: Sample, code: Code, caller: ClientId) {
+  if @calls.at(code).is_expiring { return @tell(caller, :waiting) }
   ready = @ready.keys()
   interviewer = ready.first_where(id => can_serve(@clients.at(id).languages, sample, code))
     else return @tell(caller, :waiting)
@@ -173,10 +182,12 @@ fn Switchboard.connect(edit self, sample: Sample, code: Code, interviewer: Clien
 
 // ## During a call
 
-// Puts off the expiry of the call that a client is on, and returns its code.
+// Puts off the expiry of the call that a client is on, and returns its code. Returns none if
+// they're on no call, or it's too late.
 pub fn Switchboard.record_activity(edit self, client: ClientId) -> Code? {
   code = try @clients.at(client).call
   edit call = @calls.at_to_edit(code)
+  if call.is_expiring { return none }
   call.last_active = @now
   call.answer_due = if call.caller == client { call.answer_due else @now + patience } else { none }
   code
@@ -191,7 +202,7 @@ fn Switchboard.partner_of(self, client: ClientId) -> ClientId? {
 pub fn Switchboard.say(edit self, speaker: ClientId, speech: Speech) fails Obstacle {
   partner = @partner_of(speaker) else fail Obstacle.alone
   if @clients.at(partner).outbox.size >= max_backlog { fail Obstacle.backlog }
-  _ = @record_activity(speaker)
+  _ = @record_activity(speaker) else fail Obstacle.alone
   @tell(partner, :said(speech))
 }
 
@@ -222,7 +233,8 @@ pub fn Switchboard.dismiss_unresponsive(edit self, sample: Sample) {
   }
 }
 
-// Returns the active interviews that have had no activity for as long as `hold`.
+// Returns the active interviews that have had no activity for as long as `hold`, and marks them
+// as expiring. Each is returned again until it has ended.
 pub fn Switchboard.sweep(edit self, sample: Sample, hold: Duration) -> List<Code> {
   // An interview has no call after a restart, or if its caller never heard that it was saved. Its
   // time starts now.
@@ -233,8 +245,14 @@ pub fn Switchboard.sweep(edit self, sample: Sample, hold: Duration) -> List<Code
   now = @now
   var due = List<Code>()
   for code in @calls.keys_where((_, call) => now - call.last_active >= hold) {
-    // A call outlives its interview if the task that ended that was stopped before it got here.
-    if sample.active.has(code) { due.push(code) } else { @end_call(code, :expired) }
+    was_expiring = replace(edit @calls.at_to_edit(code).is_expiring, true)
+    if sample.active.has(code) {
+      due.push(code)
+    } else if was_expiring {
+      // The task that ended this interview has had since the last sweep to give the real outcome,
+      // so it must have been stopped.
+      @end_call(code, :expired)
+    }
   }
 
   due

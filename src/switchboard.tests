@@ -161,7 +161,7 @@ test "a call that has outlived its interview is never connected, and is cleared 
   expect not center.board.has_notices(interviewer)
 
   center.board.now += hold
-  expect center.board.sweep(center.sample, hold).is_empty()
+  for _ in 0..2 { expect center.board.sweep(center.sample, hold).is_empty() }
   expect center.board.take_notices(caller) == [:waiting, :over(:expired)]
 }
 
@@ -173,4 +173,16 @@ test "a caller isn't seated if their interview has ended since their code was ch
 
   expect center.board.add_caller(center.sample, Code(1)) is none
   expect center.board.calls.is_empty()
+}
+
+test "a sweep that comes between a slow completion and its notices doesn't call it an expiry" {
+  var center = open_center()
+  center.sample.admit(Code(1), "en", Map.of_pairs([("sex", "f")]))
+  caller = center.board.add_caller(center.sample, Code(1)) else panic("not seated")
+  center.board.now += hold
+  expect center.sample.end(Code(1), :completed)
+
+  expect center.board.sweep(center.sample, hold).is_empty()
+  center.board.end_call(Code(1), :completed)
+  expect center.board.take_notices(caller) == [:waiting, :over(:completed)]
 }
