@@ -37,6 +37,8 @@ pub type Obstacle = alone | backlog | busy
 // `languages` is empty for a caller.
 data Client { languages: List<Name> = [], call: Code? = none, outbox: List<Notice> = [] }
 
+fn Client.is_caller(self) -> Bool { @languages.is_empty() }
+
 // The two sides of an active interview.
 data Call {
   caller: ClientId? = none,
@@ -60,6 +62,37 @@ pub type Switchboard {
   notified: List<ClientId> = [],
   pub now: MonotonicTime = MonotonicTime.distant_past(),  // This is set before each change.
 }
+  // Clients and calls agree about who is on which, so a call has at most one client on each side.
+  claim every id: ClientId {
+    if @clients.get(id) is some(client) and client.call is some(code) {
+      @calls.get(code) is some(call)
+        and if client.is_caller() { call.caller == id } else { call.interviewer == id }
+    }
+  }
+
+  claim every code: Code {
+    if @calls.get(code) is some(call) and call.caller is some(id) {
+      @clients.get(id) is some(client) and client.is_caller() and client.call == code
+    }
+  }
+
+  claim every code: Code {
+    if @calls.get(code) is some(call) and call.interviewer is some(id) {
+      @clients.get(id) is some(client) and not client.is_caller() and client.call == code
+    }
+  }
+
+  // Whoever is ready is an interviewer, and isn't on a call.
+  claim every id: ClientId {
+    if @ready.has(id) {
+      @clients.get(id) is some(client) and not client.is_caller() and client.call is none
+    }
+  }
+
+  // A new client never takes another's id, and so never gets their notices.
+  claim every id: ClientId {
+    if @clients.has(id) { Int(id) <= @client_count }
+  }
 
 pub fn Switchboard.new() -> Switchboard { Switchboard {} }
 
@@ -72,6 +105,15 @@ pub fn Switchboard.visit_tables(edit self, edit visitor: Visitor) {
 // ## Notices
 
 fn Switchboard.tell(edit self, client: ClientId, take notice: Notice) {
+  claim (old @clients).get(client) is some(before)
+    and @clients.get(client) is some(after)
+    and identical(after.languages, before.languages)
+    and after.call == before.call
+    and identical(after.outbox, before.outbox + [notice])
+  claim every other: ClientId {
+    other == client or identical(@clients.get(other), (old @clients).get(other))
+  }
+
   @clients.at_to_edit(client).outbox.push(notice)
   @notified.push(client)
 }
@@ -89,14 +131,25 @@ pub fn Switchboard.take_notices(edit self, client: ClientId) -> List<Notice> {
 
 // ## Arriving and leaving
 
-fn Switchboard.add_client(edit self, take client: Client) -> ClientId {
+fn Switchboard.add_client(edit self, languages: [Name]) -> ClientId {
+  claim not (old @clients).has(result)
+  claim @clients.get(result) is some(added)
+    and added.languages == languages
+    and added.call is none
+    and added.outbox.is_empty()
+  claim every other: ClientId {
+    other == result or identical(@clients.get(other), (old @clients).get(other))
+  }
+
   @client_count += 1
-  @clients.put(ClientId(@client_count), client)
+  @clients.put(ClientId(@client_count), Client { languages })
   ClientId(@client_count)
 }
 
 pub fn Switchboard.add_interviewer(edit self, languages: [Name]) -> ClientId {
-  @add_client(Client { languages })
+  require not languages.is_empty()
+
+  @add_client(languages)
 }
 
 // Adds a caller whose interview is new or resumed. They take over from an earlier connection with
@@ -105,9 +158,12 @@ pub fn Switchboard.add_interviewer(edit self, languages: [Name]) -> ClientId {
 pub fn Switchboard.add_caller(edit self, sample: Sample, code: Code) -> ClientId? {
   before = @calls.get(code) else Call { last_active: @now }
   if not sample.active.has(code) or before.is_expiring { return none }
-  caller = @add_client(Client { call: code })
+  caller = @add_client([])
+  if before.caller is some(earlier) { set_call(edit @clients, earlier, none) }
+  set_call(edit @clients, caller, code)
   @calls.put(code, Call { ..before, caller, last_active: @now, answer_due: @now + patience })
-  if before.caller is some(earlier) { @dismiss(earlier, :replaced) }
+
+  if before.caller is some(earlier) { @tell(earlier, :replaced) }
   if before.interviewer is some(interviewer) {
     @tell(interviewer, :resumed)
     @tell(caller, :connected)
@@ -122,21 +178,25 @@ pub fn Switchboard.add_caller(edit self, sample: Sample, code: Code) -> ClientId
 pub fn Switchboard.remove_client(edit self, sample: Sample, client: ClientId) {
   if not @clients.has(client) { return }
   @leave_call(sample, client)
-  @ready.remove(client)
+  remove_ready(edit @ready, client)
   @clients.remove(client)
 }
 
 // An interviewer stays on a call that its caller leaves, since it may be ready to complete.
 fn Switchboard.leave_call(edit self, sample: Sample, client: ClientId) {
+  claim @clients.get(client) is some(left)
+    and left.call is none
+    and left.languages == (old @clients).at(client).languages
+
   code = @clients.at(client).call else return
   _ = @record_activity(client)
-  @clients.at_to_edit(client).call = none
   call = @calls.at(code)
+  set_call(edit @clients, client, none)
   if call.caller == client {
-    @calls.at_to_edit(code).caller = none
+    @calls.put(code, Call { ..call, caller: none })
     if call.interviewer is some(interviewer) { @tell(interviewer, :dropped) }
   } else {
-    @calls.at_to_edit(code).interviewer = none
+    @calls.put(code, Call { ..call, interviewer: none })
     if call.caller is some(caller) { @find_interviewer(sample, code, caller) }
   }
 }
@@ -145,29 +205,53 @@ fn Switchboard.leave_call(edit self, sample: Sample, client: ClientId) {
 
 // Makes an interviewer available for one call.
 pub fn Switchboard.make_ready(edit self, sample: Sample, interviewer: ClientId) fails Obstacle {
+  require not @clients.at(interviewer).is_caller()
+
   if @partner_of(interviewer) is not none { fail Obstacle.busy }
   if @ready.has(interviewer) { return }
   @leave_call(sample, interviewer)
 
-  waiting = @calls.keys_where((_, call) => call.is_waiting())
+  waiting = @calls.keys().filter(code => @calls.at(code).is_waiting())
   if priority.next_caller(sample, @clients.at(interviewer).languages, waiting) is some(code) {
     @connect(sample, code, interviewer)
   } else {
-    @ready.push_back(interviewer)
+    add_ready(edit @ready, interviewer)
   }
 }
 
 // Nobody else is waiting for an interviewer who is ready, so this caller isn't jumping the line.
 fn Switchboard.find_interviewer(edit self, sample: Sample, code: Code, caller: ClientId) {
+  proved require @calls.get(code) is some(call)
+    and call.caller == caller
+    and call.interviewer is none
+  claim every id: ClientId {
+    id == caller or (old @ready).has(id) or identical(@clients.get(id), (old @clients).get(id))
+  }
+
   if @calls.at(code).is_expiring { return @tell(caller, :waiting) }
   ready = @ready.keys()
+  prove every id in ready { @ready.has(id) }
   interviewer = ready.first_where(id => can_serve(@clients.at(id).languages, sample, code))
     else return @tell(caller, :waiting)
-  @ready.remove(interviewer)
   @connect(sample, code, interviewer)
 }
 
 fn Switchboard.connect(edit self, sample: Sample, code: Code, interviewer: ClientId) {
+  proved require @calls.get(code) is some(call) and call.is_waiting()
+  proved require @clients.get(interviewer) is some(client)
+    and client.call is none
+    and not client.is_caller()
+  claim every id: ClientId {
+    id == interviewer
+      or (old @calls).at(code).caller == id
+      or identical(@clients.get(id), (old @clients).get(id))
+  }
+
+  remove_ready(edit @ready, interviewer)
+  prove every id: ClientId {
+    @ready.has(id) == (id != interviewer and (old @ready).has(id))
+  }
+
   @calls.put(code, Call {
     ..@calls.at(code),
     interviewer,
@@ -175,7 +259,7 @@ fn Switchboard.connect(edit self, sample: Sample, code: Code, interviewer: Clien
     answer_due: @now + patience,
   })
 
-  @clients.at_to_edit(interviewer).call = code
+  set_call(edit @clients, interviewer, code)
   @tell(interviewer, :interview(sample.active[code]))
   @tell(@calls.at(code).caller else panic("only a waiting call is connected"), :connected)
 }
@@ -186,10 +270,15 @@ fn Switchboard.connect(edit self, sample: Sample, code: Code, interviewer: Clien
 // they're on no call, or it's too late.
 pub fn Switchboard.record_activity(edit self, client: ClientId) -> Code? {
   code = try @clients.at(client).call
-  edit call = @calls.at_to_edit(code)
+  call = @calls.at(code)
   if call.is_expiring { return none }
-  call.last_active = @now
-  call.answer_due = if call.caller == client { call.answer_due else @now + patience } else { none }
+  answer_due: MonotonicTime? = if call.caller == client {
+    call.answer_due else @now + patience
+  } else {
+    none
+  }
+
+  @calls.put(code, Call { ..call, last_active: @now, answer_due })
   code
 }
 
@@ -209,14 +298,12 @@ pub fn Switchboard.say(edit self, speaker: ClientId, speech: Speech) fails Obsta
 // Tells both sides how their interview has ended, and takes them off the call.
 pub fn Switchboard.end_call(edit self, code: Code, outcome: Outcome) {
   call = @calls.get(code) else return
-  if call.caller is some(caller) { @dismiss(caller, :over(outcome)) }
-  if call.interviewer is some(interviewer) { @dismiss(interviewer, :ended(outcome)) }
+  if call.caller is some(caller) { set_call(edit @clients, caller, none) }
+  if call.interviewer is some(interviewer) { set_call(edit @clients, interviewer, none) }
   @calls.remove(code)
-}
 
-fn Switchboard.dismiss(edit self, client: ClientId, take notice: Notice) {
-  @clients.at_to_edit(client).call = none
-  @tell(client, notice)
+  if call.caller is some(caller) { @tell(caller, :over(outcome)) }
+  if call.interviewer is some(interviewer) { @tell(interviewer, :ended(outcome)) }
 }
 
 // ## Expiry
@@ -245,10 +332,11 @@ pub fn Switchboard.sweep(edit self, sample: Sample, hold: Duration) -> List<Code
   now = @now
   var due = List<Code>()
   for code in @calls.keys_where((_, call) => now - call.last_active >= hold) {
-    was_expiring = replace(edit @calls.at_to_edit(code).is_expiring, true)
+    call = @calls.at(code)
+    @calls.put(code, Call { ..call, is_expiring: true })
     if sample.active.has(code) {
       due.push(code)
-    } else if was_expiring {
+    } else if call.is_expiring {
       // The task that ended this interview has had since the last sweep to give the real outcome,
       // so it must have been stopped.
       @end_call(code, :expired)
@@ -256,4 +344,29 @@ pub fn Switchboard.sweep(edit self, sample: Sample, hold: Duration) -> List<Code
   }
 
   due
+}
+
+// ## Single edits
+// These take just one field, since the switchboard's claims don't hold in the middle of a change.
+
+fn set_call(edit clients: Table<ClientId, Client>, client: ClientId, call: Code?) {
+  claim (old clients).get(client) is some(before)
+    and identical(clients.get(client), some(Client { ..before, call }))
+  claim every other: ClientId {
+    other == client or identical(clients.get(other), (old clients).get(other))
+  }
+
+  clients.at_to_edit(client).call = call
+}
+
+fn add_ready(edit ready: KeyQueue<ClientId>, client: ClientId) {
+  claim every id: ClientId { ready.has(id) == (id == client or (old ready).has(id)) }
+
+  ready.push_back(client)
+}
+
+fn remove_ready(edit ready: KeyQueue<ClientId>, client: ClientId) {
+  claim every id: ClientId { ready.has(id) == (id != client and (old ready).has(id)) }
+
+  ready.remove(client)
 }
