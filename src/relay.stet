@@ -46,6 +46,9 @@ fn leave(client: ClientId) {
 
 // Sends a client's notices until it makes a request. Returns none after a notice that's a goodbye.
 pub fn next_request(edit connection: Connection, seat: Seat) -> Request? {
+  // A connection gets only its own notices.
+  claim before Switchboard.take_notices(_, owner) { owner == seat.client }
+
   client = seat.client
   connection.idle_timeout = forever  // It may only be listening.
   loop {
@@ -90,6 +93,8 @@ fn describe_interview(interview: Interview) -> Text {
 
 // Returns the reply.
 pub fn say(seat: Seat, text: Str) -> Text {
+  claim before Switchboard.say(_, speaker, said) { speaker == seat.client and said == text }
+
   speech = Speech.of(text) else return "ERR bad-text"
   change((board, _) => board.say(seat.client, speech)) catch obstacle {
     return "ERR {obstacle.name}"

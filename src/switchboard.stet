@@ -94,6 +94,13 @@ pub type Switchboard {
     if @clients.has(id) { Int(id) <= @client_count }
   }
 
+  // Speech gets into an outbox in no other way.
+  claim every method except [say, tell] {
+    every id: ClientId, speech: Speech {
+      if outbox(@clients, id).has(:said(speech)) { outbox(old @clients, id).has(:said(speech)) }
+    }
+  }
+
 pub fn Switchboard.new() -> Switchboard { Switchboard {} }
 
 pub fn Switchboard.visit_tables(edit self, edit visitor: Visitor) {
@@ -103,6 +110,10 @@ pub fn Switchboard.visit_tables(edit self, edit visitor: Visitor) {
 }
 
 // ## Notices
+
+spec fn outbox(clients: Table<ClientId, Client>, client: ClientId) -> [Notice] {
+  if clients.get(client) is some(found) { found.outbox } else { [] }
+}
 
 fn Switchboard.tell(edit self, client: ClientId, take notice: Notice) {
   claim (old @clients).get(client) is some(before)
@@ -126,6 +137,11 @@ pub fn Switchboard.has_notices(self, client: ClientId) -> Bool {
 }
 
 pub fn Switchboard.take_notices(edit self, client: ClientId) -> List<Notice> {
+  claim identical(result, (old @clients).at(client).outbox) and outbox(@clients, client).is_empty()
+  claim every other: ClientId {
+    other == client or identical(@clients.get(other), (old @clients).get(other))
+  }
+
   replace(edit @clients.at_to_edit(client).outbox, [])
 }
 
@@ -266,9 +282,17 @@ fn Switchboard.connect(edit self, sample: Sample, code: Code, interviewer: Clien
 
 // ## During a call
 
+// The call that a client is on, unless it's expiring.
+spec fn Switchboard.live_call_of(self, id: ClientId) -> Code? {
+  code = try (try @clients.get(id)).call
+  if (try @calls.get(code)).is_expiring { none } else { code }
+}
+
 // Puts off the expiry of the call that a client is on, and returns its code. Returns none if
 // they're on no call, or it's too late.
 pub fn Switchboard.record_activity(edit self, client: ClientId) -> Code? {
+  claim result == (old self).live_call_of(client)
+
   code = try @clients.at(client).call
   call = @calls.at(code)
   if call.is_expiring { return none }
@@ -283,12 +307,36 @@ pub fn Switchboard.record_activity(edit self, client: ClientId) -> Code? {
 }
 
 fn Switchboard.partner_of(self, client: ClientId) -> ClientId? {
+  claim every id: ClientId { (result == id) == @share_a_call(client, id) }
+
   call = @calls.at(try @clients.at(client).call)
   if call.caller == client { call.interviewer } else { call.caller }
 }
 
+spec fn Switchboard.share_a_call(self, a: ClientId, b: ClientId) -> Bool {
+  a != b
+    and @clients.get(a) is some(one)
+    and @clients.get(b) is some(other)
+    and one.call is not none
+    and one.call == other.call
+}
+
 // A flood is refused at its source, so that a caller can't force an interviewer off the line.
 pub fn Switchboard.say(edit self, speaker: ClientId, speech: Speech) fails Obstacle {
+  // **What's said reaches the other person on the call, once, and nobody else.**
+  claim every id: ClientId {
+    if succeeds and (old self).share_a_call(speaker, id) {
+      identical(outbox(@clients, id), outbox(old @clients, id) + [:said(speech)])
+    } else {
+      identical(outbox(@clients, id), outbox(old @clients, id))
+    }
+  }
+
+  claim succeeds
+    == ((old self).partner_of(speaker) is some(partner)
+      and outbox(old @clients, partner).size < max_backlog
+      and (old self).live_call_of(speaker) is not none)
+
   partner = @partner_of(speaker) else fail Obstacle.alone
   if @clients.at(partner).outbox.size >= max_backlog { fail Obstacle.backlog }
   _ = @record_activity(speaker) else fail Obstacle.alone
