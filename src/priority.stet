@@ -52,7 +52,11 @@ pub fn next_caller(sample: Sample, languages: [Name], waiting: [Code]) -> Code? 
   waiting.filter(code => can_serve(languages, sample, code)).min_by(code => turn(sample, code))
 }
 
-fn turn(sample: Sample, code: Code) -> (Int, Int) {
+// The lowest is served first.
+pub fn turn(sample: Sample, code: Code) -> (Int, Int) {
+  claim result.0 == rank(sample, sample.active[code].answers)
+    and result.1 == sample.active[code].number
+
   interview = sample.active[code]
   (rank(sample, interview.answers), interview.number)
 }

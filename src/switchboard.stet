@@ -4,7 +4,7 @@
 // A client is known only by a counter, so there's no network address here to give away.
 import shared_state { KeyQueue, Table, Visitor }
 import ./codes { Code }
-import ./priority { can_serve }
+import ./priority { can_serve, turn }
 import ./sample { Interview, Outcome, Sample }
 import ./words { Name, Speech }
 
@@ -38,6 +38,10 @@ pub type Obstacle = alone | backlog | busy
 data Client { languages: List<Name> = [], call: Code? = none, outbox: List<Notice> = [] }
 
 fn Client.is_caller(self) -> Bool { @languages.is_empty() }
+
+spec fn Client.may_get(self, notice: Notice) -> Bool {
+  if notice is :interview(interview) { @languages.has(interview.language) } else { true }
+}
 
 // The two sides of an active interview.
 data Call {
@@ -94,6 +98,13 @@ pub type Switchboard {
     if @clients.has(id) { Int(id) <= @client_count }
   }
 
+  // **Nobody is given an interview in a language that they don't speak.** A caller is given none.
+  claim every id: ClientId {
+    if @clients.get(id) is some(client) {
+      every notice in client.outbox { client.may_get(notice) }
+    }
+  }
+
   // Speech gets into an outbox in no other way.
   claim every method except [say, tell] {
     every id: ClientId, speech: Speech {
@@ -116,6 +127,8 @@ spec fn outbox(clients: Table<ClientId, Client>, client: ClientId) -> [Notice] {
 }
 
 fn Switchboard.tell(edit self, client: ClientId, take notice: Notice) {
+  proved require if @clients.get(client) is some(told) { told.may_get(notice) }
+
   claim (old @clients).get(client) is some(before)
     and @clients.get(client) is some(after)
     and identical(after.languages, before.languages)
@@ -172,6 +185,22 @@ pub fn Switchboard.add_interviewer(edit self, languages: [Name]) -> ClientId {
 // the same code, since that may be dead without the server knowing yet. Returns none if the
 // interview has ended since its code was checked, or is expiring.
 pub fn Switchboard.add_caller(edit self, sample: Sample, code: Code) -> ClientId? {
+  // A caller is seated on their own call, exactly when their interview is still going.
+  spec is_expiring = (old @calls).get(code) is some(call) and call.is_expiring
+  claim (result is not none) == (sample.active.has(code) and not is_expiring)
+  claim if result is none { identical(self, old self) }
+  claim if result is not none { @calls.get(code) is some(call) and call.caller == result }
+
+  // **They go back to their interviewer, or else to the first free one who speaks their language.**
+  claim if result is not none {
+    interviewer_on(@calls, code)
+      == (interviewer_on(old @calls, code) else (old self).first_free(sample, code))
+  }
+
+  claim every other: Code {
+    other == code or identical(@calls.get(other), (old @calls).get(other))
+  }
+
   before = @calls.get(code) else Call { last_active: @now }
   if not sample.active.has(code) or before.is_expiring { return none }
   caller = @add_client([])
@@ -184,6 +213,7 @@ pub fn Switchboard.add_caller(edit self, sample: Sample, code: Code) -> ClientId
     @tell(interviewer, :resumed)
     @tell(caller, :connected)
   } else {
+    proof same_first_free(old self, self, sample, code)
     @find_interviewer(sample, code, caller)
   }
 
@@ -203,6 +233,23 @@ fn Switchboard.leave_call(edit self, sample: Sample, client: ClientId) {
   claim @clients.get(client) is some(left)
     and left.call is none
     and left.languages == (old @clients).at(client).languages
+  claim every code: Code {
+    (old @clients).at(client).call == code or identical(@calls.get(code), (old @calls).get(code))
+  }
+
+  // A caller whose interviewer leaves goes to the first free one who speaks their language.
+  claim if (old @clients).at(client).call is some(code)
+      and interviewer_on(old @calls, code) == client {
+    before = (old @calls).at(code)
+    @calls.get(code) is some(call)
+      and call.caller == before.caller
+      and call.interviewer
+        == if before.caller is none or before.is_expiring {
+          none
+        } else {
+          (old self).first_free(sample, code)
+        }
+  }
 
   code = @clients.at(client).call else return
   _ = @record_activity(client)
@@ -213,21 +260,98 @@ fn Switchboard.leave_call(edit self, sample: Sample, client: ClientId) {
     if call.interviewer is some(interviewer) { @tell(interviewer, :dropped) }
   } else {
     @calls.put(code, Call { ..call, interviewer: none })
+    proof same_first_free(old self, self, sample, code)
     if call.caller is some(caller) { @find_interviewer(sample, code, caller) }
   }
 }
 
 // ## Connecting
 
+spec fn interviewer_on(calls: Table<Code, Call>, code: Code) -> ClientId? {
+  (try calls.get(code)).interviewer
+}
+
+spec fn Switchboard.speaks_to(self, id: ClientId, sample: Sample, code: Code) -> Bool {
+  @clients.get(id) is some(client)
+    and sample.active.get(code) is some(interview)
+    and client.languages.has(interview.language)
+}
+
+// Of the interviewers who speak this caller's language, the one who has been ready the longest.
+spec fn Switchboard.first_free(self, sample: Sample, code: Code) -> ClientId? {
+  ready_in_order(@ready).first_where(id => @speaks_to(id, sample, code))
+}
+
+proof fn same_first_free(a: Switchboard, b: Switchboard, sample: Sample, code: Code) {
+  require identical(a.ready, b.ready)
+  require every id: ClientId {
+    if a.ready.has(id) {
+      a.speaks_to(id, sample, code) == b.speaks_to(id, sample, code)
+    }
+  }
+
+  claim a.first_free(sample, code) == b.first_free(sample, code)
+}
+
+spec fn Switchboard.is_waiting_for(self, id: ClientId, sample: Sample, code: Code) -> Bool {
+  @calls.get(code) is some(call)
+    and call.caller is not none
+    and call.interviewer is none
+    and not call.is_expiring
+    and @speaks_to(id, sample, code)
+}
+
+fn waiting_calls(calls: Table<Code, Call>) -> List<Code> {
+  claim every code: Code {
+    result.has(code) == (calls.get(code) is some(call) and call.is_waiting())
+  }
+
+  codes_of(calls).filter(code => calls.at(code).is_waiting())
+}
+
+fn codes_of(calls: Table<Code, Call>) -> List<Code> {
+  claim every code: Code { result.has(code) == calls.has(code) }
+
+  calls.keys()
+}
+
 // Makes an interviewer available for one call.
 pub fn Switchboard.make_ready(edit self, sample: Sample, interviewer: ClientId) fails Obstacle {
   require not @clients.at(interviewer).is_caller()
+
+  claim fails == any other: ClientId { (old self).share_a_call(interviewer, other) }
+
+  // **Of all the callers who are waiting in their languages, they get the one whose turn it is.**
+  claim if succeeds and @clients.at(interviewer).call is some(chosen) {
+    (old self).is_waiting_for(interviewer, sample, chosen) and every code: Code {
+      if (old self).is_waiting_for(interviewer, sample, code) {
+        turn(sample, chosen) <= turn(sample, code)
+      }
+    }
+  }
+
+  // They're left free only if there's no such caller.
+  claim if succeeds
+      and not (old @ready).has(interviewer)
+      and @clients.at(interviewer).call is none {
+    @ready.has(interviewer)
+      and every code: Code { not (old self).is_waiting_for(interviewer, sample, code) }
+  }
 
   if @partner_of(interviewer) is not none { fail Obstacle.busy }
   if @ready.has(interviewer) { return }
   @leave_call(sample, interviewer)
 
-  waiting = @calls.keys().filter(code => @calls.at(code).is_waiting())
+  prove if (old @clients).at(interviewer).call is some(left) {
+    (old @calls).at(left).caller is none and @calls.at(left).caller is none
+  }
+
+  waiting = waiting_calls(@calls)
+  prove every code: Code {
+    (old self).is_waiting_for(interviewer, sample, code)
+      == (waiting.has(code) and can_serve(@clients.at(interviewer).languages, sample, code))
+  }
+
   if priority.next_caller(sample, @clients.at(interviewer).languages, waiting) is some(code) {
     @connect(sample, code, interviewer)
   } else {
@@ -244,9 +368,15 @@ fn Switchboard.find_interviewer(edit self, sample: Sample, code: Code, caller: C
     id == caller or (old @ready).has(id) or identical(@clients.get(id), (old @clients).get(id))
   }
 
+  claim @calls.get(code) is some(call) and call.caller == caller
+  claim interviewer_on(@calls, code)
+    == if (old @calls).at(code).is_expiring { none } else { (old self).first_free(sample, code) }
+  claim every other: Code {
+    other == code or identical(@calls.get(other), (old @calls).get(other))
+  }
+
   if @calls.at(code).is_expiring { return @tell(caller, :waiting) }
-  ready = @ready.keys()
-  prove every id in ready { @ready.has(id) }
+  ready = ready_in_order(@ready)
   interviewer = ready.first_where(id => can_serve(@clients.at(id).languages, sample, code))
     else return @tell(caller, :waiting)
   @connect(sample, code, interviewer)
@@ -257,6 +387,22 @@ fn Switchboard.connect(edit self, sample: Sample, code: Code, interviewer: Clien
   proved require @clients.get(interviewer) is some(client)
     and client.call is none
     and not client.is_caller()
+  proved require @speaks_to(interviewer, sample, code)
+
+  claim @calls.get(code) is some(call)
+    and call.interviewer == interviewer
+    and call.caller == (old @calls).at(code).caller
+  claim every other: Code {
+    other == code or identical(@calls.get(other), (old @calls).get(other))
+  }
+
+  claim @clients.at(interviewer).call == code
+
+  // The interviewer is shown this call's interview, as it was saved.
+  claim identical(
+    outbox(@clients, interviewer),
+    outbox(old @clients, interviewer) + [:interview(sample.active[code])],
+  )
   claim every id: ClientId {
     id == interviewer
       or (old @calls).at(code).caller == id
@@ -405,6 +551,12 @@ fn set_call(edit clients: Table<ClientId, Client>, client: ClientId, call: Code?
   }
 
   clients.at_to_edit(client).call = call
+}
+
+fn ready_in_order(ready: KeyQueue<ClientId>) -> List<ClientId> {
+  claim every id in result { ready.has(id) }
+
+  ready.keys()
 }
 
 fn add_ready(edit ready: KeyQueue<ClientId>, client: ClientId) {
