@@ -117,6 +117,11 @@ pub fn record_activity(seat: Seat) -> Code? {
 // If two tasks end an interview at once, the store decides between them, and only the one that
 // ended it tells its two sides.
 fn end(ending: [Code], outcome: Outcome) -> List<Code> {
+  // **The outcome that they're told is the one that has been saved.**
+  claim before Switchboard.end_call(_, code, told) {
+    any state.end(_, saved) returned ended { saved == told and ended.has(code) }
+  }
+
   ended = state.end(ending, outcome)
   change((board, _) => for code in ended { board.end_call(code, outcome) })
   ended
@@ -132,6 +137,12 @@ pub fn expire_interviews(hold: Duration) {
 }
 
 fn expire_due(hold: Duration) {
+  // What's ended is what the sweep has marked.
+  claim before state.end(ending, outcome) {
+    outcome is :expired
+      and any Switchboard.sweep(_, _, time) returned due { time == hold and due == ending }
+  }
+
   change((board, sample) => board.dismiss_unresponsive(sample))
   due = change((board, sample) => board.sweep(sample, hold))
   if due.is_empty() { return }

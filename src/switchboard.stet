@@ -112,6 +112,26 @@ pub type Switchboard {
     }
   }
 
+  // Only a sweep makes a call expire.
+  claim every method except [sweep] {
+    every code: Code {
+      if is_expiring(@calls, code) { is_expiring(old @calls, code) }
+    }
+  }
+
+  // **Once a call is expiring, nobody joins it and nothing revives it.**
+  claim every method {
+    every code: Code {
+      if (old @calls).get(code) is some(before)
+          and before.is_expiring
+          and @calls.get(code) is some(after) {
+        after.is_expiring
+          and (after.caller is none or after.caller == before.caller)
+          and (after.interviewer is none or after.interviewer == before.interviewer)
+      }
+    }
+  }
+
 pub fn Switchboard.new() -> Switchboard { Switchboard {} }
 
 pub fn Switchboard.visit_tables(edit self, edit visitor: Visitor) {
@@ -186,10 +206,10 @@ pub fn Switchboard.add_interviewer(edit self, languages: [Name]) -> ClientId {
 // interview has ended since its code was checked, or is expiring.
 pub fn Switchboard.add_caller(edit self, sample: Sample, code: Code) -> ClientId? {
   // A caller is seated on their own call, exactly when their interview is still going.
-  spec is_expiring = (old @calls).get(code) is some(call) and call.is_expiring
-  claim (result is not none) == (sample.active.has(code) and not is_expiring)
+  claim (result is not none) == (sample.active.has(code) and not is_expiring(old @calls, code))
   claim if result is none { identical(self, old self) }
   claim if result is not none { @calls.get(code) is some(call) and call.caller == result }
+  claim if result is not none { was_active_at(@calls, code, @now) }
 
   // **They go back to their interviewer, or else to the first free one who speaks their language.**
   claim if result is not none {
@@ -396,7 +416,7 @@ fn Switchboard.connect(edit self, sample: Sample, code: Code, interviewer: Clien
     other == code or identical(@calls.get(other), (old @calls).get(other))
   }
 
-  claim @clients.at(interviewer).call == code
+  claim @clients.at(interviewer).call == code and was_active_at(@calls, code, @now)
 
   // The interviewer is shown this call's interview, as it was saved.
   claim identical(
@@ -438,6 +458,7 @@ spec fn Switchboard.live_call_of(self, id: ClientId) -> Code? {
 // they're on no call, or it's too late.
 pub fn Switchboard.record_activity(edit self, client: ClientId) -> Code? {
   claim result == (old self).live_call_of(client)
+  claim if result is some(code) { was_active_at(@calls, code, @now) }
 
   code = try @clients.at(client).call
   call = @calls.at(code)
@@ -482,6 +503,9 @@ pub fn Switchboard.say(edit self, speaker: ClientId, speech: Speech) fails Obsta
     == ((old self).partner_of(speaker) is some(partner)
       and outbox(old @clients, partner).size < max_backlog
       and (old self).live_call_of(speaker) is not none)
+  claim if succeeds {
+    @clients.at(speaker).call is some(code) and was_active_at(@calls, code, @now)
+  }
 
   partner = @partner_of(speaker) else fail Obstacle.alone
   if @clients.at(partner).outbox.size >= max_backlog { fail Obstacle.backlog }
@@ -491,6 +515,21 @@ pub fn Switchboard.say(edit self, speaker: ClientId, speech: Speech) fails Obsta
 
 // Tells both sides how their interview has ended, and takes them off the call.
 pub fn Switchboard.end_call(edit self, code: Code, outcome: Outcome) {
+  claim not @calls.has(code)
+  claim every other: Code {
+    other == code or identical(@calls.get(other), (old @calls).get(other))
+  }
+
+  claim every id: ClientId {
+    before = outbox(old @clients, id)
+    if (old @clients).get(id) is some(client) and client.call == code {
+      notice: Notice = if client.is_caller() { :over(outcome) } else { :ended(outcome) }
+      identical(outbox(@clients, id), before + [notice])
+    } else {
+      identical(outbox(@clients, id), before)
+    }
+  }
+
   call = @calls.get(code) else return
   if call.caller is some(caller) { set_call(edit @clients, caller, none) }
   if call.interviewer is some(interviewer) { set_call(edit @clients, interviewer, none) }
@@ -501,6 +540,18 @@ pub fn Switchboard.end_call(edit self, code: Code, outcome: Outcome) {
 }
 
 // ## Expiry
+
+spec fn is_expiring(calls: Table<Code, Call>, code: Code) -> Bool {
+  calls.get(code) is some(call) and call.is_expiring
+}
+
+spec fn was_active_at(calls: Table<Code, Call>, code: Code, time: MonotonicTime) -> Bool {
+  calls.get(code) is some(call) and call.last_active == time and not call.is_expiring
+}
+
+spec fn is_idle(calls: Table<Code, Call>, code: Code, now: MonotonicTime, hold: Duration) -> Bool {
+  calls.get(code) is some(call) and now - call.last_active >= hold
+}
 
 // An interviewer who has walked away, or whose connection is dead, mustn't strand a caller.
 pub fn Switchboard.dismiss_unresponsive(edit self, sample: Sample) {
@@ -517,27 +568,68 @@ pub fn Switchboard.dismiss_unresponsive(edit self, sample: Sample) {
 // Returns the active interviews that have had no activity for as long as `hold`, and marks them
 // as expiring. Each is returned again until it has ended.
 pub fn Switchboard.sweep(edit self, sample: Sample, hold: Duration) -> List<Code> {
-  // An interview has no call after a restart, or if its caller never heard that it was saved. Its
-  // time starts now.
-  for code, _ in sample.active {
-    if not @calls.has(code) { @calls.put(code, Call { last_active: @now }) }
+  // **An interview expires exactly when it has been idle for the whole time.**
+  claim every code: Code {
+    result.has(code) == (sample.active.has(code) and is_idle(old @calls, code, @now, hold))
   }
 
-  now = @now
-  var due = List<Code>()
-  for code in @calls.keys_where((_, call) => now - call.last_active >= hold) {
-    call = @calls.at(code)
-    @calls.put(code, Call { ..call, is_expiring: true })
-    if sample.active.has(code) {
-      due.push(code)
-    } else if call.is_expiring {
-      // The task that ended this interview has had since the last sweep to give the real outcome,
-      // so it must have been stopped.
-      @end_call(code, :expired)
+  claim every code in result { is_expiring(@calls, code) }
+  claim every code: Code {
+    if (old @calls).has(code) and not is_idle(old @calls, code, @now, hold) {
+      identical(@calls.get(code), (old @calls).get(code))
     }
   }
 
-  due
+  // None is overlooked, so none holds its places forever.
+  claim every code, _ in sample.active { @calls.has(code) }
+
+  idle = idle_calls(@calls, @now, hold)
+  for at, code in idle {
+    invariant every other: Code {
+      idle[..at].has(other) or identical(@calls.get(other), (old @calls).get(other))
+    }
+
+    invariant every other in idle[..at] {
+      if sample.active.has(other) { is_expiring(@calls, other) }
+    }
+
+    invariant every other: Code {
+      if @calls.get(other) is some(after) {
+        (old @calls).get(other) is some(before)
+          and after.caller == before.caller
+          and after.interviewer == before.interviewer
+          and (after.is_expiring or not before.is_expiring)
+      }
+    }
+
+    call = @calls.at(code)
+    if call.is_expiring and not sample.active.has(code) {
+      // The task that ended this interview has had since the last sweep to give the real outcome,
+      // so it must have been stopped.
+      @end_call(code, :expired)
+    } else {
+      @calls.put(code, Call { ..call, is_expiring: true })
+    }
+  }
+
+  // An interview has no call after a restart, or if its caller never heard that it was saved. Its
+  // time starts now.
+  spec marked = @calls
+  for code, _ in sample.active {
+    invariant every other: Code {
+      identical(@calls.get(other), marked.get(other)) or not (old @calls).has(other)
+    }
+
+    if not @calls.has(code) { @calls.put(code, Call { last_active: @now }) }
+  }
+
+  idle.filter(code => sample.active.has(code))
+}
+
+fn idle_calls(calls: Table<Code, Call>, now: MonotonicTime, hold: Duration) -> List<Code> {
+  claim every code: Code { result.has(code) == is_idle(calls, code, now, hold) }
+
+  codes_of(calls).filter(code => now - calls.at(code).last_active >= hold)
 }
 
 // ## Single edits
