@@ -48,10 +48,11 @@ fn ask(edit connection: Connection, question: Question, language: Name) -> Name?
 }
 
 pub fn resume(edit connection: Connection, digits: Str) {
-  match doorway.check_code(connection.socket, digits) {
-    :valid(code) => attend(edit connection, code)
-    :invalid => wire.send(edit connection, "BYE bad-code")
-    :try_later => wire.send(edit connection, "BYE busy")
+  given = codes.parse(digits)
+  match (doorway.check_code(connection.socket, given), given) {
+    (:valid, some(code)) => attend(edit connection, code)
+    (:valid, none) | (:invalid, _) => wire.send(edit connection, "BYE bad-code")
+    (:try_later, _) => wire.send(edit connection, "BYE busy")
   }
 }
 

@@ -1,28 +1,54 @@
 // The only code that looks at where a client is connecting from, which it does to slow down abuse.
-// Nothing that it returns says anything more about the address.
+// An address can't get out of here. Each function returns a bare verdict, can't fail, sends
+// nothing, and has no port through which to leave it for other code.
 import net
 import server/auth_throttle { Outcome }
 import server/config
 import server/rate
+import server/saved_state
 import ./codes { Code }
 import ./state { database }
 
 pub type CallsPerHour = Int where 1 <= it <= 1_000_000
 
-pub fn check_token(socket: net.Conn, token: Str, tokens: config.Tokens) -> Outcome<Text> {
-  auth_throttle.verify_token_text(socket, token, tokens)
+// No case may hold a value, since that could come from the address. Such a type has no `all`, so
+// the claims that use it would stop compiling.
+pub type Verdict = valid | invalid | try_later
+
+pub fn check_token(socket: net.Conn, token: Str, tokens: config.Tokens) -> Verdict fails nothing
+    uses network.io, Clock, Log, rate.Rates {
+  claim never uses network except [auth_throttle.verify_token_text]
+  claim Verdict.all.has(result)
+  claim (result is :valid)
+    == auth_throttle.verify_token_text(token: token, tokens: tokens) returned :valid(_)
+
+  verdict(auth_throttle.verify_token_text(socket, token, tokens))
 }
 
-// A code is valid while its interview is active.
-pub fn check_code(socket: net.Conn, digits: Str) -> Outcome<Code> {
-  auth_throttle.attempt(auth_throttle.from_conn(socket), () => {
-    code = try codes.parse(digits)
-    if database.state().sample.active.has(code) { code } else { none }
-  })
+// A code is valid while its interview is active. One that couldn't be parsed is a wrong try too.
+pub fn check_code(socket: net.Conn, code: Code?) -> Verdict fails nothing
+    uses network.io, Clock, Log, rate.Rates, saved_state.Store.state {
+  claim never uses network except [auth_throttle.from_conn]
+  claim Verdict.all.has(result)
+
+  verdict(auth_throttle.attempt(auth_throttle.from_conn(socket), () => {
+    if database.state().sample.active.has(try code) { code } else { none }
+  }))
+}
+
+fn verdict<T>(outcome: Outcome<T>) -> Verdict {
+  match outcome {
+    :valid(_) => :valid
+    :invalid => :invalid
+    :try_later => :try_later
+  }
 }
 
 // Callers are anonymous, so without this limit one script could hold every place.
-pub fn may_call(socket: net.Conn, limit: CallsPerHour) -> Bool {
+pub fn may_call(socket: net.Conn, limit: CallsPerHour) -> Bool fails nothing
+    uses network.io, Log, rate.Rates {
+  claim never uses network except [Net.peer_key]
+
   spend_call(Net.peer_key(socket), limit)
 }
 

@@ -6,12 +6,30 @@ import system
 import tasks
 import server/config
 import server/listener
+import server/rate
 import server/saved_state
 import ./doorway { CallsPerHour }
 import ./relay
 import ./state { database }
 import ./survey
 import ./talk { Setup }
+
+// **Interviewers never see the caller's network address.** No code outside the doorway can read
+// one, not even the background work or a goodbye, or look at the limits that the doorway keeps by
+// address.
+claim never uses network except [
+  listener.serve,
+  listener.Connection.send,
+  listener.Connection.flush,
+  listener.Connection.read_line,
+  listener.Connection.read_line_or,
+  Net.write,
+  doorway.check_token,
+  doorway.check_code,
+  doorway.may_call,
+]
+
+claim never uses rate.Rates except [doorway.check_token, doorway.check_code, doorway.may_call]
 
 data Options is cli.Cli {
   listen: net.Address,                 // where clients connect

@@ -63,7 +63,7 @@ pub fn handle_connection(edit connection: Connection, setup: Setup) {
 // If this returns false, the client has been told why.
 fn sign_in(edit connection: Connection, token: Str, tokens: config.Tokens) -> Bool {
   match doorway.check_token(connection.socket, token, tokens) {
-    :valid(_) => return true
+    :valid => return true
     :invalid => wire.send(edit connection, "BYE bad-token")
     :try_later => wire.send(edit connection, "BYE busy")
   }
