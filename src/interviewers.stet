@@ -1,12 +1,17 @@
 // An interviewer's connection, after they have signed in.
 import server/listener { Connection }
 import ./relay { Seat }
+import ./sample { Sample }
 import ./state
 import ./survey { Survey }
 import ./wire
 import ./words { Name, Note }
 
 pub fn serve(edit connection: Connection, survey: Survey, spoken: Str) {
+  // **An interviewer is never shown the code.** They're sent only fixed lines and their notices.
+  claim before wire.send(_, line) { wire.is_fixed(line) or relay.describe returned line }
+  claim never uses network except [wire.send, Connection.read_line_or]
+
   languages =
     parse_languages(survey, spoken) else return wire.send(edit connection, "BYE bad-language")
   seat = relay.seat_interviewer(languages)
@@ -41,6 +46,8 @@ fn make_ready(seat: Seat) -> Text {
 }
 
 fn save_note(seat: Seat, text: Str) -> Text {
+  claim before Sample.set_note(_, _, saved) { saved == text }
+
   note = Note.of(text) else return "ERR bad-text"
   code = relay.record_activity(seat) else return "ERR no-interview"
   is_saved = state.set_note(code, note) catch _ { return "ERR down" }

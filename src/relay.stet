@@ -48,6 +48,11 @@ fn leave(client: ClientId) {
 pub fn next_request(edit connection: Connection, seat: Seat) -> Request? {
   // A connection gets only its own notices.
   claim before Switchboard.take_notices(_, owner) { owner == seat.client }
+  claim before describe(notice) {
+    any Switchboard.take_notices(_, _) returned notices {
+      any taken in notices { identical(taken, notice) }
+    }
+  }
 
   client = seat.client
   connection.idle_timeout = forever  // It may only be listening.
@@ -69,6 +74,13 @@ pub fn next_request(edit connection: Connection, seat: Seat) -> Request? {
 }
 
 fn describe(notice: Notice) -> Text {
+  // Only speech and a saved interview have any text of their own, and neither is made from a code.
+  claim match notice {
+    :said(speech) => result == "SAID {speech}"
+    :interview(interview) => result == describe_interview(interview)
+    else => wire.is_fixed(result)
+  }
+
   match notice {
     :said(speech) => "SAID {speech}"
     :waiting => "WAITING"

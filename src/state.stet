@@ -37,6 +37,13 @@ pub fn revise(revised: [Quota]) {
 
 // Holds a caller's places, and returns the code of their interview.
 pub fn admit(language: Name, answers: Answers) -> Code {
+  // What's saved is what the caller gave, under the code that they get.
+  claim if succeeds {
+    any Sample.admit(_, code, spoken, given) returned _ {
+      code == result and spoken == language and identical(given, answers)
+    }
+  }
+
   database.change(rules.no_caller(), (state, _) => {
     var code = codes.random()
     while state.sample.active.has(code) { code = codes.random() }

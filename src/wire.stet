@@ -19,7 +19,21 @@ pub fn read_request(edit connection: Connection) -> Request {
   parse(connection.read_line(max_line_size))
 }
 
-pub fn send(edit connection: Connection, line: Str) { connection.send("{line}\n") }
+pub fn send(edit connection: Connection, line: Str) {
+  claim before Connection.send(_, bytes) { bytes == "{line}\n".bytes }
+
+  connection.send("{line}\n")
+}
+
+// The lines that are always spelled the same, and so have no room for a secret.
+pub spec fn is_fixed(line: Str) -> Bool {
+  line is "OK" | "WAITING" | "CONNECTED" | "RESUMED" | "DROPPED"
+    or line is "ERR alone" | "ERR backlog" | "ERR bad-text" | "ERR busy" | "ERR down"
+      | "ERR no-interview"
+    or line is "BYE bad-command" | "BYE bad-language" | "BYE idle" | "BYE replaced"
+    or line is "BYE completed" | "BYE canceled" | "BYE withdrawn" | "BYE expired"
+    or line is "ENDED completed" | "ENDED canceled" | "ENDED withdrawn" | "ENDED expired"
+}
 
 pub fn describe_answers(answers: Answers) -> Text {
   answers.map((question, answer) => "{question}={answer}").join(" ")
