@@ -57,6 +57,9 @@ pub fn resume(edit connection: Connection, digits: Str) {
 }
 
 fn attend(edit connection: Connection, code: Code) {
+  // **A code is given out only while its interview is on disk.**
+  claim before codes.digits(shown) { shown == code and relay.seat_caller(code) returned some(_) }
+
   seat = relay.seat_caller(code) else return wire.send(edit connection, "BYE bad-code")
   wire.send(edit connection, "HELD {codes.digits(code)}")
 

@@ -8,6 +8,7 @@ import server/config
 import server/listener
 import server/rate
 import server/saved_state
+import ./coordinators
 import ./doorway { CallsPerHour }
 import ./relay
 import ./state { database }
@@ -30,6 +31,13 @@ claim never uses network except [
 ]
 
 claim never uses rate.Rates except [doorway.check_token, doorway.check_code, doorway.may_call]
+
+// The saved state is read only for a coordinator, to check a code, and by the switchboard.
+claim never uses saved_state.Database.state except [
+  coordinators.serve,
+  doorway.check_code,
+  relay.change,
+]
 
 data Options is cli.Cli {
   listen: net.Address,                 // where clients connect

@@ -33,6 +33,10 @@ pub unique type Seat { pub readonly client: ClientId } cleanup leave(client)
 
 // Returns none if the interview is over.
 pub fn seat_caller(code: Code) -> Seat? {
+  claim if result is some(seat) {
+    Switchboard.add_caller(code: code) returned some(seat.client)
+  }
+
   Seat { client: try change((board, sample) => board.add_caller(sample, code)) }
 }
 
@@ -117,6 +121,16 @@ pub fn say(seat: Seat, text: Str) -> Text {
 
 // Ends the interview that a client is in, and returns the reply.
 pub fn finish(seat: Seat, outcome: Outcome) -> Text {
+  // It ends only this client's interview, and confirms that only once it's on disk.
+  claim before state.end(ending, saved) {
+    saved == outcome
+      and any Switchboard.record_activity(_, client) returned some(code) {
+        client == seat.client and ending == [code]
+      }
+  }
+
+  claim (result == "OK") == any state.end(_, _) returned ended { not ended.is_empty() }
+
   code = record_activity(seat) else return "ERR no-interview"
   ended = end([code], outcome) catch _ { return "ERR down" }
   if ended.is_empty() { "ERR no-interview" } else { "OK" }

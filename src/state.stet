@@ -38,6 +38,7 @@ pub fn revise(revised: [Quota]) {
 // Holds a caller's places, and returns the code of their interview.
 pub fn admit(language: Name, answers: Answers) -> Code {
   // What's saved is what the caller gave, under the code that they get.
+  claim if succeeds { saved_state.Database.change returned _ }
   claim if succeeds {
     any Sample.admit(_, code, spoken, given) returned _ {
       code == result and spoken == language and identical(given, answers)
@@ -63,17 +64,38 @@ pub fn set_note(code: Code, note: Note) -> Bool {
 
 // Ends these interviews, and returns the ones that hadn't ended already.
 pub fn end(ending: [Code], outcome: Outcome) -> List<Code> {
+  claim if succeeds {
+    saved_state.Database.change returned _
+      and end_each(ending: ending, outcome: outcome) returned result
+  }
+
   database.change(rules.no_caller(), (state, tx) => {
     tx.allow_when_full()
-    var ended = List<Code>()
-    for code in ending {
-      if state.sample.end(code, outcome) { ended.push(code) }
-    }
-
-    ended
+    end_each(edit state.sample, ending, outcome)
   }) catch e {
     fail log_failure(e)
   }
+}
+
+fn end_each(edit sample: Sample, ending: [Code], outcome: Outcome) -> List<Code> {
+  claim before Sample.end(_, code, saved) { ending.has(code) and saved == outcome }
+  claim every code: Code {
+    result.has(code) == (ending.has(code) and (old sample).active.has(code))
+      and sample.active.has(code) == (not ending.has(code) and (old sample).active.has(code))
+  }
+
+  var ended = List<Code>()
+  for at, code in ending {
+    invariant every other: Code {
+      ended.has(other) == (ending[..at].has(other) and (old sample).active.has(other))
+        and sample.active.has(other)
+          == (not ending[..at].has(other) and (old sample).active.has(other))
+    }
+
+    if sample.end(code, outcome) { ended.push(code) }
+  }
+
+  ended
 }
 
 fn log_failure(failure: error.Error) -> Down {

@@ -7,6 +7,8 @@ import ./callers
 import ./coordinators
 import ./doorway { CallsPerHour }
 import ./interviewers
+import ./relay
+import ./state
 import ./survey { Survey }
 import ./wire
 
@@ -25,6 +27,11 @@ pub data Setup {
   calls_per_hour: CallsPerHour,
 }
 
+// Whether this connection has given one of these tokens.
+spec fn has_shown(tokens: config.Tokens) -> Bool {
+  doorway.check_token(tokens: tokens) returned :valid
+}
+
 pub fn handle_connection(edit connection: Connection, setup: Setup) {
   // **Interviewers never see the caller's network address.** Outside the doorway, the code that
   // serves clients can only read and write lines, so it has no address to pass on.
@@ -37,6 +44,18 @@ pub fn handle_connection(edit connection: Connection, setup: Setup) {
     doorway.check_code,
     doorway.may_call,
   ]
+
+  // **Only interviewers can hear a caller or complete an interview, and only coordinators can see
+  // the counts.**
+  claim before relay.seat_interviewer(_) { has_shown(setup.interviewers) }
+  claim before state.end(_, outcome) { outcome is :withdrawn or has_shown(setup.interviewers) }
+  claim before state.set_note(_, _) { has_shown(setup.interviewers) }
+  claim before coordinators.serve(_, _) { has_shown(setup.coordinators) }
+
+  // A caller is seated only on the interview that they've started, or whose code they gave.
+  claim before relay.seat_caller(code) {
+    state.admit returned code or doorway.check_code(code: some(code)) returned :valid
+  }
 
   wire.send(edit connection, "HELLO {setup.survey.languages.join(",")}")
   request = wire.read_request(edit connection)
