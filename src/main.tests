@@ -579,6 +579,37 @@ test "a caller who resumes just as their time runs out either gets it all again,
   })
 }
 
+test "if everybody acts as an interview expires, they all hear the one outcome that was saved" {
+  with_server(() => {
+    code = start_interview()
+    expect send("ivy", "SAY take your time") == "OK"
+    wait(9m + 58s)
+    expect receive("again") == "HELLO en,lg"
+    set_disk_fault(:slow(2s), optional: true)
+    wait(500ms * each(0..8))
+    (to_ivy, to_caller, to_again) = simulate(only: [], () => {
+      tasks.all(
+        () => send_and_listen("ivy", "DONE"),
+        () => send_and_listen("caller", "SAY I'm back"),
+        () => send_and_listen("again", "RESUME {code}"),
+      )
+    })
+
+    is_completed = to_ivy.lines().has("OK")
+    outcome = if is_completed { "completed" } else { "expired" }
+    expect to_ivy.lines().filter(line => line.starts_with("ENDED ")) == ["ENDED {outcome}"]
+    if to_again.starts_with("HELD ") {
+      expect is_completed and to_again.ends_with("BYE completed [closed]")
+      expect to_caller.ends_with("BYE replaced [closed]")
+    } else {
+      expect to_again == "BYE bad-code [closed]" and to_caller.ends_with("BYE {outcome} [closed]")
+    }
+
+    expect is_completed or not to_caller.lines().has("OK")
+    expect counts() == if is_completed { "young 1+0 women 1+0" } else { "young 0+0 women 0+0" }
+  })
+}
+
 test "an interview whose completion is still being saved when its time runs out is completed" {
   with_server(() => {
     _ = start_interview()

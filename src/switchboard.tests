@@ -4,13 +4,17 @@ import ./quotas { Quota }
 
 const hold = 10m
 
-type Step = call | resume | sign_in | hang_up | ready | say | finish | pass_time
+type Step = call | resume | sign_in | hang_up | ready | say | finish | pass_time | start_expiry
 
 type Center {
   sample: Sample,
   board: Switchboard = Switchboard.new(),
   // The number of the interview that each interviewer was last told to start, until it ends.
   assigned: Map<ClientId, Int> = Map(),
+  // When each interview, by its number, was last resumed or had speech accepted.
+  accepted: Map<Int, MonotonicTime> = Map(),
+  // The numbers of the interviews that a sweep has picked.
+  picked: Set<Int> = Set(),
 }
 
 fn open_center() -> Center {
@@ -37,9 +41,9 @@ fn Center.take_step(edit self, step: Step) {
       language: Name = if Sim.below(2) == 0 { "en" } else { "lg" }
       sex: Name = if Sim.below(2) == 0 { "f" } else { "m" }
       @sample.admit(code, language, Map.of_pairs([("sex", sex)])) catch _ { return }
-      _ = @board.add_caller(@sample, code)
+      @resume(code)
     }
-    :resume => _ = @board.add_caller(@sample, any_of(@sample.active.keys()) else return)
+    :resume => @resume(any_of(@sample.active.keys()) else return)
     :sign_in => {
       choices: List<List<Name>> = [["en"], ["lg"], ["en", "lg"]]
       _ = @board.add_interviewer(sim.one_of(choices))
@@ -51,12 +55,31 @@ fn Center.take_step(edit self, step: Step) {
       code = @board.record_activity(any_of(@board.clients.keys()) else return) else return
       @end(code, sim.one_of(Outcome.all))
     }
-    :pass_time => {
-      @board.now += 1m * Sim.below(7)
-      @board.dismiss_unresponsive(@sample)
-      for code in @board.sweep(@sample, hold) { @end(code, :expired) }
+    :pass_time => for code in @pass_time() { @end(code, :expired) }
+    :start_expiry => _ = @pass_time()  // Other steps come before this one is saved.
+  }
+}
+
+fn Center.pass_time(edit self) -> List<Code> {
+  @board.now += 1m * Sim.below(7)
+  @board.dismiss_unresponsive(@sample)
+  due = @board.sweep(@sample, hold)
+  for code, interview in @sample.active {
+    expect due.has(code) or not @picked.has(interview.number)
+    if due.has(code) {
+      expect @board.now - @accepted[interview.number] >= hold
+      @picked.add(interview.number)
     }
   }
+
+  due
+}
+
+fn Center.resume(edit self, code: Code) {
+  number = @sample.active[code].number
+  is_seated = @board.add_caller(@sample, code) is not none
+  expect is_seated == not @picked.has(number)
+  if is_seated { @accepted[number] = @board.now }
 }
 
 fn Center.end(edit self, code: Code, outcome: Outcome) {
@@ -69,7 +92,7 @@ fn Center.waiting_for(self, interviewer: ClientId) -> List<Interview> {
   @board.calls
     .keys_where((_, call) => call.caller is not none and call.interviewer is none)
     .map(code => @sample.active[code])
-    .filter(interview => languages.has(interview.language))
+    .filter(interview => languages.has(interview.language) and not @picked.has(interview.number))
 }
 
 // The share of a group that's completed, in 28ths.
@@ -98,9 +121,11 @@ fn Center.interview_of(self, client: ClientId) -> Int? {
 
 fn Center.say(edit self, speaker: ClientId) {
   number = @interview_of(speaker)
+  is_live = number is some(going) and not @picked.has(going)
   others = @board.clients.keys()
-    .filter(client => client != speaker and number is not none and @interview_of(client) == number)
+    .filter(client => client != speaker and is_live and @interview_of(client) == number)
   @board.say(speaker, "hello") catch obstacle { expect obstacle is :alone and others.is_empty() }
+  if number is some(going) and not others.is_empty() { @accepted[going] = @board.now }
   expect others.size <= 1
   expect @board.clients.keys_where((_, client) => not client.outbox.is_empty()) == others
 }
@@ -113,7 +138,7 @@ fn Center.deliver_notices(edit self) {
       match notice {
         :interview(interview) => {
           expect @board.clients.at(client).languages.has(interview.language)
-          expect not @assigned.has(client)
+          expect not @assigned.has(client) and not @picked.has(interview.number)
           @assigned[client] = interview.number
         }
         :ended(_) | :unresponsive => expect @assigned.swap_remove(client) is not none
