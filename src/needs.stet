@@ -31,6 +31,19 @@ fn room_for(sample: Sample, free_places: [Int], answers: Answers) -> Int? {
   // **A combination is shown as needed exactly when its quotas would take such a caller.**
   claim (result is some(free) and free > 0) == sample.needs(answers)
 
+  // Its number is the free places in the tightest of them.
+  claim if result is some(free) {
+    every tally in sample.tallies {
+      if tally.quota.covers(answers) { free <= sample.free_places(tally) }
+    }
+  }
+
+  claim if result is some(free) {
+    any tally in sample.tallies {
+      tally.quota.covers(answers) and free == sample.free_places(tally)
+    }
+  }
+
   var tightest: Int? = none
   for i, tally in sample.tallies {
     invariant every j in 0..i {
