@@ -69,6 +69,43 @@ test "a stranger is sent away, and their later lines aren't run" {
   })
 }
 
+test "each kind of client is refused the others' commands" {
+  with_server(() => {
+    _ = start_interview()
+    for line in ["QUOTAS", "NEEDED", "QUIT"] {
+      sign_in("joy", "en")
+      expect send("joy", line) == "BYE bad-command [closed]"
+    }
+
+    for line in ["READY", "DONE", "SAY hello"] {
+      expect ask_as_coordinator(line) == "BYE bad-command [closed]"
+    }
+
+    for line in ["QUOTAS", "READY", "NOTE hello", "CANCEL"] {
+      _ = dial("screened", "CALL en")
+      expect send("screened", line) == "BYE bad-command [closed]"
+    }
+
+    expect send("caller", each("QUOTAS", "NEEDED", "READY", "NOTE hello", "CANCEL"))
+      == "BYE bad-command [closed]"
+    expect receive("ivy") == "DROPPED"
+    expect counts() == "young 0+1 women 0+1"
+  })
+}
+
+test "a client who is silent for five minutes is sent away, unless they may be just listening" {
+  with_server(() => {
+    _ = admit("caller", "lg", "young", "f")
+    sign_in("ivy", "en")
+    _ = dial("screened", "CALL en")
+    wait(4m + 50s)
+    expect receive("screened") == ""
+    wait(15s)
+    expect receive("screened") == "BYE idle [closed]"
+    expect receive("caller") == "" and receive("ivy") == ""
+  })
+}
+
 test "the server doesn't start with a mistake in its survey" {
   with_server(() => {
     expect refuses_survey(survey_file.replace(`["f"]`, `["w"]`), "unknown answer sex=w")
@@ -207,6 +244,25 @@ test "a caller waits for an interviewer who is ready and speaks their language" 
   })
 }
 
+test "a new caller goes to whoever has been ready the longest, and calls don't overhear" {
+  with_server(() => {
+    for interviewer in ["ivy", "joy", "kim"] { sign_in(interviewer, "en") }
+    for interviewer in ["kim", "ivy", "joy", "kim"] { expect send(interviewer, "READY") == "OK" }
+    for caller in ["a", "b"] { _ = admit(caller, "en", "old", "f") }
+    expect receive("kim") == "INTERVIEW 1 en age=old sex=f"
+    expect receive("ivy") == "INTERVIEW 2 en age=old sex=f"
+
+    clients = ["a", "kim", "b", "ivy"]
+    heard = simulate(only: [], () => tasks.map(clients, client => send(client, "SAY I'm {client}")))
+    for i, partner in ["kim", "a", "ivy", "b"] {
+      expect "{heard[i]}\n{receive(clients[i])}".trim().lines().sorted()
+        == ["OK", "SAID I'm {partner}"]
+    }
+
+    expect receive("joy") == ""
+  })
+}
+
 test "the scarcest group is served first, and equals in the order that they called" {
   with_server(() => {
     _ = start_interview()
@@ -307,6 +363,7 @@ test "a conversation goes on while the disk is full, and can be completed afterw
     _ = start_interview()
     set_disk_fault(:full)
     expect send("ivy", "DONE") == "ERR down"
+    expect send("ivy", "NOTE all done") == "ERR down"
     expect send("ivy", "SAY one moment") == "OK"
     expect receive("caller") == "SAID one moment"
     set_disk_fault(:ok)

@@ -49,6 +49,14 @@ test "an interview ends once, and keeps its places only if it was completed" {
     == [if outcome is :completed { 1 } else { 0 }, 0]
 }
 
+test "a note isn't saved on an interview that has ended" {
+  var sample = sample_of(young_and_women(2, 3))
+  sample.call(1, "young", "f")
+  expect sample.end(Code(1), :expired)
+  expect not sample.set_note(Code(1), "late")
+  expect sample.free() == [2, 3]
+}
+
 test "there are at most 1,000 active interviews" {
   var sample = sample_of([quota("all", 2_000, [])])
   for code in 0..1_000 { sample.call(code, "old", "m") }

@@ -35,3 +35,20 @@ test "a survey has at most 20,000 combinations of answers" {
   survey.questions[0].answers.push("one-more")
   expect problem_in(survey) == "there are over 20000 combinations of answers"
 }
+
+test "a survey has at most 20 questions and 1,000 quotas" {
+  var survey = json.decode<Survey>(survey_file)
+  question = Question { ..survey.questions[0], answers: ["yes"] }
+  quota = copy survey.quotas[0]
+  for i in 2..20 {
+    survey.questions.push(Question { ..question, name: "question-{i}" })
+  }
+
+  for i in 3..1_000 { survey.quotas.push(Quota { ..quota, name: "quota-{i}" }) }
+  expect problem_in(survey) == ""
+
+  survey.quotas.push(Quota { ..quota, name: "one-more" })
+  expect problem_in(survey) == "there are over 1000 quotas"
+  survey.questions.push(Question { ..question, name: "one-more" })
+  expect problem_in(survey) == "there are over 20 questions"
+}
