@@ -85,13 +85,7 @@ fn end_each(edit sample: Sample, ending: [Code], outcome: Outcome) -> List<Code>
   }
 
   var ended = List<Code>()
-  for at, code in ending {
-    invariant every other: Code {
-      ended.has(other) == (ending[..at].has(other) and (old sample).active.has(other))
-        and sample.active.has(other)
-          == (not ending[..at].has(other) and (old sample).active.has(other))
-    }
-
+  for code in ending {
     if sample.end(code, outcome) { ended.push(code) }
   }
 

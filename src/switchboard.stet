@@ -389,6 +389,7 @@ fn Switchboard.find_interviewer(edit self, sample: Sample, code: Code, caller: C
   }
 
   claim @calls.get(code) is some(call) and call.caller == caller
+  claim if was_active_at(old @calls, code, @now) { was_active_at(@calls, code, @now) }
   claim interviewer_on(@calls, code)
     == if (old @calls).at(code).is_expiring { none } else { (old self).first_free(sample, code) }
   claim every other: Code {
@@ -430,10 +431,6 @@ fn Switchboard.connect(edit self, sample: Sample, code: Code, interviewer: Clien
   }
 
   remove_ready(edit @ready, interviewer)
-  prove every id: ClientId {
-    @ready.has(id) == (id != interviewer and (old @ready).has(id))
-  }
-
   @calls.put(code, Call {
     ..@calls.at(code),
     interviewer,
