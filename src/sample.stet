@@ -4,6 +4,7 @@
 // An active interview holds one place in each quota that covers its answers. There's no count of
 // held places to keep in step, so the interview takes them all as it's added, and gives them all
 // back as it's removed.
+import bytes { Bytes }
 import server/store
 import ./codes { Code }
 import ./quotas { Answers, Count, Quota }
@@ -11,8 +12,17 @@ import ./words { Name, Note }
 
 pub const max_active = 1_000
 
-// All that an interviewer may know about a caller.
-pub data Interview { number: Int, language: Name, answers: Answers, note: Note? = none }
+// All that an interviewer may know about a caller. Only this module can make or change one, so no
+// other can put a code or an address in it.
+pub type Interview {
+  pub readonly number: Int,
+  pub readonly language: Name,
+  pub readonly answers: Answers,
+  pub readonly note: Note? = none,
+}
+
+pub Interview is Bytes
+pub Interview is Equal
 
 pub data Tally { quota: Quota, completed: Count = 0 }
 
