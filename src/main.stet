@@ -11,6 +11,7 @@ import server/saved_state
 import ./coordinators
 import ./doorway { CallsPerHour }
 import ./relay
+import ./sample
 import ./state { database }
 import ./survey
 import ./talk { Setup }
@@ -38,6 +39,16 @@ claim never uses saved_state.Database.state except [
   doorway.check_code,
   relay.change,
 ]
+
+// It's changed only through these, which the claims about who may do what are about.
+claim never uses saved_state.Database.change except [
+  state.revise,
+  state.admit,
+  state.set_note,
+  state.end,
+]
+
+claim never uses sample.Sample.end except [state.end]
 
 data Options is cli.Cli {
   listen: net.Address,                 // where clients connect
