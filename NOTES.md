@@ -31,7 +31,7 @@
   Speech that reaches nobody doesn't count.
 - An interview is over as soon as it's found to be idle, though it keeps its places and nobody is
   told until that's on disk. Meanwhile `RESUME` gets `BYE bad-code`, speech gets `ERR alone`, and
-  `NOTE`, `DONE`, `CANCEL` and `QUIT` get `ERR no-interview`. A `DONE` that came earlier still counts.
+  `NOTE`, `DONE`, `CANCEL` and `QUIT` get `ERR no-interview`. An earlier `DONE` still counts.
 - While a `DONE`, `CANCEL` or `QUIT` is being saved, the interview goes on, since the save may fail.
   A caller who resumes then gets `HELD`, followed by the outcome.
 - After a restart, every active interview gets its whole time again. Callers have to resume and

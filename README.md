@@ -77,7 +77,7 @@ if it has one, and `SAID text`, `DROPPED`, `RESUMED` and `ENDED outcome`.
 | After `ERR` or `BYE` | |
 |-|-|
 | `bad-command`, `bad-language`, `bad-answer`, `bad-code`, `bad-token`, `bad-text`, `too-long` | The line isn't acceptable |
-| `alone`, `no-interview` | There's nobody to speak to, or no interview to act on |
+| `alone`, `no-interview` | There's nobody to speak to, or no interview to act on, as when it has just expired |
 | `backlog` | The other side isn't reading, so this wasn't passed on |
 | `busy` | Try later. After `READY`, it means that your caller is still on the line |
 | `down` | The change couldn't be confirmed on disk. Try again |
@@ -85,24 +85,62 @@ if it has one, and `SAID text`, `DROPPED`, `RESUMED` and `ENDED outcome`.
 | `idle`, `restarting` | You were silent for too long, or the server is stopping |
 
 ## What's proved
+Each item says where its proof stops. All take Stet's store and its other libraries on trust.
+
+**Quotas**
 - Completed and active interviews together never exceed any quota.
 - A caller is admitted exactly when they're in some quota, all their quotas have room, and fewer
   than 1,000 interviews are active. They then take one place in each of those quotas and in no
-  other. A refusal changes nothing.
+  other, and are recorded with their language, their answers and the next number. A refusal changes
+  nothing. Collecting those answers in the screening is only tested.
 - An interview ends at most once. It then gives back exactly what it held, or if it was completed,
-  counts once in each of those quotas.
-- When an interviewer sends `READY`, the choice among the callers who are found waiting is one whose
-  language they speak, if there is any: the one in the scarcest group, and of equals the one who was
-  admitted first.
-- A combination's number in `NEEDED` is above 0 exactly when its quotas would take such a caller.
-- The code that serves clients can't read a network address, apart from three small functions in
-  src/doorway.stet that limit abuse. They return only a verdict, a token's owner or the code given.
+  counts once in each of those quotas. A note changes nothing but that interview's note.
+- Once a caller has been admitted, taking up the survey file's quotas keeps the active interviews,
+  and each completed count stays with its group. Reading the file is only tested.
+- A combination's number in `NEEDED` is the free places in its tightest quota, and is above 0
+  exactly when its quotas would take such a caller. Listing them all, in order, is only tested.
 
-The rest is only tested. That includes keeping track of who is waiting and ready, connecting a new
-caller to an interviewer who was ready already, that speech reaches only the other side, that
-interviewers aren't shown the code, sign-in, when an interview expires, listing every combination,
-keeping the counts when targets change, and that what's confirmed survives a crash or a power
-failure.
+**Calls**
+- A call has at most one caller and one interviewer, and nobody is given an interview in a language
+  that they don't speak.
+- An interviewer who becomes ready gets a caller if any is waiting in their languages: the one in
+  the scarcest group, and of equals the one who was admitted first.
+- A caller who arrives or loses their interviewer gets the first one in the ready queue who speaks
+  their language, unless they're resuming and their own is still there. That the queue lists
+  everyone who is ready, longest first, is only tested. So is that nobody waits while one of those
+  could serve them.
+- Speech that's accepted is queued once for the other person on the call, and for nobody else, and a
+  connection takes only its own queue. Waking that connection and writing the line are only tested.
+
+**Expiry and resuming**
+- The check for expiry picks exactly the interviews whose last recorded activity is as old as the
+  time allowed. After that, nobody can join one, speak on it or revive it.
+- Being seated, being connected and accepted speech each record activity. The other kinds of
+  activity, the clock, and running the check every second are only tested.
+- A caller is seated only on the interview that they've just started or whose code they gave, and
+  only if it's still going at that step.
+- `DONE`, `CANCEL` and `QUIT` get `OK` only after the store has ended that client's interview, and
+  the outcome that's then queued for both sides is the one that was saved. If the server's task is
+  stopped between those two steps, they're told `expired` later on, whatever was saved.
+
+**Privacy and access**
+- No code can read a network address, apart from the listener and three functions in
+  src/doorway.stet that limit abuse. Those send nothing, can't fail, and return only a yes, a no or
+  "try later". The proof doesn't cover the log.
+- A signed-in interviewer is sent only fixed lines, speech, and an interview's number, language,
+  answers and note, none of which is made from the code. A caller can still say their own code.
+- Only a connection that has given an interviewer's token can become one, or complete, cancel or add
+  a note to an interview. Only one with a coordinator's token reaches `QUOTAS` and `NEEDED`. An
+  interview's number does show how many callers have been admitted, and `BYE unneeded` may show that
+  a quota is full.
+
+It's checked at run time, and not proved, that the survey file's quotas have different names, that
+an interviewer has a language, and that only an interviewer is made ready.
+
+The rest is only tested. That includes the survey file's other checks, the text of `QUOTAS`, handing
+on a caller whose interviewer is silent, idle connections, and that what's confirmed survives a
+crash or a power failure. The limit on calls is tested without a real public address, and the one on
+wrong codes and tokens isn't tested here.
 
 ## Limits
 A survey can have 20 questions, 20,000 combinations of answers and 1,000 quotas, and 1,000
