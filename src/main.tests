@@ -699,6 +699,26 @@ test "a caller who gets no answer for five minutes goes to another interviewer" 
   })
 }
 
+test "a caller who keeps redialing a silent interviewer still goes to another after five minutes" {
+  with_server(() => {
+    code = start_interview()
+    sign_in("joy", "en")
+    expect send("joy", "READY") == "OK"
+    wait(3m)
+    if each(false, true) {
+      close("caller")
+      wait(6m)  // An interviewer can't answer a caller who is away, so this doesn't count.
+    }
+
+    expect dial("again", "RESUME {code}") == "HELD {code}\nCONNECTED"
+    wait(1m + 50s)
+    expect receive("joy") == ""
+    wait(15s)
+    expect receive("joy") == "INTERVIEW 1 en age=young sex=f"
+    expect receive("ivy").ends_with("RESUMED\nBYE idle [closed]")
+  })
+}
+
 // ## What's still needed
 
 test "a coordinator sees the combinations that are needed, scarcest first" {
