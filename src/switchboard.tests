@@ -4,7 +4,17 @@ import ./quotas { Quota }
 
 const hold = 10m
 
-type Step = call | resume | sign_in | hang_up | ready | say | finish | pass_time | start_expiry
+type Step =
+  | call
+  | resume
+  | sign_in
+  | hang_up
+  | ready
+  | say
+  | note
+  | finish
+  | pass_time
+  | start_expiry
 
 type Center {
   sample: Sample,
@@ -15,6 +25,8 @@ type Center {
   accepted: Map<Int, MonotonicTime> = Map(),
   // The numbers of the interviews that a sweep has picked.
   picked: Set<Int> = Set(),
+  // For each interviewer who owes an answer, how long their caller has been on the line without it.
+  unanswered: Map<ClientId, Duration> = Map(),
 }
 
 fn open_center() -> Center {
@@ -51,6 +63,10 @@ fn Center.take_step(edit self, step: Step) {
     :hang_up => @board.remove_client(@sample, any_of(@board.clients.keys()) else return)
     :ready => @make_ready(any_of(@interviewers()) else return)
     :say => @say(any_of(@board.clients.keys()) else return)
+    :note => {
+      interviewer = any_of(@interviewers()) else return
+      if @board.record_activity(interviewer) is not none { @unanswered.swap_remove(interviewer) }
+    }
     :finish => {
       code = @board.record_activity(any_of(@board.clients.keys()) else return) else return
       @end(code, sim.one_of(Outcome.all))
@@ -61,8 +77,9 @@ fn Center.take_step(edit self, step: Step) {
 }
 
 fn Center.pass_time(edit self) -> List<Code> {
-  @board.now += 1m * Sim.below(7)
-  @board.dismiss_unresponsive(@sample)
+  elapsed = 1m * Sim.below(7)
+  @board.now += elapsed
+  @check_patience(elapsed)
   due = @board.sweep(@sample, hold)
   for code, interview in @sample.active {
     expect due.has(code) or not @picked.has(interview.number)
@@ -73,6 +90,22 @@ fn Center.pass_time(edit self) -> List<Code> {
   }
 
   due
+}
+
+// An interviewer is dismissed exactly when they've kept their caller waiting for five minutes.
+fn Center.check_patience(edit self, elapsed: Duration) {
+  var overdue = Set<ClientId>()
+  for interviewer in @interviewers() {
+    has_caller = @board.partner_of(interviewer) is not none
+    if has_caller and @unanswered.get(interviewer) is some(waited) {
+      if waited + elapsed >= 5m { overdue.add(interviewer) }
+      @unanswered[interviewer] = waited + elapsed
+    }
+  }
+
+  @board.dismiss_unresponsive(@sample)
+  expect Set.of(@board.clients.keys_where((_, client) => client.outbox.has(:unresponsive)))
+    == overdue
 }
 
 fn Center.resume(edit self, code: Code) {
@@ -126,6 +159,7 @@ fn Center.say(edit self, speaker: ClientId) {
     .filter(client => client != speaker and is_live and @interview_of(client) == number)
   @board.say(speaker, "hello") catch obstacle { expect obstacle is :alone and others.is_empty() }
   if number is some(going) and not others.is_empty() { @accepted[going] = @board.now }
+  if not others.is_empty() { @unanswered.swap_remove(speaker) }
   expect others.size <= 1
   expect @board.clients.keys_where((_, client) => not client.outbox.is_empty()) == others
 }
@@ -140,9 +174,13 @@ fn Center.deliver_notices(edit self) {
           expect @board.clients.at(client).languages.has(interview.language)
           expect not @assigned.has(client) and not @picked.has(interview.number)
           @assigned[client] = interview.number
+          @unanswered[client] = 0s
         }
         :ended(_) | :unresponsive => expect @assigned.swap_remove(client) is not none
-        :said(_) | :waiting | :connected | :over(_) | :replaced | :dropped | :resumed => {}
+        :said(_) | :resumed => if @assigned.has(client) and not @unanswered.has(client) {
+          @unanswered[client] = 0s
+        }
+        :waiting | :connected | :over(_) | :replaced | :dropped => {}
       }
     }
   }
