@@ -40,9 +40,10 @@
   like any caller, and keep their original turn among equals.
 - A new caller goes to the interviewer who has been ready the longest, of those who speak their
   language.
-- If an interviewer disconnects, or leaves a caller with neither speech nor a note for five minutes,
-  the caller goes back in line. That interviewer can't then complete the interview, unless they're
-  given it again.
+- If an interviewer disconnects, or keeps a caller waiting for five minutes, the caller goes back in
+  line. That interviewer can't then complete the interview, unless they're given it again.
+- That wait begins when the caller is connected, speaks or resumes, and only the interviewer's speech
+  or note ends it. It's paused while the caller is off the line, and redialing doesn't restart it.
 - A client that's silent for five minutes is disconnected, unless it's an admitted caller or a
   signed-in interviewer.
 - Speech isn't saved, so a line that's on its way when a connection drops is lost. An interview's

@@ -43,12 +43,28 @@ spec fn Client.may_get(self, notice: Notice) -> Bool {
   if notice is :interview(interview) { @languages.has(interview.language) } else { true }
 }
 
+// A caller's wait for their interviewer to answer. It's paused while the caller is off the line, so
+// dropping and resuming neither adds to it nor starts it again.
+type Wait = answered | since(MonotonicTime) | paused(Duration)
+
+fn Wait.running(self, now: MonotonicTime) -> Wait {
+  match self {
+    :answered => :since(now)
+    :since(_) => self
+    :paused(waited) => :since(now - waited)
+  }
+}
+
+fn Wait.stopped(self, now: MonotonicTime) -> Wait {
+  if self is :since(start) { :paused(now - start) } else { self }
+}
+
 // The two sides of an active interview.
 data Call {
   caller: ClientId? = none,
   interviewer: ClientId? = none,
   last_active: MonotonicTime,
-  answer_due: MonotonicTime? = none,  // This only matters while the call has both sides.
+  wait: Wait = :answered,  // This only matters while the call has an interviewer.
   // Saving an expiry takes time, and can't be called off. So from when a sweep sets this, the call
   // takes no more activity, though its sides aren't told until the expiry is on disk.
   is_expiring: Bool = false,
@@ -226,7 +242,7 @@ pub fn Switchboard.add_caller(edit self, sample: Sample, code: Code) -> ClientId
   caller = @add_client([])
   if before.caller is some(earlier) { set_call(edit @clients, earlier, none) }
   set_call(edit @clients, caller, code)
-  @calls.put(code, Call { ..before, caller, last_active: @now, answer_due: @now + patience })
+  @calls.put(code, Call { ..before, caller, last_active: @now, wait: before.wait.running(@now) })
 
   if before.caller is some(earlier) { @tell(earlier, :replaced) }
   if before.interviewer is some(interviewer) {
@@ -276,7 +292,7 @@ fn Switchboard.leave_call(edit self, sample: Sample, client: ClientId) {
   call = @calls.at(code)
   set_call(edit @clients, client, none)
   if call.caller == client {
-    @calls.put(code, Call { ..call, caller: none })
+    @calls.put(code, Call { ..call, caller: none, wait: call.wait.stopped(@now) })
     if call.interviewer is some(interviewer) { @tell(interviewer, :dropped) }
   } else {
     @calls.put(code, Call { ..call, interviewer: none })
@@ -431,13 +447,7 @@ fn Switchboard.connect(edit self, sample: Sample, code: Code, interviewer: Clien
   }
 
   remove_ready(edit @ready, interviewer)
-  @calls.put(code, Call {
-    ..@calls.at(code),
-    interviewer,
-    last_active: @now,
-    answer_due: @now + patience,
-  })
-
+  @calls.put(code, Call { ..@calls.at(code), interviewer, last_active: @now, wait: :since(@now) })
   set_call(edit @clients, interviewer, code)
   @tell(interviewer, :interview(sample.active[code]))
   @tell(@calls.at(code).caller else panic("only a waiting call is connected"), :connected)
@@ -460,13 +470,8 @@ pub fn Switchboard.record_activity(edit self, client: ClientId) -> Code? {
   code = try @clients.at(client).call
   call = @calls.at(code)
   if call.is_expiring { return none }
-  answer_due: MonotonicTime? = if call.caller == client {
-    call.answer_due else @now + patience
-  } else {
-    none
-  }
-
-  @calls.put(code, Call { ..call, last_active: @now, answer_due })
+  wait: Wait = if call.caller == client { call.wait.running(@now) } else { :answered }
+  @calls.put(code, Call { ..call, last_active: @now, wait })
   code
 }
 
@@ -554,7 +559,7 @@ spec fn is_idle(calls: Table<Code, Call>, code: Code, now: MonotonicTime, hold: 
 pub fn Switchboard.dismiss_unresponsive(edit self, sample: Sample) {
   for code in @calls.keys() {
     call = @calls.at(code)
-    is_overdue = call.caller is not none and call.answer_due is some(due) and @now >= due
+    is_overdue = call.wait is :since(start) and @now - start >= patience
     if is_overdue and call.interviewer is some(interviewer) {
       @leave_call(sample, interviewer)
       @tell(interviewer, :unresponsive)
