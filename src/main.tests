@@ -440,6 +440,21 @@ test "of several connections with one code, just one stays on the call" {
   })
 }
 
+test "a caller can't bury an interviewer who is behind by redialing" {
+  with_server(() => {
+    code = start_interview()
+    expect send("caller", List.filled(300, "SAY {"x".repeat(2_000)}").join("\n"))
+      .ends_with("ERR backlog")
+    for _ in 0..50 {
+      close("caller")
+      expect dial("caller", "RESUME {code}") == "HELD {code}\nCONNECTED"
+    }
+
+    expect receive("ivy").lines().filter(line => not line.starts_with("SAID ")) == ["RESUMED"]
+    expect send("ivy", "CANCEL") == "OK\nENDED canceled"
+  })
+}
+
 test "a caller who resumes as their interview is completed is told so, or finds it gone" {
   with_server(() => {
     code = start_interview()
