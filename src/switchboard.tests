@@ -213,6 +213,39 @@ test "callers are served in their language and in turn, and speech reaches only 
   })
 }
 
+type CallerStep = resume | hang_up | say
+
+test "whatever a caller does, an interviewer who isn't reading falls only so far behind" {
+  simulate(() => {
+    var center = open_center()
+    center.sample.admit(Code(1), "en", Map.of_pairs([("sex", "f")]))
+    interviewer = center.board.add_interviewer(["en"])
+    center.board.make_ready(center.sample, interviewer)
+
+    var caller = center.board.add_caller(center.sample, Code(1)), spoken = 0
+    for _ in 0..300 {
+      match (sim.one_of(CallerStep.all), caller) {
+        (:resume, _) => caller = center.board.add_caller(center.sample, Code(1))
+        (:hang_up, some(client)) => {
+          center.board.remove_client(center.sample, client)
+          caller = none
+        }
+        (:say, some(client)) => {
+          center.board.say(client, "hello") catch _ { continue }
+          spoken += 1
+        }
+        (:hang_up | :say, none) => {}
+      }
+
+      // They miss no speech, and end up knowing whether the caller is there.
+      notices = center.board.clients.at(interviewer).outbox
+      expect notices.size <= 101
+      expect notices.count(notice => notice is :said(_)) == spoken
+      expect (notices.last() is some(:dropped)) == (caller is none)
+    }
+  })
+}
+
 test "a call that has outlived its interview is never connected, and is cleared away" {
   var center = open_center()
   center.sample.admit(Code(1), "en", Map.of_pairs([("sex", "f")]))
