@@ -44,6 +44,7 @@
   line. That interviewer can't then complete the interview, unless they're given it again.
 - That wait begins when the caller is connected, speaks or resumes, and only the interviewer's speech
   or note ends it. It's paused while the caller is off the line, and redialing doesn't restart it.
+- An interviewer who is 100 notices behind gets only the latest `DROPPED` or `RESUMED`.
 - A client that's silent for five minutes is disconnected, unless it's an admitted caller or a
   signed-in interviewer.
 - Speech isn't saved, so a line that's on its way when a connection drops is lost. An interview's

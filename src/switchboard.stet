@@ -178,6 +178,25 @@ fn Switchboard.tell(edit self, client: ClientId, take notice: Notice) {
   @notified.push(client)
 }
 
+// Tells an interviewer that their caller has resumed or dropped. Neither can be refused, as a flood
+// of speech is, so an interviewer who is behind gets only the latest.
+fn Switchboard.tell_presence(edit self, interviewer: ClientId, is_on_line: Bool) {
+  claim (old @clients).get(interviewer) is some(before)
+    and @clients.get(interviewer) is some(after)
+    and identical(after.languages, before.languages)
+    and after.call == before.call
+  claim every other: ClientId {
+    other == interviewer or identical(@clients.get(other), (old @clients).get(other))
+  }
+
+  edit notices = @clients.at_to_edit(interviewer).outbox
+  if notices.size >= max_backlog and notices.last() is some(:resumed | :dropped) {
+    _ = notices.pop()
+  }
+
+  @tell(interviewer, if is_on_line { :resumed } else { :dropped })
+}
+
 // Returns the clients who have been told something since the last call.
 pub fn Switchboard.take_notified(edit self) -> List<ClientId> { replace(edit @notified, []) }
 
@@ -246,7 +265,7 @@ pub fn Switchboard.add_caller(edit self, sample: Sample, code: Code) -> ClientId
 
   if before.caller is some(earlier) { @tell(earlier, :replaced) }
   if before.interviewer is some(interviewer) {
-    @tell(interviewer, :resumed)
+    @tell_presence(interviewer, is_on_line: true)
     @tell(caller, :connected)
   } else {
     proof same_first_free(old self, self, sample, code)
@@ -293,7 +312,7 @@ fn Switchboard.leave_call(edit self, sample: Sample, client: ClientId) {
   set_call(edit @clients, client, none)
   if call.caller == client {
     @calls.put(code, Call { ..call, caller: none, wait: call.wait.stopped(@now) })
-    if call.interviewer is some(interviewer) { @tell(interviewer, :dropped) }
+    if call.interviewer is some(interviewer) { @tell_presence(interviewer, is_on_line: false) }
   } else {
     @calls.put(code, Call { ..call, interviewer: none })
     proof same_first_free(old self, self, sample, code)
