@@ -1,7 +1,8 @@
 #!/usr/bin/env python3
 # Runs the built server on real sockets with the largest survey that it allows: 20 questions, 20,000
 # combinations and 1,000 quotas. It's killed and restarted in the middle. CALLERS says how many
-# interviews are active at once, and slow/full-line.sh raises that to the limit.
+# interviews are active at once, and slow/full-line.sh raises that to the limit. A second run, with
+# WIDE_CALLERS, has quotas whose groups list 200,000 answers in all.
 import json
 import os
 import resource
@@ -14,6 +15,7 @@ PORT = int(os.environ["PORT"])
 INTERVIEWER_TOKEN, COORDINATOR_TOKEN = "i" * 32, "c" * 32
 MAX_ACTIVE = 1000
 CALLERS = int(os.environ.get("CALLERS", 150))
+WIDE_CALLERS = int(os.environ.get("WIDE_CALLERS", 5))
 INTERVIEWERS = 50
 
 
@@ -45,6 +47,16 @@ QUOTAS = [
     for i in range(5)
 ]
 
+# Each of these lists 200 answers: 163 districts, and every answer to the other questions.
+WIDE_QUOTAS = [
+    {
+        "name": name("w", i),
+        "target": MAX_ACTIVE,
+        "group": {question["name"]: question["answers"][:163] for question in QUESTIONS},
+    }
+    for i in range(1000)
+]
+
 
 class Client:
     def __init__(self, *lines):
@@ -69,10 +81,12 @@ class Client:
         self.socket.close()
 
 
-def start():
+def start(quotas, data):
+    with open("survey.json", "w") as file:
+        json.dump({"languages": ["en"], "questions": QUESTIONS, "quotas": quotas}, file)
     server = subprocess.Popen(
         [os.environ["PROGRAM"], "--listen", f"127.0.0.1:{PORT}"]
-        + ["--survey", "survey.json", "--data", "data"],
+        + ["--survey", "survey.json", "--data", data],
         env={
             **os.environ,
             "INTERVIEWERS": f"ivy:{INTERVIEWER_TOKEN}",
@@ -128,10 +142,8 @@ def lap(what):
 
 _, most_files = resource.getrlimit(resource.RLIMIT_NOFILE)
 resource.setrlimit(resource.RLIMIT_NOFILE, (min(most_files, 8192), most_files))
-with open("survey.json", "w") as file:
-    json.dump({"languages": ["en"], "questions": QUESTIONS, "quotas": QUOTAS}, file)
 
-server = start()
+server = start(QUOTAS, "data")
 try:
     with ThreadPoolExecutor(INTERVIEWERS) as pool:
         # Twenty callers race for the six places of one district, and then the rest call.
@@ -152,7 +164,7 @@ try:
         server.wait()
         for caller, _ in screened:
             caller.close()
-        server = start()
+        server = start(QUOTAS, "data")
         assert counts() == before
         lap("restarted")
 
@@ -167,6 +179,18 @@ try:
             caller.close()
         assert counts() == [(active, 0) for _, active in before]
         lap("completed every interview")
+
+    server.terminate()
+    assert server.wait(10) == 0
+
+    server = start(WIDE_QUOTAS, "wide-data")
+    screened = [screen(i % 163) for i in range(WIDE_CALLERS)]
+    assert all(reply.startswith("HELD ") for _, reply in screened)
+    interview(2)
+    screened[-1][0].send("QUIT")
+    screened[-1][0].expect("WAITING", "OK", "BYE withdrawn")
+    assert counts() == [(2, WIDE_CALLERS - 3)] * 1000
+    lap(f"served {WIDE_CALLERS} callers with the widest groups")
 
     server.terminate()
     assert server.wait(10) == 0
