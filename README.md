@@ -143,11 +143,14 @@ crash or a power failure. The limit on calls is tested without a real public add
 wrong codes and tokens isn't tested here.
 
 ## Limits
-A survey can have 20 questions, 20,000 combinations of answers and 1,000 quotas, and 1,000
-interviews can be active. Each saved change writes all the quotas and active interviews, so with all
-of those at their limits, one takes about a tenth of a second (slow/full-line.sh). Speech can be
-2,000 bytes and a note 200. One Internet address can start 120 calls an hour (`--calls-per-hour`).
-Local and private addresses aren't limited, so a proxy or a gateway there has to do that itself.
+A survey can have 20 questions, 20,000 combinations of answers and 1,000 quotas, whose groups can
+list 200,000 answers in all. 1,000 interviews can be active. Each saved change writes all the quotas
+and active interviews. With 1,000 of each, that takes about a tenth of a second, or about a second
+with the widest groups (slow/full-line.sh).
+
+Speech can be 2,000 bytes and a note 200. One Internet address can start 120 calls an hour
+(`--calls-per-hour`). Local and private addresses aren't limited, so a proxy or a gateway there has
+to do that itself.
 
 ## The code
 - **sample** and **quotas** have the quota rules, and **state** saves them.

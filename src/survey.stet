@@ -8,6 +8,7 @@ import ./words { Name, Speech }
 const max_questions = 20
 const max_quotas = 1_000
 const max_combinations = 20_000
+const max_group_answers = 200_000  // Each saved change writes them all.
 
 pub data Question { name: Name, answers: List<Name>, prompts: Map<Name, Speech> }
 pub type Minutes = Int where 1 <= it <= 30 * 24 * 60
@@ -56,6 +57,10 @@ fn Survey.check(self) {
     if combinations > max_combinations {
       reject("there are over {max_combinations} combinations of answers")
     }
+  }
+
+  if @quotas.sum(quota => quota.group.values().sum(answers => answers.size)) > max_group_answers {
+    reject("the groups list over {max_group_answers} answers in all")
   }
 
   for quota in @quotas { @check_group(quota) }

@@ -1,6 +1,5 @@
 // Greets each connection, and finds out from its first line what kind of client it is.
 import net
-import tasks
 import server/config
 import server/listener { Connection }
 import ./callers
@@ -12,12 +11,13 @@ import ./state
 import ./survey { Survey }
 import ./wire
 
+// A connection has no memory limit of its own, since saving a change charges it for a copy of the
+// whole sample. What a client can send or have queued is bounded, and so is the survey.
 pub const options: listener.Options = listener.Options {
   idle_timeout: 5m,
   request_read_timeout: 1m,
   shutdown_timeout: 4s,
   files_per_connection: 0,
-  limits: tasks.Limits { cpu: :per_slice(10s), memory: 16 << 20 },
 }
 
 pub data Setup {
