@@ -1,7 +1,7 @@
 // These tests run the real main on a simulated network, disk and clock.
 import tasks
 import server/scenarios {
-  checkpoint, close, power_loss, send_sigterm, set_disk_fault, start, wait, write_file,
+  checkpoint, close, power_loss, send_sigterm, set_disk_fault, start, wait, write_bytes, write_file,
 }
 import ./scene {
   admit, ask_as_coordinator, counts, dial, receive, screen, send, send_and_listen, sign_in,
@@ -320,6 +320,20 @@ test "speech can't pass for a line from the server" {
     }
 
     expect receive("ivy") == ""
+  })
+}
+
+test "a byte that isn't UTF-8 is shown as unreadable, and doesn't end the connection" {
+  with_server(() => {
+    _ = start_interview()
+    latin_1: [u8] = [0xe9, '\n']
+    expect write_bytes("ivy", concat(["SAY caf", latin_1]), 1s).bytes() == "OK\n".bytes
+    expect receive("caller") == "SAID caf\u{fffd}"
+
+    _ = dial("screened", "CALL en")
+    expect write_bytes("screened", concat(["ANSWER young", latin_1]), 1s)
+      .bytes()
+      .starts_with("ERR bad-answer\nASK age ")
   })
 }
 
