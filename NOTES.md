@@ -50,4 +50,5 @@
 - Speech isn't saved, so a line that's on its way when a connection drops is lost. An interview's
   screening answers and note are deleted when it ends, and leave the data files within a day.
 - A command that's unknown, or isn't for that kind of client, closes the connection.
+- Bytes that aren't UTF-8 are read as the replacement character, so the rest of a line gets through.
 - An Internet address that sends 30 wrong codes or tokens is slowed to one try every two seconds.

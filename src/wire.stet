@@ -8,9 +8,9 @@ pub const max_line_size = 2 * words.max_speech_size
 // A line's first word, and whatever follows the space after it.
 pub data Request { verb: Text, rest: Text }
 
-// A line that isn't UTF-8 has no verb, so it's treated as an unknown command.
 pub fn parse(line: [u8]) -> Request {
-  (verb, rest) = (line.utf8() else "").cut(' ')
+  text = line.utf8_lossy()
+  (verb, rest) = text.cut(' ')
   Request { verb, rest: rest else "" }
 }
 
