@@ -4,8 +4,8 @@ import server/scenarios {
   checkpoint, close, power_loss, send_sigterm, set_disk_fault, start, wait, write_bytes, write_file,
 }
 import ./scene {
-  admit, ask_as_coordinator, counts, dial, receive, screen, send, send_and_listen, sign_in,
-  start_interview, survey_file,
+  admit, ask_as_coordinator, counts, dial, last_line_from, receive, screen, send, send_and_listen,
+  sign_in, start_interview, survey_file,
 }
 
 with scenarios
@@ -120,6 +120,38 @@ test "a shutdown says goodbye to an idle client, and doesn't wait for it" {
     expect since.exit_codes() == [0]
     expect checkpoint().at - since.at < 1000
     expect receive("a") == "BYE restarting [closed]"
+  })
+}
+
+test "an Internet address gets only 30 wrong codes or tokens at once" {
+  with_server(() => {
+    code = admit("caller", "en", "young", "f")
+    since = checkpoint()
+    (guess, refusal) = each(
+      ("RESUME 123456789012", "BYE bad-code"),
+      ("RESUME nonsense", "BYE bad-code"),
+      ("INTERVIEWER guess en", "BYE bad-token"),
+      ("COORDINATOR guess", "BYE bad-token"),
+    )
+    for _ in 0..30 { expect last_line_from("41.210.0.1", guess) == refusal }
+    expect last_line_from("41.210.0.1", guess) == "BYE busy"
+    expect last_line_from("41.210.0.1", "RESUME {code}\nQUIT") == "BYE busy"
+    expect last_line_from("41.210.0.2", guess) == refusal
+
+    wait(2s)
+    expect last_line_from("41.210.0.1", "RESUME {code}\nQUIT") == "BYE withdrawn"
+    expect not since.was_logged("41.210.")
+  })
+}
+
+test "an Internet address gets only 120 calls an hour" {
+  with_server(() => {
+    since = checkpoint()
+    call = "CALL en\nANSWER young\nANSWER f\nQUIT"
+    for _ in 0..120 { expect last_line_from("41.210.0.1", call) == "BYE withdrawn" }
+    expect last_line_from("41.210.0.1", call) == "BYE busy"
+    expect last_line_from("41.210.0.2", call) == "BYE withdrawn"
+    expect not since.was_logged("41.210.")
   })
 }
 

@@ -1,4 +1,6 @@
 // Helpers for the tests that run the real main on a simulated network, disk and clock.
+import fake_net
+import net
 import server/scenarios { Reply, close, write_bytes, write_bytes_until }
 
 pub const interviewer_token = "interviewer-token-0001"
@@ -43,6 +45,16 @@ fn describe(reply: Reply) -> Text {
 pub fn dial(connection: Str, line: Str) -> Text {
   expect receive(connection) == "HELLO en,lg"
   send(connection, line)
+}
+
+// Sends lines from an Internet address, and returns the last line before the server closes.
+pub fn last_line_from(address: Str, lines: Str) -> Text {
+  fake_net.at(address)
+  socket = net.connect("127.0.0.1", 8090)
+  socket.add("{lines}\n")
+  var heard = List<u8>()
+  while socket.next() is some(bytes) { heard.append(bytes) }
+  heard.utf8_lossy().lines().last() else ""
 }
 
 pub fn ask_as_coordinator(line: Str) -> Text {
