@@ -3,10 +3,19 @@
 ## Open questions
 - **What is "scarcest"?** Here it's the group with the smallest share of its target completed, and
   not the one with the fewest places left. A caller counts as their scarcest group.
+- **Should a caller's other groups break a tie?** Here they don't, and the earlier caller goes
+  first. So while a quota for everybody is the furthest behind, nobody has priority, and a caller
+  whose own group is half done can go before one whose group is a third done.
 - **Is a call voice or text?** Here it's lines of text over TCP. A phone or SMS gateway can be a
   client. The interviewer records the survey's answers, and the relay keeps none of them.
 - **When does an interview expire?** Here it's after a time without activity that the survey sets,
   whether the caller has dropped, is still waiting, or has gone quiet.
+- **Should an interview also have a longest life?** Here it has none, and each `RESUME` gives it its
+  whole time again. So a script at one address can take 120 places an hour, keep them by redialing,
+  and in time fill the survey. Only an interviewer's `CANCEL` of each one frees them. A longest life
+  would stop that, but would also end an honest interview that's often interrupted.
+- **May an interviewer know how many callers have been admitted?** Here an interview's number shows
+  that. A random number would hide it.
 - **Can one person answer twice?** Yes. Callers are anonymous, so nothing stops a second call or a
   false answer, apart from the limit on each address and an interviewer's `CANCEL`.
 
@@ -32,21 +41,26 @@
 - An interview is over as soon as it's found to be idle, though it keeps its places and nobody is
   told until that's on disk. Meanwhile `RESUME` gets `BYE bad-code`, speech gets `ERR alone`, and
   `NOTE`, `DONE`, `CANCEL` and `QUIT` get `ERR no-interview`. An earlier `DONE` still counts.
+  If the server stops before the expiry is on disk, the interview is active again at the restart.
 - While a `DONE`, `CANCEL` or `QUIT` is being saved, the interview goes on, since the save may fail.
   A caller who resumes then gets `HELD`, followed by the outcome.
 - After a restart, every active interview gets its whole time again. Callers have to resume and
-  interviewers have to sign in again.
+  interviewers have to sign in again. A caller whose language has left the survey can resume, but
+  nobody can serve them.
+- Once a caller has been admitted, a group's answers have to stay in the same order in the survey.
 - A resumed caller goes back to their interviewer if that one hasn't moved on. Otherwise they wait
   like any caller, and keep their original turn among equals.
 - A new caller goes to the interviewer who has been ready the longest, of those who speak their
   language.
 - If an interviewer disconnects, or keeps a caller waiting for five minutes, the caller goes back in
   line. That interviewer can't then complete the interview, unless they're given it again.
-- That wait begins when the caller is connected, speaks or resumes, and only the interviewer's speech
-  or note ends it. It's paused while the caller is off the line, and redialing doesn't restart it.
+- That wait begins when the caller is connected, speaks or resumes, and only the interviewer's
+  speech or note ends it. It's paused while the caller is off the line, and redialing doesn't
+  restart it. If `hold_minutes` is under 5, a caller who waits in silence expires first.
 - An interviewer who is 100 notices behind gets only the latest `DROPPED` or `RESUMED`.
 - A client that's silent for five minutes is disconnected, unless it's an admitted caller or a
-  signed-in interviewer.
+  signed-in interviewer. So is any client whose line is over 4,000 bytes, or takes over a minute to
+  arrive.
 - Speech isn't saved, so a line that's on its way when a connection drops is lost. An interview's
   screening answers and note are deleted when it ends, and leave the data files within a day.
 - A command that's unknown, or isn't for that kind of client, closes the connection.

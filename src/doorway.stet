@@ -44,7 +44,7 @@ fn verdict<T>(outcome: Outcome<T>) -> Verdict {
   }
 }
 
-// Callers are anonymous, so without this limit one script could hold every place.
+// Callers are anonymous, so without this limit one script could take every place at once.
 pub fn may_call(socket: net.Conn, limit: CallsPerHour) -> Bool fails nothing
     uses network.io, Log, rate.Rates {
   claim never uses network except [Net.peer_key]
