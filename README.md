@@ -85,14 +85,16 @@ if it has one, and `SAID text`, `DROPPED`, `RESUMED` and `ENDED outcome`.
 | `idle`, `restarting` | You were silent for too long, or the server is stopping |
 
 ## What's proved
-Each item says where its proof stops. All take Stet's store and its other libraries on trust.
+Each item says where its proof stops. All take Stet's store and its other libraries on trust. The
+proofs cover the steps behind the commands. It's only tested that each command runs the right step
+and sends its answer, so that `DONE` counts an interview and `CANCEL` doesn't.
 
 **Quotas**
 - Completed and active interviews together never exceed any quota.
 - A caller is admitted exactly when they're in some quota, all their quotas have room, and fewer
-  than 1,000 interviews are active. They then take one place in each of those quotas and in no
-  other, and are recorded with their language, their answers and the next number. A refusal changes
-  nothing. Collecting those answers in the screening is only tested.
+  than 1,000 interviews are active, unless the save fails. They then take one place in each of those
+  quotas and in no other, and are recorded with their language, their answers and the next number. A
+  refusal changes nothing. Collecting those answers in the screening is only tested.
 - An interview ends at most once. It then gives back exactly what it held, or if it was completed,
   counts once in each of those quotas. A note changes nothing but that interview's note.
 - Once a caller has been admitted, taking up the survey file's quotas keeps the active interviews,
@@ -114,9 +116,9 @@ Each item says where its proof stops. All take Stet's store and its other librar
 
 **Expiry and resuming**
 - The check for expiry picks exactly the interviews whose last recorded activity is as old as the
-  time allowed. After that, nobody can join one, speak on it or revive it.
+  time allowed. After that, nobody can join one, speak on it or revive it while the server runs.
 - Being seated, being connected and accepted speech each record activity. The other kinds of
-  activity, the clock, and running the check every second are only tested.
+  activity, the clock, running the check every second and saving what it picks are only tested.
 - A caller is seated only on the interview that they've just started or whose code they gave, and
   only if it's still going at that step.
 - `DONE`, `CANCEL` and `QUIT` get `OK` only after the store has ended that client's interview, and
@@ -126,7 +128,7 @@ Each item says where its proof stops. All take Stet's store and its other librar
 **Privacy and access**
 - No code can read a network address, apart from the listener and three functions in
   src/doorway.stet that limit abuse. Those send nothing, can't fail, and return only a yes, a no or
-  "try later". The proof doesn't cover the log.
+  "try later". That they log no address is only tested.
 - A signed-in interviewer is sent only fixed lines, speech, and an interview's number, language,
   answers and note, none of which is made from the code. A caller can still say their own code.
 - Only a connection that has given an interviewer's token can become one, or complete, cancel or add
@@ -138,9 +140,8 @@ It's checked at run time, and not proved, that the survey file's quotas have dif
 an interviewer has a language, and that only an interviewer is made ready.
 
 The rest is only tested. That includes the survey file's other checks, the text of `QUOTAS`, handing
-on a caller whose interviewer is silent, idle connections, and that what's confirmed survives a
-crash or a power failure. The limit on calls is tested without a real public address, and the one on
-wrong codes and tokens isn't tested here.
+on a caller whose interviewer is silent, the bound on an interviewer's backlog, idle connections,
+the limits on each address, and that what's confirmed survives a crash or a power failure.
 
 ## Limits
 A survey can have 20 questions, 20,000 combinations of answers and 1,000 quotas, whose groups can
