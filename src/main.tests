@@ -4,13 +4,16 @@ import server/scenarios {
   checkpoint, close, power_loss, send_sigterm, set_disk_fault, start, wait, write_bytes, write_file,
 }
 import ./scene {
-  admit, ask_as_coordinator, counts, dial, last_line_from, receive, screen, send, send_and_listen,
-  sign_in, start_interview, survey_file,
+  admit, admit_from_gulu, ask_as_coordinator, counts, dial, example_survey, last_line_from,
+  quota_line, receive, screen, send, send_and_listen, sign_in, start_interview, survey_file,
+  wait_until,
 }
 
 with scenarios
 
-fn with_server(scenario: fn()) {
+fn with_server(scenario: fn()) { with_survey(survey_file, scenario) }
+
+fn with_survey(file: Str, scenario: fn()) {
   scenarios.run(
     main,
     settings: [
@@ -23,7 +26,7 @@ fn with_server(scenario: fn()) {
       "INTERVIEWERS=ivy:{scene.interviewer_token}",
       "COORDINATORS=cora:{scene.coordinator_token}",
     ],
-    files: [("survey.json", survey_file)],
+    files: [("survey.json", file)],
     scenario,
   )
 }
@@ -777,6 +780,36 @@ test "a caller who keeps redialing a silent interviewer still goes to another af
     wait(15s)
     expect receive("joy") == "INTERVIEW 1 en age=young sex=f"
     expect receive("ivy").ends_with("RESUMED\nBYE idle [closed]")
+  })
+}
+
+// ## The longest life
+
+test "callers who keep redialing give their places back after two hours" {
+  with_survey(example_survey(), () => {
+    began = Clock.monotonic()
+    codes = tasks.map_index(150, i => admit_from_gulu("caller-{i}"))
+    for i in 0..150 { close("caller-{i}") }
+    for minute in [25, 50, 75, 100] {
+      wait_until(began + 1m * minute)
+      expect redial_all(codes) == codes.map(code => "HELD {code}\nWAITING")
+    }
+
+    wait_until(began + 119m)
+    expect quota_line("gulu") == "target=150 completed=0 active=150 free=0"
+    wait_until(began + 121m)
+    expect quota_line("gulu") == "target=150 completed=0 active=0 free=150"
+    expect redial_all(codes).all(reply => reply == "BYE bad-code [closed]")
+    _ = admit_from_gulu("new")
+  })
+}
+
+// Resumes these interviews at once and hangs up, and returns what each caller heard.
+fn redial_all(codes: [Text]) -> List<Text> {
+  tasks.map(codes, code => {
+    reply = dial(code, "RESUME {code}")
+    close(code)
+    reply
   })
 }
 

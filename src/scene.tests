@@ -1,7 +1,7 @@
 // Helpers for the tests that run the real main on a simulated network, disk and clock.
 import fake_net
 import net
-import server/scenarios { Reply, close, write_bytes, write_bytes_until }
+import server/scenarios { Reply, close, wait, write_bytes, write_bytes_until }
 
 pub const interviewer_token = "interviewer-token-0001"
 pub const coordinator_token = "coordinator-token-0001"
@@ -22,6 +22,15 @@ pub const survey_file = """
     ]
   }
   """
+
+const example_file: [u8] = embed "../survey.example.json"
+
+// The example survey, with settings such as `"hold_minutes": 10,` added.
+pub fn example_survey(settings: Str = "") -> Text {
+  example_file.utf8_lossy().replace(`"languages"`, "{settings} \"languages\"")
+}
+
+pub fn wait_until(time: MonotonicTime) { wait(time - Clock.monotonic()) }
 
 // Sends a line on the named connection, which stays open, and returns the lines that arrive.
 // If the server then closes the connection, they end with " [closed]".
@@ -64,6 +73,15 @@ pub fn ask_as_coordinator(line: Str) -> Text {
   reply
 }
 
+// What `QUOTAS` shows after this quota's name.
+pub fn quota_line(name: Str) -> Text {
+  for line in ask_as_coordinator("QUOTAS").lines() {
+    if line.strip_prefix("{name} ") is some(rest) { return rest }
+  }
+
+  panic("no such quota")
+}
+
 // Each quota's completed and active interviews, as in "young 1+0 women 1+2".
 pub fn counts() -> Text {
   ask_as_coordinator("QUOTAS")
@@ -85,6 +103,12 @@ pub fn screen(caller: Str, language: Str, age: Str, sex: Str) -> Text {
 // Screens a caller who has to be admitted, and returns their code.
 pub fn admit(caller: Str, language: Str, age: Str, sex: Str) -> Text {
   screen(caller, language, age, sex).lines()[0].strip_prefix("HELD ") else panic("not admitted")
+}
+
+// Admits a woman from rural Gulu to the example survey, and returns her code.
+pub fn admit_from_gulu(caller: Str, age: Str = "18-29") -> Text {
+  lines = dial(caller, "CALL en\nANSWER {age}\nANSWER female\nANSWER gulu\nANSWER rural")
+  lines.lines()[4].strip_prefix("HELD ") else panic("not admitted")
 }
 
 pub fn sign_in(interviewer: Str, languages: Str) {
