@@ -15,27 +15,31 @@ type Step =
   | finish
   | pass_time
   | start_expiry
+  | miss_sweep
 
 type Center {
   sample: Sample,
   board: Switchboard = Switchboard.new(),
+  longest_life: Duration,
   // The number of the interview that each interviewer was last told to start, until it ends.
   assigned: Map<ClientId, Int> = Map(),
-  // When each interview, by its number, was last resumed or had speech accepted.
+  // When each interview, by its number, was admitted.
+  admitted: Map<Int, MonotonicTime> = Map(),
+  // When each one was last resumed or had speech accepted.
   accepted: Map<Int, MonotonicTime> = Map(),
-  // The numbers of the interviews that a sweep has picked.
-  picked: Set<Int> = Set(),
+  // The numbers of the interviews that a sweep has picked, or that have outlived their time.
+  over: Set<Int> = Set(),
   // For each interviewer who owes an answer, how long their caller has been on the line without it.
   unanswered: Map<ClientId, Duration> = Map(),
 }
 
-fn open_center() -> Center {
+fn open_center(longest_life: Duration = 40m) -> Center {
   var sample = Sample.new()
   sample.revise([
     Quota { name: "women", target: 7, group: Map.of_pairs([("sex", ["f"])]) },
     Quota { name: "men", target: 4, group: Map.of_pairs([("sex", ["m"])]) },
   ])
-  Center { sample }
+  Center { sample, longest_life }
 }
 
 fn any_of<T: Copy + Owned>(items: [T]) -> T? {
@@ -53,6 +57,7 @@ fn Center.take_step(edit self, step: Step) {
       language: Name = if Sim.below(2) == 0 { "en" } else { "lg" }
       sex: Name = if Sim.below(2) == 0 { "f" } else { "m" }
       @sample.admit(code, language, Map.of_pairs([("sex", sex)])) catch _ { return }
+      @admitted[@sample.admitted] = @board.now
       @resume(code)
     }
     :resume => @resume(any_of(@sample.active.keys()) else return)
@@ -60,7 +65,11 @@ fn Center.take_step(edit self, step: Step) {
       choices: List<List<Name>> = [["en"], ["lg"], ["en", "lg"]]
       _ = @board.add_interviewer(sim.one_of(choices))
     }
-    :hang_up => @board.remove_client(@sample, any_of(@board.clients.keys()) else return)
+    :hang_up => {
+      client = any_of(@board.clients.keys()) else return
+      @board.remove_client(@sample, client)
+      @unassign(client)
+    }
     :ready => @make_ready(any_of(@interviewers()) else return)
     :say => @say(any_of(@board.clients.keys()) else return)
     :note => {
@@ -71,21 +80,41 @@ fn Center.take_step(edit self, step: Step) {
       code = @board.record_activity(any_of(@board.clients.keys()) else return) else return
       @end(code, sim.one_of(Outcome.all))
     }
-    :pass_time => for code in @pass_time() { @end(code, :expired) }
-    :start_expiry => _ = @pass_time()  // Other steps come before this one is saved.
+    :pass_time => for code in @sweep_later() { @end(code, :expired) }
+    :start_expiry => _ = @sweep_later()  // Other steps come before this one is saved.
+    :miss_sweep => @pass_time()          // A slow save holds up the next sweep.
   }
 }
 
-fn Center.pass_time(edit self) -> List<Code> {
+fn Center.pass_time(edit self) {
   elapsed = 1m * Sim.below(7)
   @board.now += elapsed
+  @note_outlived()
   @check_patience(elapsed)
+}
+
+// An interview is over from the moment that it has had its longest life and has no interviewer.
+fn Center.note_outlived(edit self) {
+  for number, time in @admitted {
+    if @board.now - time >= @longest_life and not @assigned.values().has(number) {
+      @over.add(number)
+    }
+  }
+}
+
+fn Center.unassign(edit self, interviewer: ClientId) {
+  @assigned.swap_remove(interviewer)
+  @note_outlived()
+}
+
+fn Center.sweep_later(edit self) -> List<Code> {
+  @pass_time()
   due = @board.sweep(@sample, hold)
   for code, interview in @sample.active {
-    expect due.has(code) or not @picked.has(interview.number)
+    expect due.has(code) or not @over.has(interview.number)
     if due.has(code) {
-      expect @board.now - @accepted[interview.number] >= hold
-      @picked.add(interview.number)
+      expect @over.has(interview.number) or @board.now - @accepted[interview.number] >= hold
+      @over.add(interview.number)
     }
   }
 
@@ -106,12 +135,16 @@ fn Center.check_patience(edit self, elapsed: Duration) {
   @board.dismiss_unresponsive(@sample)
   expect Set.of(@board.clients.keys_where((_, client) => client.outbox.has(:unresponsive)))
     == overdue
+  for interviewer in overdue {
+    expect @assigned.has(interviewer)
+    @unassign(interviewer)
+  }
 }
 
 fn Center.resume(edit self, code: Code) {
   number = @sample.active[code].number
   is_seated = @board.add_caller(@sample, code) is not none
-  expect is_seated == not @picked.has(number)
+  expect is_seated == not @over.has(number)
   if is_seated { @accepted[number] = @board.now }
 }
 
@@ -125,7 +158,7 @@ fn Center.waiting_for(self, interviewer: ClientId) -> List<Interview> {
   @board.calls
     .keys_where((_, call) => call.caller is not none and call.interviewer is none)
     .map(code => @sample.active[code])
-    .filter(interview => languages.has(interview.language) and not @picked.has(interview.number))
+    .filter(interview => languages.has(interview.language) and not @over.has(interview.number))
 }
 
 // The share of a group that's completed, in 28ths.
@@ -140,7 +173,7 @@ fn Center.share(self, interview: Interview) -> Int {
 fn Center.make_ready(edit self, interviewer: ClientId) {
   waiting = @waiting_for(interviewer)
   @board.make_ready(@sample, interviewer) catch _ { return }
-  @assigned.swap_remove(interviewer)
+  @unassign(interviewer)
   first = waiting.min_by(interview => (@share(interview), interview.number))
   expect @board.clients.at(interviewer).outbox
     == if first is some(due) { [:interview(due)] } else { [] }
@@ -154,7 +187,7 @@ fn Center.interview_of(self, client: ClientId) -> Int? {
 
 fn Center.say(edit self, speaker: ClientId) {
   number = @interview_of(speaker)
-  is_live = number is some(going) and not @picked.has(going)
+  is_live = number is some(going) and not @over.has(going)
   others = @board.clients.keys()
     .filter(client => client != speaker and is_live and @interview_of(client) == number)
   @board.say(speaker, "hello") catch obstacle { expect obstacle is :alone and others.is_empty() }
@@ -172,15 +205,18 @@ fn Center.deliver_notices(edit self) {
       match notice {
         :interview(interview) => {
           expect @board.clients.at(client).languages.has(interview.language)
-          expect not @assigned.has(client) and not @picked.has(interview.number)
+          expect not @assigned.has(client) and not @over.has(interview.number)
           @assigned[client] = interview.number
           @unanswered[client] = 0s
         }
-        :ended(_) | :unresponsive => expect @assigned.swap_remove(client) is not none
+        :ended(_) => expect @assigned.swap_remove(client) is not none
         :said(_) | :resumed => if @assigned.has(client) and not @unanswered.has(client) {
           @unanswered[client] = 0s
         }
-        :waiting | :connected | :over(_) | :replaced | :dropped => {}
+        :waiting | :connected => if @interview_of(client) is some(number) and @over.has(number) {
+          expect @board.now - @admitted[number] < @longest_life  // It's only idle.
+        }
+        :over(_) | :replaced | :dropped | :unresponsive => {}
       }
     }
   }
@@ -204,7 +240,7 @@ fn Center.check(self) {
 
 test "callers are served in their language and in turn, and speech reaches only the other side" {
   simulate(() => {
-    var center = open_center()
+    var center = open_center(sim.one_of([hold, 15m, 40m, forever]))
     for _ in 0..150 {
       center.take_step(sim.one_of(Step.all))
       center.deliver_notices()
