@@ -10,10 +10,6 @@
   client. The interviewer records the survey's answers, and the relay keeps none of them.
 - **When does an interview expire?** Here it's after a time without activity that the survey sets,
   whether the caller has dropped, is still waiting, or has gone quiet.
-- **Should an interview also have a longest life?** Here it has none, and each `RESUME` gives it its
-  whole time again. So a script at one address can take 120 places an hour, keep them by redialing,
-  and in time fill the survey. Only an interviewer's `CANCEL` of each one frees them. A longest life
-  would stop that, but would also end an honest interview that's often interrupted.
 - **May an interviewer know how many callers have been admitted?** Here an interview's number shows
   that. A random number would hide it.
 - **Can one person answer twice?** Yes. Callers are anonymous, so nothing stops a second call or a
@@ -30,7 +26,10 @@
    first, and what's said reaches only the other person on that call.
 6. A code that has been given out, and a completion that has been confirmed, survive a crash.
 7. Only interviewers can complete an interview, and only coordinators can see the counts.
-8. Activity that the server has accepted puts off the interview's expiry for the whole time.
+8. Activity that the server has accepted puts off expiry for inactivity by all of `hold_minutes`.
+9. While the server runs, nothing that a caller does keeps their places beyond the longest life,
+   unless an interviewer is on the interview.
+10. Age never ends an interview early, or while an interviewer is on it.
 
 ## Other rules
 - A caller who is in no quota is turned away as unneeded. So is one whose quota is full only of held
@@ -38,22 +37,24 @@
 - Places are held from the last screening answer, even if no interviewer is signed in.
 - Activity is being admitted, connected or resumed, either side's speech or leaving, and a note.
   Speech that reaches nobody doesn't count.
-- An interview is over as soon as it's found to be idle, though it keeps its places and nobody is
-  told until that's on disk. Meanwhile `RESUME` gets `BYE bad-code`, speech gets `ERR alone`, and
-  `NOTE`, `DONE`, `CANCEL` and `QUIT` get `ERR no-interview`. An earlier `DONE` still counts.
+- An interview is over as soon as it's found to be idle, or has had its longest life and has no
+  interviewer, though it keeps its places and nobody is told until that's on disk. Meanwhile
+  `RESUME` gets `BYE bad-code`, speech gets `ERR alone`, and `NOTE`, `DONE`, `CANCEL` and `QUIT` get
+  `ERR no-interview`. An earlier `DONE` still counts.
   If the server stops before the expiry is on disk, the interview is active again at the restart.
 - While a `DONE`, `CANCEL` or `QUIT` is being saved, the interview goes on, since the save may fail.
   A caller who resumes then gets `HELD`, followed by the outcome.
-- After a restart, every active interview gets its whole time again. Callers have to resume and
-  interviewers have to sign in again. A caller whose language has left the survey can resume, but
-  nobody can serve them.
+- After a restart, every active interview gets its whole idle time and its whole life again. Callers
+  have to resume and interviewers have to sign in again. A caller whose language has left the survey
+  can resume, but nobody can serve them.
 - Once a caller has been admitted, a group's answers have to stay in the same order in the survey.
 - A resumed caller goes back to their interviewer if that one hasn't moved on. Otherwise they wait
   like any caller, and keep their original turn among equals.
 - A new caller goes to the interviewer who has been ready the longest, of those who speak their
   language.
 - If an interviewer disconnects, or keeps a caller waiting for five minutes, the caller goes back in
-  line. That interviewer can't then complete the interview, unless they're given it again.
+  line, unless the interview has had its longest life. That interviewer can't then complete the
+  interview, unless they're given it again.
 - That wait begins when the caller is connected, speaks or resumes, and only the interviewer's
   speech or note ends it. It's paused while the caller is off the line, and redialing doesn't
   restart it. If `hold_minutes` is under 5, a caller who waits in silence expires first.

@@ -80,7 +80,8 @@ fn main() {
     calls_per_hour: options.calls_per_hour,
   }
 
-  with saved_state.Store = database.open_in(options.data.path()), relay.Board = relay.new() {
+  board = relay.new(setup.survey.longest_life())
+  with saved_state.Store = database.open_in(options.data.path()), relay.Board = take board {
     state.revise(setup.survey.quotas)
     database.upkeep().run(() => serve(options.listen, setup))
   }

@@ -13,15 +13,15 @@ const notice_added = tasks.Notify.new()
 
 pub shared port Board = SharedState<Switchboard>
 
-pub fn new() -> SharedState<Switchboard> {
-  shared_state.new(Switchboard.new(), Switchboard.visit_tables)
+pub fn new(longest_life: Duration) -> SharedState<Switchboard> {
+  shared_state.new(Switchboard.new(longest_life), Switchboard.visit_tables)
 }
 
 // Changes the switchboard in the light of the saved sample, and wakes whoever was told something.
 pub fn change<T: Owned, E>(apply: pure fn(edit Switchboard, Sample) -> T fails E) -> T {
   saved = database.state()
   shared_state.change(Board, (board, tx) => {
-    board.now = Clock.monotonic()
+    board.advance_to(Clock.monotonic())
     value = apply(edit board, saved.sample)
     for client in board.take_notified() { tx.wake_all(notice_added.derive(Int(client))) }
     value

@@ -33,6 +33,8 @@ pub fn load(file: Path) -> Survey {
   survey
 }
 
+pub fn Survey.longest_life(self) -> Duration { 1m * (4 * @hold_minutes) }
+
 pub fn Survey.language(self, name: Str) -> Name? {
   @languages.first_where(language => language == name)
 }

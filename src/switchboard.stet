@@ -64,23 +64,34 @@ data Call {
   caller: ClientId? = none,
   interviewer: ClientId? = none,
   last_active: MonotonicTime,
-  wait: Wait = :answered,  // This only matters while the call has an interviewer.
+  life_ends: MonotonicTime,  // From this time, the call lasts only while its interviewer stays.
+  wait: Wait = :answered,    // This only matters while the call has an interviewer.
   // Saving an expiry takes time, and can't be called off. So from when a sweep sets this, the call
   // takes no more activity, though its sides aren't told until the expiry is on disk.
   is_expiring: Bool = false,
 }
 
-fn Call.is_waiting(self) -> Bool {
-  @caller is not none and @interviewer is none and not @is_expiring
+fn Call.new(now: MonotonicTime, longest_life: Duration) -> Call {
+  Call { last_active: now, life_ends: now + longest_life }
+}
+
+fn Call.is_outlived(self, now: MonotonicTime) -> Bool { @interviewer is none and now >= @life_ends }
+
+// An outlived call is over even before a sweep finds it, or it could go to another interviewer.
+fn Call.is_over(self, now: MonotonicTime) -> Bool { @is_expiring or @is_outlived(now) }
+
+fn Call.is_waiting(self, now: MonotonicTime) -> Bool {
+  @caller is not none and @interviewer is none and not @is_over(now)
 }
 
 pub type Switchboard {
+  longest_life: Duration,
   clients: Table<ClientId, Client> = Table(),
   calls: Table<Code, Call> = Table(),
   ready: KeyQueue<ClientId> = KeyQueue(),  // The free interviewers, longest free first.
   client_count: Int = 0,
   notified: List<ClientId> = [],
-  pub now: MonotonicTime = MonotonicTime.distant_past(),  // This is set before each change.
+  now: MonotonicTime = MonotonicTime.distant_past(),  // This is set before each change.
 }
   // Clients and calls agree about who is on which, so a call has at most one client on each side.
   claim every id: ClientId {
@@ -148,7 +159,46 @@ pub type Switchboard {
     }
   }
 
-pub fn Switchboard.new() -> Switchboard { Switchboard {} }
+  // No call is outlived as it begins.
+  claim @longest_life > 0s and @now < MonotonicTime.distant_future()
+
+  // **A call gets the whole longest life as it begins, and nothing extends or shortens that.**
+  claim every method {
+    @longest_life == old @longest_life and every code: Code {
+      if @calls.get(code) is some(call) {
+        call.life_ends == ((old @calls).get(code)?.life_ends else (@now + @longest_life))
+      }
+    }
+  }
+
+  // Nor is a call forgotten while its interview goes on, which would let it begin again.
+  claim every method except [end_call, sweep] {
+    every code: Code {
+      if (old @calls).has(code) { @calls.has(code) }
+    }
+  }
+
+  // **Once a call has had its life and has no interviewer, it never gets one, or a new caller.**
+  claim every method {
+    every code: Code {
+      if is_outlived(old @calls, code, old @now) and @calls.get(code) is some(after) {
+        is_outlived(@calls, code, @now)
+          and (after.caller is none or after.caller == (old @calls).at(code).caller)
+      }
+    }
+  }
+
+pub fn Switchboard.new(longest_life: Duration) -> Switchboard {
+  require longest_life > 0s
+
+  Switchboard { longest_life }
+}
+
+pub fn Switchboard.advance_to(edit self, now: MonotonicTime) {
+  require @now <= now < MonotonicTime.distant_future()
+
+  @now = now
+}
 
 pub fn Switchboard.visit_tables(edit self, edit visitor: Visitor) {
   @clients.visit(edit visitor)
@@ -238,10 +288,10 @@ pub fn Switchboard.add_interviewer(edit self, languages: [Name]) -> ClientId {
 
 // Adds a caller whose interview is new or resumed. They take over from an earlier connection with
 // the same code, since that may be dead without the server knowing yet. Returns none if the
-// interview has ended since its code was checked, or is expiring.
+// interview has ended since its code was checked, or is over.
 pub fn Switchboard.add_caller(edit self, sample: Sample, code: Code) -> ClientId? {
   // A caller is seated on their own call, exactly when their interview is still going.
-  claim (result is not none) == (sample.active.has(code) and not is_expiring(old @calls, code))
+  claim (result is not none) == (sample.active.has(code) and not is_over(old @calls, code, @now))
   claim if result is none { identical(self, old self) }
   claim if result is not none { @calls.get(code) is some(call) and call.caller == result }
   claim if result is not none { was_active_at(@calls, code, @now) }
@@ -256,8 +306,8 @@ pub fn Switchboard.add_caller(edit self, sample: Sample, code: Code) -> ClientId
     other == code or identical(@calls.get(other), (old @calls).get(other))
   }
 
-  before = @calls.get(code) else Call { last_active: @now }
-  if not sample.active.has(code) or before.is_expiring { return none }
+  before = @calls.get(code) else Call.new(@now, @longest_life)
+  if not sample.active.has(code) or before.is_over(@now) { return none }
   caller = @add_client([])
   if before.caller is some(earlier) { set_call(edit @clients, earlier, none) }
   set_call(edit @clients, caller, code)
@@ -292,14 +342,15 @@ fn Switchboard.leave_call(edit self, sample: Sample, client: ClientId) {
     (old @clients).at(client).call == code or identical(@calls.get(code), (old @calls).get(code))
   }
 
-  // A caller whose interviewer leaves goes to the first free one who speaks their language.
+  // A caller whose interviewer leaves goes to the first free one who speaks their language, unless
+  // their time is up.
   claim if (old @clients).at(client).call is some(code)
       and interviewer_on(old @calls, code) == client {
     before = (old @calls).at(code)
     @calls.get(code) is some(call)
       and call.caller == before.caller
       and call.interviewer
-        == if before.caller is none or before.is_expiring {
+        == if before.caller is none or before.is_expiring or @now >= before.life_ends {
           none
         } else {
           (old self).first_free(sample, code)
@@ -352,16 +403,16 @@ spec fn Switchboard.is_waiting_for(self, id: ClientId, sample: Sample, code: Cod
   @calls.get(code) is some(call)
     and call.caller is not none
     and call.interviewer is none
-    and not call.is_expiring
+    and not is_over(@calls, code, @now)
     and @speaks_to(id, sample, code)
 }
 
-fn waiting_calls(calls: Table<Code, Call>) -> List<Code> {
+fn waiting_calls(calls: Table<Code, Call>, now: MonotonicTime) -> List<Code> {
   claim every code: Code {
-    result.has(code) == (calls.get(code) is some(call) and call.is_waiting())
+    result.has(code) == (calls.get(code) is some(call) and call.is_waiting(now))
   }
 
-  codes_of(calls).filter(code => calls.at(code).is_waiting())
+  codes_of(calls).filter(code => calls.at(code).is_waiting(now))
 }
 
 fn codes_of(calls: Table<Code, Call>) -> List<Code> {
@@ -401,7 +452,7 @@ pub fn Switchboard.make_ready(edit self, sample: Sample, interviewer: ClientId) 
     (old @calls).at(left).caller is none and @calls.at(left).caller is none
   }
 
-  waiting = waiting_calls(@calls)
+  waiting = waiting_calls(@calls, @now)
   prove every code: Code {
     (old self).is_waiting_for(interviewer, sample, code)
       == (waiting.has(code) and can_serve(@clients.at(interviewer).languages, sample, code))
@@ -426,11 +477,12 @@ fn Switchboard.find_interviewer(edit self, sample: Sample, code: Code, caller: C
   claim @calls.get(code) is some(call) and call.caller == caller
   claim if was_active_at(old @calls, code, @now) { was_active_at(@calls, code, @now) }
   claim interviewer_on(@calls, code)
-    == if (old @calls).at(code).is_expiring { none } else { (old self).first_free(sample, code) }
+    == if is_over(old @calls, code, @now) { none } else { (old self).first_free(sample, code) }
   claim every other: Code {
     other == code or identical(@calls.get(other), (old @calls).get(other))
   }
 
+  if @calls.at(code).is_outlived(@now) { return }  // Their next notice is that it has expired.
   if @calls.at(code).is_expiring { return @tell(caller, :waiting) }
   ready = ready_in_order(@ready)
   interviewer = ready.first_where(id => can_serve(@clients.at(id).languages, sample, code))
@@ -439,7 +491,7 @@ fn Switchboard.find_interviewer(edit self, sample: Sample, code: Code, caller: C
 }
 
 fn Switchboard.connect(edit self, sample: Sample, code: Code, interviewer: ClientId) {
-  proved require @calls.get(code) is some(call) and call.is_waiting()
+  proved require @calls.get(code) is some(call) and call.is_waiting(@now)
   proved require @clients.get(interviewer) is some(client)
     and client.call is none
     and not client.is_caller()
@@ -474,10 +526,10 @@ fn Switchboard.connect(edit self, sample: Sample, code: Code, interviewer: Clien
 
 // ## During a call
 
-// The call that a client is on, unless it's expiring.
+// The call that a client is on, unless it's over.
 spec fn Switchboard.live_call_of(self, id: ClientId) -> Code? {
   code = try (try @clients.get(id)).call
-  if (try @calls.get(code)).is_expiring { none } else { code }
+  if @calls.has(code) and not is_over(@calls, code, @now) { code } else { none }
 }
 
 // Puts off the expiry of the call that a client is on, and returns its code. Returns none if
@@ -488,7 +540,7 @@ pub fn Switchboard.record_activity(edit self, client: ClientId) -> Code? {
 
   code = try @clients.at(client).call
   call = @calls.at(code)
-  if call.is_expiring { return none }
+  if call.is_over(@now) { return none }
   wait: Wait = if call.caller == client { call.wait.running(@now) } else { :answered }
   @calls.put(code, Call { ..call, last_active: @now, wait })
   code
@@ -566,12 +618,24 @@ spec fn is_expiring(calls: Table<Code, Call>, code: Code) -> Bool {
   calls.get(code) is some(call) and call.is_expiring
 }
 
+spec fn is_outlived(calls: Table<Code, Call>, code: Code, now: MonotonicTime) -> Bool {
+  calls.get(code) is some(call) and call.life_ends <= now and call.interviewer is none
+}
+
+spec fn is_over(calls: Table<Code, Call>, code: Code, now: MonotonicTime) -> Bool {
+  is_expiring(calls, code) or is_outlived(calls, code, now)
+}
+
 spec fn was_active_at(calls: Table<Code, Call>, code: Code, time: MonotonicTime) -> Bool {
   calls.get(code) is some(call) and call.last_active == time and not call.is_expiring
 }
 
 spec fn is_idle(calls: Table<Code, Call>, code: Code, now: MonotonicTime, hold: Duration) -> Bool {
   calls.get(code) is some(call) and now - call.last_active >= hold
+}
+
+spec fn is_due(calls: Table<Code, Call>, code: Code, now: MonotonicTime, hold: Duration) -> Bool {
+  is_idle(calls, code, now, hold) or is_outlived(calls, code, now)
 }
 
 // An interviewer who has walked away, or whose connection is dead, mustn't strand a caller.
@@ -586,17 +650,18 @@ pub fn Switchboard.dismiss_unresponsive(edit self, sample: Sample) {
   }
 }
 
-// Returns the active interviews that have had no activity for as long as `hold`, and marks them
-// as expiring. Each is returned again until it has ended.
+// Returns the active interviews that are outlived, or have had no activity for as long as `hold`,
+// and marks them as expiring. Each is returned again until it has ended.
 pub fn Switchboard.sweep(edit self, sample: Sample, hold: Duration) -> List<Code> {
-  // **An interview expires exactly when it has been idle for the whole time.**
+  // **An interview expires exactly when it has been idle for the whole time, or has had its longest
+  // life and has no interviewer.**
   claim every code: Code {
-    result.has(code) == (sample.active.has(code) and is_idle(old @calls, code, @now, hold))
+    result.has(code) == (sample.active.has(code) and is_due(old @calls, code, @now, hold))
   }
 
   claim every code in result { is_expiring(@calls, code) }
   claim every code: Code {
-    if (old @calls).has(code) and not is_idle(old @calls, code, @now, hold) {
+    if (old @calls).has(code) and not is_due(old @calls, code, @now, hold) {
       identical(@calls.get(code), (old @calls).get(code))
     }
   }
@@ -604,13 +669,13 @@ pub fn Switchboard.sweep(edit self, sample: Sample, hold: Duration) -> List<Code
   // None is overlooked, so none holds its places forever.
   claim every code, _ in sample.active { @calls.has(code) }
 
-  idle = idle_calls(@calls, @now, hold)
-  for at, code in idle {
+  due = due_calls(@calls, @now, hold)
+  for at, code in due {
     invariant every other: Code {
-      idle[..at].has(other) or identical(@calls.get(other), (old @calls).get(other))
+      due[..at].has(other) or identical(@calls.get(other), (old @calls).get(other))
     }
 
-    invariant every other in idle[..at] {
+    invariant every other in due[..at] {
       if sample.active.has(other) { is_expiring(@calls, other) }
     }
 
@@ -641,16 +706,19 @@ pub fn Switchboard.sweep(edit self, sample: Sample, hold: Duration) -> List<Code
       identical(@calls.get(other), marked.get(other)) or not (old @calls).has(other)
     }
 
-    if not @calls.has(code) { @calls.put(code, Call { last_active: @now }) }
+    if not @calls.has(code) { @calls.put(code, Call.new(@now, @longest_life)) }
   }
 
-  idle.filter(code => sample.active.has(code))
+  due.filter(code => sample.active.has(code))
 }
 
-fn idle_calls(calls: Table<Code, Call>, now: MonotonicTime, hold: Duration) -> List<Code> {
-  claim every code: Code { result.has(code) == is_idle(calls, code, now, hold) }
+fn due_calls(calls: Table<Code, Call>, now: MonotonicTime, hold: Duration) -> List<Code> {
+  claim every code: Code { result.has(code) == is_due(calls, code, now, hold) }
 
-  codes_of(calls).filter(code => now - calls.at(code).last_active >= hold)
+  codes_of(calls).filter(code => {
+    call = calls.at(code)
+    now - call.last_active >= hold or call.is_outlived(now)
+  })
 }
 
 // ## Single edits

@@ -19,7 +19,7 @@ type Step =
 
 type Center {
   sample: Sample,
-  board: Switchboard = Switchboard.new(),
+  board: Switchboard,
   longest_life: Duration,
   // The number of the interview that each interviewer was last told to start, until it ends.
   assigned: Map<ClientId, Int> = Map(),
@@ -39,7 +39,7 @@ fn open_center(longest_life: Duration = 40m) -> Center {
     Quota { name: "women", target: 7, group: Map.of_pairs([("sex", ["f"])]) },
     Quota { name: "men", target: 4, group: Map.of_pairs([("sex", ["m"])]) },
   ])
-  Center { sample, longest_life }
+  Center { sample, board: Switchboard.new(longest_life), longest_life }
 }
 
 fn any_of<T: Copy + Owned>(items: [T]) -> T? {
