@@ -37,6 +37,11 @@ prompt in every language. Each quota has a `target` and a `group`, which lists t
 belong for each question that matters. An empty group is everybody, and a target of 0 shuts a group
 out. `hold_minutes` (30 by default) is how long an interview lasts without activity.
 
+`max_minutes` is an interview's longest life, counted from admission or from the server's last
+start, and no activity extends it. It's four times `hold_minutes` by default, and can be a whole
+number from `hold_minutes` to 172,800. An interview that's this old goes on while its interviewer
+stays, even if the caller drops and resumes. It expires as soon as it has no interviewer.
+
 The file is read at startup. Once a caller has been admitted, a quota's target can still change, but
 not to below its completed and active interviews, and the quotas and their groups can't.
 

@@ -813,6 +813,48 @@ fn redial_all(codes: [Text]) -> List<Text> {
   })
 }
 
+test "max_minutes has to be a whole number from hold_minutes to 172,800" {
+  with_survey(survey_with_life(each("10", "172800")), () => {
+    expect receive("caller") == "HELLO en,lg"
+    for minutes in ["9", "0", "172801", "-15", "15.5", `"15"`, "null", "99999999999999999999"] {
+      expect refuses_survey(survey_with_life(minutes), "max_minutes")
+    }
+  })
+}
+
+fn survey_with_life(minutes: Str) -> Text {
+  example_survey("\"hold_minutes\": 10, \"max_minutes\": {minutes},")
+}
+
+fn expect_expiry_at(caller: Str, time: MonotonicTime) {
+  wait_until(time - 1s)
+  expect receive(caller) == ""  // This listens for a second.
+  wait(2s)
+  expect receive(caller) == "BYE expired [closed]"
+}
+
+test "resuming doesn't extend a waiting caller's life" {
+  with_survey(survey_with_life("15"), () => {
+    began = Clock.monotonic()
+    code = admit_from_gulu("caller")
+    wait_until(began + 8m)
+    expect dial("again", "RESUME {code}") == "HELD {code}\nWAITING"
+    expect_expiry_at("again", began + 15m)
+  })
+}
+
+test "after a restart, an interview gets its whole life again" {
+  with_survey(survey_with_life("15"), () => {
+    began = Clock.monotonic()
+    code = admit_from_gulu("caller")
+    wait_until(began + 9m)
+    start([])
+    wait_until(began + 16m)
+    expect dial("again", "RESUME {code}") == "HELD {code}\nWAITING"
+    expect_expiry_at("again", began + 24m)
+  })
+}
+
 // ## What's still needed
 
 test "a coordinator sees the combinations that are needed, scarcest first" {

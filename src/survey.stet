@@ -9,6 +9,7 @@ const max_questions = 20
 const max_quotas = 1_000
 const max_combinations = 20_000
 const max_group_answers = 200_000  // Each saved change writes them all.
+const max_life_minutes = 172_800
 
 pub data Question { name: Name, answers: List<Name>, prompts: Map<Name, Speech> }
 pub type Minutes = Int where 1 <= it <= 30 * 24 * 60
@@ -18,9 +19,10 @@ pub data Survey {
   questions: List<Question>,
   quotas: List<Quota>,
   hold_minutes: Minutes = 30,  // How long an interview lasts without activity.
+  max_minutes: Int? = none,    // Its longest life, unless an interviewer is on it.
 }
 
-pub Survey is Json
+pub Survey is Json { null_is_none = false }
 
 data Mistake { problem: Text }
 
@@ -33,7 +35,7 @@ pub fn load(file: Path) -> Survey {
   survey
 }
 
-pub fn Survey.longest_life(self) -> Duration { 1m * (4 * @hold_minutes) }
+pub fn Survey.longest_life(self) -> Duration { 1m * (@max_minutes else (4 * @hold_minutes)) }
 
 pub fn Survey.language(self, name: Str) -> Name? {
   @languages.first_where(language => language == name)
@@ -51,6 +53,9 @@ fn Survey.check(self) {
   check_names("quotas", @quotas.map(quota => quota.name))
   if @questions.size > max_questions { reject("there are over {max_questions} questions") }
   if @quotas.size > max_quotas { reject("there are over {max_quotas} quotas") }
+  if @max_minutes is some(minutes) and not (@hold_minutes <= minutes <= max_life_minutes) {
+    reject("max_minutes must be from hold_minutes ({@hold_minutes}) to {max_life_minutes}")
+  }
 
   var combinations = 1
   for question in @questions {

@@ -27,6 +27,22 @@ test "a name or a prompt can't break a line of the protocol" {
   }
 }
 
+test "the longest life is max_minutes, or else four times hold_minutes" {
+  for (times, life) in [
+    ("", 2h),
+    (`"hold_minutes": 1,`, 4m),
+    (`"hold_minutes": 43200,`, 172_800m),
+    (`"max_minutes": 30,`, 30m),
+    (`"hold_minutes": 10, "max_minutes": 45,`, 45m),
+  ] {
+    survey = json.decode<Survey>(scene.example_survey(times))
+    expect problem_in(survey) == "" and survey.longest_life() == life
+  }
+
+  expect problem_after(`"hold_minutes": 10`, `"max_minutes": 29`)
+    == "max_minutes must be from hold_minutes (30) to 172800"
+}
+
 test "a survey has at most 20,000 combinations of answers" {
   var survey = json.decode<Survey>(survey_file)
   for i in 0..9_997 { survey.questions[0].answers.push("age-{i}") }
