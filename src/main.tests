@@ -855,6 +855,123 @@ test "after a restart, an interview gets its whole life again" {
   })
 }
 
+// Has "caller" and "ivy" talk until their interview is 16 minutes old, while "joy" is ready for a
+// caller. Returns the code.
+fn talk_for_16_minutes() -> Text {
+  for interviewer in ["ivy", "joy"] {
+    sign_in(interviewer, "en")
+    expect send(interviewer, "READY") == "OK"
+  }
+
+  began = Clock.monotonic()
+  code = admit_from_gulu("caller")
+  expect receive("ivy").starts_with("INTERVIEW 1 ")
+  for minute in 1..=16 {
+    wait_until(began + 1m * minute)
+    expect send("caller", "SAY yes") == "OK"
+    expect send("ivy", "SAY go on") == "SAID yes\nOK"
+    expect receive("caller") == "SAID go on"
+  }
+
+  code
+}
+
+// Expects that no place is held, and that just the Gulu caller's quotas have this many completed.
+fn expect_only_completed(completed: Int) {
+  lines = ask_as_coordinator("QUOTAS").lines()
+  expect lines.size == 10
+  for line in lines[1..] {
+    is_hers = line.cut(' ').0 is "under-thirty" | "rural-women" | "gulu"
+    expect line.contains(" completed={if is_hers { completed } else { 0 }} active=0 ")
+  }
+}
+
+test "a conversation goes on past the longest life, even if the caller drops and resumes" {
+  with_survey(survey_with_life("15"), () => {
+    code = talk_for_16_minutes()
+    close("caller")
+    wait(1m)
+    expect dial("again", "RESUME {code}") == "HELD {code}\nCONNECTED"
+    wait(1m)
+    expect receive("ivy") == "DROPPED\nRESUMED"
+    expect send("ivy", "NOTE last question") == "OK"
+
+    (client, command, reply) = each(
+      ("ivy", "DONE", "OK\nENDED completed"),
+      ("ivy", "CANCEL", "OK\nENDED canceled"),
+      ("again", "QUIT", "OK\nBYE withdrawn [closed]"),
+    )
+    expect send(client, command) == reply
+    expect_only_completed(if command == "DONE" { 1 } else { 0 })
+  })
+}
+
+test "an old interview expires if its interviewer disconnects or keeps the caller waiting" {
+  with_survey(survey_with_life("15"), () => {
+    _ = talk_for_16_minutes()
+    if each(true, false) {
+      close("ivy")
+    } else {
+      expect send("caller", "SAY hello?") == "OK"
+      wait(5m + 1s)
+      expect receive("ivy") == "SAID hello?\nBYE idle [closed]"
+    }
+
+    wait(1s)
+    expect receive("caller") == "BYE expired [closed]"
+    expect_only_completed(0)
+    expect receive("joy") == ""
+    _ = admit_from_gulu("next")
+    expect receive("joy").starts_with("INTERVIEW 2 ")
+  })
+}
+
+test "an old interview can't be resumed once its interviewer has moved on" {
+  with_survey(survey_with_life("15"), () => {
+    code = talk_for_16_minutes()
+    close("caller")
+    expect receive("ivy") == "DROPPED"
+    wait(250ms * each(0..4))  // So some runs resume before the next sweep.
+    expect send("ivy", "READY") == "OK"
+    expect dial("again", "RESUME {code}") == "BYE bad-code [closed]"
+    expect receive("ivy") == "" and receive("joy") == ""
+    expect_only_completed(0)
+  })
+}
+
+test "a caller who resumes an old interview as its interviewer moves on keeps them, or is refused" {
+  with_survey(survey_with_life("15"), () => {
+    code = talk_for_16_minutes()
+    close("caller")
+    expect receive("ivy") == "DROPPED" and receive("again") == "HELLO en,lg"
+    (to_ivy, to_caller) = simulate(only: [], () => {
+      tasks.all(() => send("ivy", "READY"), () => send("again", "RESUME {code}"))
+    })
+
+    expect receive("joy") == ""
+    if to_ivy == "OK" {
+      expect to_caller == "BYE bad-code [closed]"
+      expect_only_completed(0)
+    } else {
+      expect to_ivy.lines().sorted() == ["ERR busy", "RESUMED"]
+      expect to_caller == "HELD {code}\nCONNECTED"
+      expect send("ivy", "DONE") == "OK\nENDED completed"
+    }
+  })
+}
+
+test "an old interview still expires for inactivity, though its interviewer stays" {
+  with_survey(survey_with_life("15"), () => {
+    _ = talk_for_16_minutes()
+    spoken = Clock.monotonic()
+    expect send("ivy", "SAY take your time") == "OK"
+    expect receive("caller") == "SAID take your time"
+    expect_expiry_at("caller", spoken + 10m)
+    expect receive("ivy") == "ENDED expired"
+    expect_only_completed(0)
+  })
+}
+
 // ## What's still needed
 
 test "a coordinator sees the combinations that are needed, scarcest first" {
