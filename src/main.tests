@@ -247,6 +247,28 @@ test "completed counts outlast a restart that reorders the quotas, and still fil
   })
 }
 
+test "counts and codes outlast a restart that reorders a group's answers" {
+  with_survey(example_survey(), () => {
+    _ = admit_from_gulu("first", "50+")
+    code = admit_from_gulu("second", "50+")
+    close("second")
+    sign_in("ivy", "en")
+    expect send("ivy", "READY\nDONE").ends_with("OK\nENDED completed")
+
+    ages = `["30-49", "50+"]`
+    write_file("survey.json", example_survey().replace(ages, `["50+", "30-49"]`))
+    since = checkpoint()
+    start([])
+    expect since.exit_codes() == [0]
+    expect quota_line("thirty-and-over") == "target=300 completed=1 active=1 free=298"
+    expect dial("again", "RESUME {code}") == "HELD {code}\nWAITING"
+
+    for others in [`["50+"]`, `["50+", "30-49", "18-29"]`, `["50+", "18-29"]`] {
+      expect refuses_survey(example_survey().replace(ages, others), "only the quotas' targets")
+    }
+  })
+}
+
 // ## Interviews
 
 test "a caller and an interviewer talk, and the interview counts once it's done" {
