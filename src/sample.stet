@@ -199,6 +199,17 @@ pub fn Sample.revise(edit self, revised: [Quota]) fails Conflict {
     }
   }
 
+  // **Nobody joins or leaves a quota.**
+  claim if old @admitted > 0 {
+    every before in old @tallies {
+      every after in @tallies {
+        if after.quota.name == before.quota.name {
+          every answers: Answers { after.quota.covers(answers) == before.quota.covers(answers) }
+        }
+      }
+    }
+  }
+
   // It's refused only for the reason that it gives.
   spec keeps_groups = revised.size == old @tallies.size and every before in old @tallies {
     any quota in revised { is_same_group(quota, before.quota) }
@@ -220,7 +231,16 @@ pub fn Sample.revise(edit self, revised: [Quota]) fails Conflict {
   @tallies = tallies
 }
 
-spec fn is_same_group(a: Quota, b: Quota) -> Bool { a.name == b.name and a.group == b.group }
+spec fn is_same_group(a: Quota, b: Quota) -> Bool {
+  a.name == b.name and is_within(a, b) and is_within(b, a)
+}
+
+// Each question that matters to `outer` matters to `inner`, which allows no other answer to it.
+spec fn is_within(inner: Quota, outer: Quota) -> Bool {
+  every question, allowed in outer.group {
+    inner.group.get(question) is some(answers) and every answer in answers { allowed.has(answer) }
+  }
+}
 
 fn Sample.has_groups_of(self, revised: [Quota]) -> Bool {
   revised.size == @tallies.size and @tallies.all(tally => {

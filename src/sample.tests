@@ -12,8 +12,10 @@ fn sample_of(revised: [Quota]) -> Sample {
   sample
 }
 
+fn answers_of(age: Name, sex: Name) -> Answers { Map.of_pairs([("age", age), ("sex", sex)]) }
+
 fn Sample.call(edit self, code: Int, age: Name, sex: Name) {
-  @admit(Code(code), "en", Map.of_pairs([("age", age), ("sex", sex)]))
+  @admit(Code(code), "en", answers_of(age, sex))
 }
 
 fn Sample.free(self) -> List<Int> { @tallies.map(tally => @free_places(tally)) }
@@ -78,4 +80,44 @@ test "once a caller is admitted, only targets can change, and not to below what'
 
   sample.revise(young_and_women(5, 1).reversed())
   expect sample.free() == [0, 3]
+}
+
+// Every way to write a group with the answers a and b to two questions. Nobody lists the answer c.
+fn small_groups() -> List<Quota> {
+  lists: List<List<Name>> = [["a"], ["b"], ["a", "b"], ["b", "a"]]
+  var groups: List<Quota> = [quota("q", 9, [])]
+  for ages in lists {
+    groups.push(quota("q", 9, [("age", ages)]))
+    groups.push(quota("q", 9, [("sex", ages)]))
+    for sexes in lists {
+      groups.push(quota("q", 9, [("age", ages), ("sex", sexes)]))
+      groups.push(quota("q", 9, [("sex", sexes), ("age", ages)]))
+    }
+  }
+
+  groups
+}
+
+fn members(group: Quota) -> List<Answers> {
+  choices: List<Name> = ["a", "b", "c"]
+  choices
+    .flat_map(age => choices.map(sex => answers_of(age, sex)))
+    .filter(answers => group.covers(answers))
+}
+
+test "a group can be rewritten exactly when it's still the same people" {
+  for before in small_groups() {
+    for after in small_groups() {
+      var sample = sample_of([before])
+      for code in 1..=2 { sample.admit(Code(code), "en", members(before)[0]) }
+      expect sample.end(Code(1), :completed)
+      if members(after) == members(before) {
+        expect sample.revise([after]) succeeds
+      } else {
+        expect sample.revise([after]) fails :groups_changed
+      }
+
+      expect sample.free() == [7] and sample.tallies[0].completed == 1
+    }
+  }
 }
