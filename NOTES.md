@@ -30,6 +30,8 @@
 9. While the server runs, nothing that a caller does keeps their places beyond the longest life,
    unless an interviewer is on the interview.
 10. Age never ends an interview early, or while an interviewer is on it.
+11. A restart never changes who belongs to a quota once a caller has been admitted, and never loses
+    a count.
 
 ## Other rules
 - A caller who is in no quota is turned away as unneeded. So is one whose quota is full only of held
@@ -47,7 +49,6 @@
 - After a restart, every active interview gets its whole idle time and its whole life again. Callers
   have to resume and interviewers have to sign in again. A caller whose language has left the survey
   can resume, but nobody can serve them.
-- Once a caller has been admitted, a group's answers have to stay in the same order in the survey.
 - A resumed caller goes back to their interviewer if that one hasn't moved on. Otherwise they wait
   like any caller, and keep their original turn among equals.
 - A new caller goes to the interviewer who has been ready the longest, of those who speak their

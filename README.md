@@ -43,7 +43,8 @@ number from `hold_minutes` to 172,800. An interview that's this old goes on whil
 stays, even if the caller drops and resumes. It expires as soon as it has no interviewer.
 
 The file is read at startup. Once a caller has been admitted, a quota's target can still change, but
-not to below its completed and active interviews, and the quotas and their groups can't.
+not to below its completed and active interviews, and the quotas and their groups can't. Their
+order doesn't matter, and nor does the order of a group's questions or answers.
 
 ## The protocol
 The server sends `HELLO` with its languages, and the client's first line says who it is. A request

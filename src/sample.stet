@@ -244,7 +244,18 @@ spec fn is_within(inner: Quota, outer: Quota) -> Bool {
 
 fn Sample.has_groups_of(self, revised: [Quota]) -> Bool {
   revised.size == @tallies.size and @tallies.all(tally => {
-    revised.any(quota => quota.name == tally.quota.name and quota.group == tally.quota.group)
+    revised.any(quota => quota.name == tally.quota.name and has_same_answers(quota, tally.quota))
+  })
+}
+
+fn has_same_answers(a: Quota, b: Quota) -> Bool { allows_all_of(a, b) and allows_all_of(b, a) }
+
+// This uses sets because a question can have thousands of answers.
+fn allows_all_of(outer: Quota, inner: Quota) -> Bool {
+  claim result == is_within(inner, outer)
+
+  outer.group.all((question, allowed) => {
+    inner.group.get(question) is some(answers) and Set.of(allowed).has_all(Set.of(answers))
   })
 }
 
