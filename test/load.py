@@ -194,5 +194,15 @@ try:
 
     server.terminate()
     assert server.wait(10) == 0
+
+    for quota in WIDE_QUOTAS:
+        for answers in quota["group"].values():
+            answers.reverse()
+    server = start(WIDE_QUOTAS, "wide-data")
+    assert counts() == [(2, WIDE_CALLERS - 3)] * 1000
+    lap("restarted with those groups reordered")
+
+    server.terminate()
+    assert server.wait(10) == 0
 finally:
     server.kill()
