@@ -1,19 +1,9 @@
 # Notes
 
 ## Open questions
-- **What is "scarcest"?** Here it's the group with the smallest share of its target completed, and
-  not the one with the fewest places left. A caller counts as their scarcest group.
-- **Should a caller's other groups break a tie?** Here they don't, and the earlier caller goes
-  first. So while a quota for everybody is the furthest behind, nobody has priority, and a caller
-  whose own group is half done can go before one whose group is a third done.
-- **Is a call voice or text?** Here it's lines of text over TCP. A phone or SMS gateway can be a
-  client. The interviewer records the survey's answers, and the relay keeps none of them.
-- **When does an interview expire?** Here it's after a time without activity that the survey sets,
-  whether the caller has dropped, is still waiting, or has gone quiet.
-- **May an interviewer know how many callers have been admitted?** Here an interview's number shows
-  that. A random number would hide it.
-- **Can one person answer twice?** Yes. Callers are anonymous, so nothing stops a second call or a
-  false answer, apart from the limit on each address and an interviewer's `CANCEL`.
+- **Should the screening have a time limit?** Here it has none, so long as a line comes every five
+  minutes. A call counts against its address when it starts, so a script can save calls up and
+  finish them together, and for one longest life hold more than its usual 240 interviews.
 
 ## Rules that must always hold
 1. Completed and active interviews together never exceed any quota.
@@ -34,6 +24,13 @@
     a count.
 
 ## Other rules
+- The scarcest group is the one with the smallest share of its target completed, and a caller counts
+  as their scarcest group. Ties go to the earlier caller, whatever their other groups.
+- Calls are text. The interviewer records the survey's answers, and the relay keeps none of them.
+- Inactivity expires an interview at any age, whether its caller has dropped, is still waiting or
+  has gone quiet.
+- Interviewers may see an interview's running number, and so how many callers have been admitted.
+- A person can answer twice, since callers are anonymous.
 - A caller who is in no quota is turned away as unneeded. So is one whose quota is full only of held
   places, though those may come back.
 - Places are held from the last screening answer, even if no interviewer is signed in.

@@ -104,7 +104,8 @@ and sends its answer, so that `DONE` counts an interview and `CANCEL` doesn't.
 - An interview ends at most once. It then gives back exactly what it held, or if it was completed,
   counts once in each of those quotas. A note changes nothing but that interview's note.
 - Once a caller has been admitted, taking up the survey file's quotas keeps the active interviews,
-  and each completed count stays with its group. Reading the file is only tested.
+  each completed count stays with its group, and nobody joins or leaves a quota. A group is never
+  refused for its order. Reading the file is only tested.
 - A combination's number in `NEEDED` is the free places in its tightest quota, and is above 0
   exactly when its quotas would take such a caller. Listing them all, in order, is only tested.
 
@@ -114,15 +115,20 @@ and sends its answer, so that `DONE` counts an interview and `CANCEL` doesn't.
 - An interviewer who becomes ready gets a caller if any is waiting in their languages: the one in
   the scarcest group, and of equals the one who was admitted first.
 - A caller who arrives or loses their interviewer gets the first one in the ready queue who speaks
-  their language, unless they're resuming and their own is still there. That the queue lists
-  everyone who is ready, longest first, is only tested. So is that nobody waits while one of those
-  could serve them.
+  their language, unless their interview is over, or they're resuming and their own is still there.
+  That the queue lists everyone who is ready, longest first, is only tested. So is that nobody waits
+  while one of those could serve them.
 - Speech that's accepted is queued once for the other person on the call, and for nobody else, and a
   connection takes only its own queue. Waking that connection and writing the line are only tested.
 
 **Expiry and resuming**
 - The check for expiry picks exactly the interviews whose last recorded activity is as old as the
-  time allowed. After that, nobody can join one, speak on it or revive it while the server runs.
+  time allowed, and those that have had their longest life and have no interviewer. After that,
+  nobody can join one, speak on it or revive it while the server runs.
+- An interview gets its whole life when its caller is first seated or that check first sees it, and
+  nothing extends or shortens that while the server runs. Once it's that old and has no interviewer,
+  it can't be resumed or given to one, even before the check has picked it. That this life is the
+  survey's, and starts promptly at admission or after a restart, is only tested.
 - Being seated, being connected and accepted speech each record activity. The other kinds of
   activity, the clock, running the check every second and saving what it picks are only tested.
 - A caller is seated only on the interview that they've just started or whose code they gave, and
@@ -143,7 +149,8 @@ and sends its answer, so that `DONE` counts an interview and `CANCEL` doesn't.
   a quota is full.
 
 It's checked at run time, and not proved, that the survey file's quotas have different names, that
-an interviewer has a language, and that only an interviewer is made ready.
+an interviewer has a language, that only an interviewer is made ready, that the longest life is
+above 0, and that the clock never goes back.
 
 The rest is only tested. That includes the survey file's other checks, the text of `QUOTAS`, handing
 on a caller whose interviewer is silent, the bound on an interviewer's backlog, idle connections,
@@ -158,6 +165,17 @@ with the widest groups (slow/full-line.sh).
 Speech can be 2,000 bytes and a note 200. One Internet address can start 120 calls an hour
 (`--calls-per-hour`). Local and private addresses aren't limited, so a proxy or a gateway there has
 to do that itself.
+
+With the defaults, a script at one Internet address can keep about **240** interviews going by
+making new calls: 120 an hour, for two hours each. Each holds a place in all its quotas, so that's
+enough to fill the example's 150 for Gulu. The number is `--calls-per-hour` times the longest life
+in hours, rounded up. To lower it, lower `--calls-per-hour` or `max_minutes`, or `hold_minutes` if
+`max_minutes` isn't set. A life under an hour frees the places sooner, but an hour's calls can still
+come at once.
+
+That isn't a ceiling. A script that stalls its calls in the screening and then finishes them
+together can hold more for one life, up to the 1,000 that can be active. A restart renews every life
+and every address's calls. And an interview lasts past its life while an interviewer is on it.
 
 ## The code
 - **sample** and **quotas** have the quota rules, and **state** saves them.
