@@ -1,9 +1,9 @@
 # Notes
 
 ## Open questions
-- **Should the screening have a time limit?** Here it has none, so long as a line comes every five
-  minutes. A call counts against its address when it starts, so a script can save calls up and
-  finish them together, and for one longest life hold more than its usual 240 interviews.
+- **Should `SAMPLE` and `COUNT` take a question or an answer that has left the survey?** Here they
+  go by today's survey, so naming one gets `ERR bad-answer`. `SAMPLE` still shows it on old records,
+  and `COUNT` still gives an old answer its own line.
 
 ## Rules that must always hold
 1. Completed and active interviews together never exceed any quota.
@@ -22,6 +22,13 @@
 10. Age never ends an interview early, or while an interviewer is on it.
 11. A restart never changes who belongs to a quota once a caller has been admitted, and never loses
     a count.
+12. Each quota's completed count equals its group's counted records, plus its completions from
+    before there were records, even after a crash.
+13. A strike gives back exactly the places that the interview had, once. A restore takes all of them
+    or none, and never exceeds a quota. Either survives a crash once it has been confirmed.
+14. Only coordinators can see, strike or restore a record, and none holds a caller's address or code.
+15. Each completion leaves one record, saved together with it, and no other ending leaves any. A
+    record stays and keeps its facts, and its number is never reused.
 
 ## Other rules
 - The scarcest group is the one with the smallest share of its target completed, and a caller counts
@@ -33,6 +40,8 @@
 - A person can answer twice, since callers are anonymous.
 - A caller who is in no quota is turned away as unneeded. So is one whose quota is full only of held
   places, though those may come back.
+- The screening has no time limit, since that would cut off slow callers. A line still has to come
+  every five minutes.
 - Places are held from the last screening answer, even if no interviewer is signed in.
 - Activity is being admitted, connected or resumed, either side's speech or leaving, and a note.
   Speech that reaches nobody doesn't count.
@@ -61,7 +70,13 @@
   signed-in interviewer. So is any client whose line is over 4,000 bytes, or takes over a minute to
   arrive.
 - Speech isn't saved, so a line that's on its way when a connection drops is lost. An interview's
-  screening answers and note are deleted when it ends, and leave the data files within a day.
+  code and note are deleted when it ends, as are its language and screening answers unless it was
+  completed. They leave the data files within a day.
+- A record's date is the day on which its `DONE` was saved. In its interviewer's name, any kind of
+  space or control character becomes `_`, so two names that differ only there count as one.
+- A record's number is given in digits alone, and leading zeros don't matter. `RESTORE` with anything
+  after the number gets `ERR no-record`. A restore forgets the strike's reason.
+- A struck interview holds no place, so a target can be lowered to where it can't be restored.
 - A command that's unknown, or isn't for that kind of client, closes the connection.
 - Bytes that aren't UTF-8 are read as the replacement character, so the rest of a line gets through.
 - An Internet address that sends 30 wrong codes or tokens is slowed to one try every two seconds.
