@@ -1,11 +1,15 @@
 // A coordinator's connection, after they have signed in.
 import cores
+import tasks
 import server/listener { Connection }
 import ./needs
+import ./records { Record }
 import ./sample { holders }
 import ./state { database }
 import ./survey { Question, Survey }
 import ./wire
+
+const lines_per_batch = 100
 
 pub fn serve(edit connection: Connection, survey: Survey) {
   wire.send(edit connection, "OK")
@@ -14,6 +18,7 @@ pub fn serve(edit connection: Connection, survey: Survey) {
     match (request.verb, request.rest) {
       ("QUOTAS", "") => send_quotas(edit connection)
       ("NEEDED", filter) => send_needs(edit connection, survey, filter)
+      ("SAMPLE", "") => send_records(edit connection)
       else => return wire.send(edit connection, "BYE bad-command")
     }
   }
@@ -59,4 +64,32 @@ fn narrow(questions: [Question], filter: Str) -> List<Question>? {
   }
 
   narrowed
+}
+
+// ## The register
+
+// Every line comes from one saved state, however long the coordinator takes to read them.
+fn send_records(edit connection: Connection) {
+  connection.flush()
+  saved = database.state()
+  numbers = cores.compute(() => saved.register.all().keys())
+    else return wire.send(edit connection, "ERR busy")
+
+  send_list(edit connection, numbers, number => {
+    describe_record(number, saved.register.get(number) else panic("it was found in this state"))
+  })
+}
+
+fn describe_record(number: Int, record: Record) -> Text {
+  answers = wire.describe_answers(record.answers)
+  "{number} counted {record.day} {record.interviewer} {record.language} {answers}"
+}
+
+// Makes each batch of lines only when the last has been sent, and lets calls go on between them.
+fn send_list<T>(edit connection: Connection, items: [T], describe: fn(T) -> Text) {
+  wire.send(edit connection, "OK {items.size}")
+  for batch in items.chunks(lines_per_batch) {
+    wire.send(edit connection, batch.map(item => describe(item)).join("\n"))
+    if not tasks.yield_now() { fail listener.EndReason.aborted }
+  }
 }

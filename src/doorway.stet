@@ -1,6 +1,6 @@
 // The only code that looks at where a client is connecting from, which it does to slow down abuse.
-// An address can't get out of here. Each function returns a bare verdict, can't fail, sends
-// nothing, and has no port through which to leave it for other code.
+// An address can't get out of here. Each function returns a bare verdict or a token's name, can't
+// fail, sends nothing, and has no port through which to leave it for other code.
 import net
 import server/auth_throttle { Outcome }
 import server/config
@@ -15,14 +15,14 @@ pub type CallsPerHour = Int where 1 <= it <= 1_000_000
 // the claims that use it would stop compiling.
 pub type Verdict = valid | invalid | try_later
 
-pub fn check_token(socket: net.Conn, token: Str, tokens: config.Tokens) -> Verdict fails nothing
-    uses network.io, Clock, Log, rate.Rates {
+pub fn check_token(socket: net.Conn, token: Str, tokens: config.Tokens) -> Outcome<Text>
+    fails nothing uses network.io, Clock, Log, rate.Rates {
   claim never uses network except [auth_throttle.verify_token_text]
-  claim Verdict.all.has(result)
-  claim (result is :valid)
-    == auth_throttle.verify_token_text(token: token, tokens: tokens) returned :valid(_)
 
-  verdict(auth_throttle.verify_token_text(socket, token, tokens))
+  // This is the library's own answer, whose only text is the name on the token.
+  claim auth_throttle.verify_token_text(token: token, tokens: tokens) returned result
+
+  auth_throttle.verify_token_text(socket, token, tokens)
 }
 
 // A code is valid while its interview is active. One that couldn't be parsed is a wrong try too.

@@ -7,7 +7,7 @@ import ./survey { Survey }
 import ./wire
 import ./words { Name, Note }
 
-pub fn serve(edit connection: Connection, survey: Survey, spoken: Str) {
+pub fn serve(edit connection: Connection, survey: Survey, name: Str, spoken: Str) {
   // **An interviewer is never shown the code.** They're sent only fixed lines and their notices.
   claim before wire.send(_, line) { wire.is_fixed(line) or relay.describe returned line }
   claim never uses network except [wire.send, Connection.read_line_or]
@@ -22,7 +22,7 @@ pub fn serve(edit connection: Connection, survey: Survey, spoken: Str) {
       ("READY", "") => make_ready(seat)
       ("SAY", text) => relay.say(seat, text)
       ("NOTE", text) => save_note(seat, text)
-      ("DONE", "") => relay.finish(seat, :completed)
+      ("DONE", "") => relay.finish(seat, :completed_by(name))
       ("CANCEL", "") => relay.finish(seat, :canceled)
       else => return wire.send(edit connection, "BYE bad-command")
     }

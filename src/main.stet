@@ -53,7 +53,7 @@ claim never uses sample.Sample.end except [state.end]
 data Options is cli.Cli {
   listen: net.Address,                 // where clients connect
   survey: cli.File,                    // the JSON file with the questions and quotas
-  data: cli.File,                      // the folder that holds the counts and the active interviews
+  data: cli.File,                      // the folder that holds all that is saved
   calls_per_hour: CallsPerHour = 120,  // how many new calls one Internet address may make
 }
 

@@ -1,12 +1,13 @@
 // These tests run the real main on a simulated network, disk and clock.
 import tasks
 import server/scenarios {
-  checkpoint, close, power_loss, send_sigterm, set_disk_fault, start, wait, write_bytes, write_file,
+  checkpoint, close, move_clock, power_loss, send_sigterm, set_disk_fault, start, wait, write_bytes,
+  write_file,
 }
 import ./scene {
-  admit, admit_from_gulu, ask_as_coordinator, counts, dial, example_survey, last_line_from,
-  quota_line, receive, screen, send, send_and_listen, sign_in, start_interview, survey_file,
-  wait_until,
+  admit, admit_as, admit_from_gulu, ask_as_coordinator, counts, dial, example_survey,
+  last_line_from, quota_line, receive, screen, send, send_and_listen, sign_in, start_interview,
+  survey_file, wait_until,
 }
 
 with scenarios
@@ -23,7 +24,7 @@ fn with_survey(file: Str, scenario: fn()) {
       "survey.json",
       "--data",
       "data",
-      "INTERVIEWERS=ivy:{scene.interviewer_token}",
+      "INTERVIEWERS=ivy:{scene.interviewer_token},joe:{scene.joes_token}",
       "COORDINATORS=cora:{scene.coordinator_token}",
     ],
     files: [("survey.json", file)],
@@ -449,6 +450,12 @@ test "whatever fails, an interview counts in all its quotas or in none, and a co
     after = counts()
     expect after == "young 1+0 women 1+0"
       or (after == "young 0+1 women 0+1" and not reply.contains("OK"))
+    expect ask_as_coordinator("SAMPLE")
+      == if after == "young 1+0 women 1+0" {
+        "OK 1\n1 counted 2027-03-01 ivy en age=young sex=f"
+      } else {
+        "OK 0"
+      }
   })
 }
 
@@ -1018,5 +1025,90 @@ test "a coordinator can ask about just some answers" {
     for filter in ["sex", "sex=x", "town=gulu", "sex=f sex=m"] {
       expect ask_as_coordinator("NEEDED {filter}") == "ERR bad-answer"
     }
+  })
+}
+
+// ## The register
+
+const like_caller_1 = "en 18-29 female gulu rural"
+const record_1 = "1 counted 2027-01-07 ivy en age=18-29 sex=female district=gulu area=rural"
+const record_2 = "2 counted 2027-01-07 joe lg age=50+ sex=male district=wakiso area=urban"
+const record_4 = "4 counted 2027-01-07 joe en age=18-29 sex=male district=gulu area=urban"
+
+fn expect_list(request: Str, lines: [Str]) {
+  expect ask_as_coordinator(request).lines() == ["OK {lines.size}"[..]] + lines
+}
+
+fn take_call(interviewer: Str, number: Int) {
+  expect send(interviewer, "READY").starts_with("OK\nINTERVIEW {number} ")
+}
+
+fn complete(interviewer: Str, number: Int) {
+  take_call(interviewer, number)
+  expect send(interviewer, "DONE") == "OK\nENDED completed"
+}
+
+// Begins on 2027-01-07. Interviews 1, 2 and 4 are completed, 3 is canceled and 5 is still active.
+fn with_five_interviews(file: Str = example_survey(), scenario: fn()) {
+  with_survey(file, () => {
+    move_clock(-24h * 53)
+    sign_in("ivy", "en,lg")
+    sign_in("joe", "en,lg", scene.joes_token)
+    _ = admit_as("1", like_caller_1)
+    take_call("ivy", 1)
+    _ = admit_as("2", "lg 50+ male wakiso urban")
+    complete("joe", 2)
+    expect send("ivy", "DONE") == "OK\nENDED completed"
+
+    _ = admit_as("3", "en 30-49 female mbale rural")
+    expect send("ivy", "READY\nCANCEL").ends_with("OK\nENDED canceled")
+
+    _ = admit_as("4", "en 18-29 male gulu urban")
+    take_call("ivy", 4)
+    expect send("ivy", "NOTE halfway") == "OK"
+    close("ivy")
+    sign_in("ivy", "en,lg")
+    complete("joe", 4)
+
+    _ = admit_as("5", "lg 18-29 female gulu rural")
+    close("5")
+    scenario()
+  })
+}
+
+test "only a completion leaves a record, and it outlasts a power failure" {
+  with_five_interviews(() => {
+    expect_list("SAMPLE", [record_1, record_2, record_4])
+    _ = admit_as("6", like_caller_1)
+    expect send("6", "QUIT") == "OK\nBYE withdrawn [closed]"
+    wait(31m)
+    expect quota_line("gulu") == "target=150 completed=2 active=0 free=148"
+    power_loss()
+    start([])
+    expect_list("SAMPLE", [record_1, record_2, record_4])
+  })
+}
+
+test "a record has the UTC date of its DONE, and its interviewer's name as one word" {
+  with_server(() => {
+    start(["INTERVIEWERS=Ivy de Akello:{scene.interviewer_token}"])
+    move_clock(14h + 58m)
+    _ = start_interview()
+    (delay, day) = each((1m, "2027-03-01"), (2m, "2027-03-02"))
+    wait(delay)
+    expect send("ivy", "DONE") == "OK\nENDED completed"
+    expect_list("SAMPLE", ["1 counted {day} Ivy_de_Akello en age=young sex=f"])
+  })
+}
+
+test "a completed interview's note and its caller's address don't stay in the data files" {
+  with_server(() => {
+    _ = start_interview()
+    expect send("ivy", "NOTE lives by the well\nDONE") == "OK\nOK\nENDED completed"
+    expect scenarios.count_files_containing("lives by the well") > 0
+    wait(24h)
+    expect scenarios.count_files_containing("lives by the well") == 0
+    expect scenarios.count_writes_containing("127.0.0.1") == 0
+    expect_list("SAMPLE", ["1 counted 2027-03-01 ivy en age=young sex=f"])
   })
 }

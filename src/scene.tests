@@ -4,6 +4,7 @@ import net
 import server/scenarios { Reply, close, wait, write_bytes, write_bytes_until }
 
 pub const interviewer_token = "interviewer-token-0001"
+pub const joes_token = "interviewer-token-0002"
 pub const coordinator_token = "coordinator-token-0001"
 
 // Women under thirty are in two quotas, older men are in none, and children are shut out.
@@ -107,12 +108,22 @@ pub fn admit(caller: Str, language: Str, age: Str, sex: Str) -> Text {
 
 // Admits a woman from rural Gulu to the example survey, and returns her code.
 pub fn admit_from_gulu(caller: Str, age: Str = "18-29") -> Text {
-  lines = dial(caller, "CALL en\nANSWER {age}\nANSWER female\nANSWER gulu\nANSWER rural")
-  lines.lines()[4].strip_prefix("HELD ") else panic("not admitted")
+  admit_as(caller, "en {age} female gulu rural")
 }
 
-pub fn sign_in(interviewer: Str, languages: Str) {
-  expect dial(interviewer, "INTERVIEWER {interviewer_token} {languages}") == "OK"
+// Calls with a language and answers such as "en young f", and returns what follows the questions.
+pub fn call_as(caller: Str, who: Str) -> Text {
+  lines = dial(caller, "CALL {who.replace(" ", "\nANSWER ")}")
+  lines.lines().filter(line => not line.starts_with("ASK ")).join("\n")
+}
+
+// The same for a caller who has to be admitted. Returns their code.
+pub fn admit_as(caller: Str, who: Str) -> Text {
+  call_as(caller, who).lines()[0].strip_prefix("HELD ") else panic("not admitted")
+}
+
+pub fn sign_in(interviewer: Str, languages: Str, token: Str = interviewer_token) {
+  expect dial(interviewer, "INTERVIEWER {token} {languages}") == "OK"
 }
 
 // Connects a young woman on "caller" with "ivy", and returns her code.

@@ -1,16 +1,22 @@
 // What's saved on disk, and the changes to it. Each returns only once it's safely there.
 import error
+import time { Date }
 import server/config
 import server/rules
 import server/saved_state
 import server/store
 import ./codes { Code }
 import ./quotas { Answers, Quota }
+import ./records { Record, Register }
 import ./sample { Conflict, Outcome, Sample }
 import ./words { Name, Note }
 
 // The sample is one value and not a set of tables, so that its rules can be claims about its type.
-pub type State { pub readonly sample: Sample = Sample.new() }
+// The register is a table, so that a change copies and writes only the record that it touches.
+pub type State {
+  pub readonly sample: Sample = Sample.new(),
+  pub readonly register: Register = store.Table(),
+}
 
 pub State is store.Tables
 
@@ -22,6 +28,18 @@ pub const database = saved_state.Database<State>.new()
 
 // A change couldn't be confirmed. It may still turn out to have been saved.
 pub data Down {}
+
+// Why an interview ends. A completion can't be saved without an interviewer's name for its record.
+pub type Cause = completed_by(Text) | canceled | withdrawn | expired
+
+pub fn Cause.outcome(self) -> Outcome {
+  match self {
+    :completed_by(_) => :completed
+    :canceled => :canceled
+    :withdrawn => :withdrawn
+    :expired => :expired
+  }
+}
 
 pub fn revise(revised: [Quota]) {
   database.change(
@@ -63,33 +81,43 @@ pub fn set_note(code: Code, note: Note) -> Bool {
 }
 
 // Ends these interviews, and returns the ones that hadn't ended already.
-pub fn end(ending: [Code], outcome: Outcome) -> List<Code> {
+pub fn end(ending: [Code], cause: Cause) -> List<Code> {
   claim if succeeds {
     saved_state.Database.change returned _
-      and end_each(ending: ending, outcome: outcome) returned result
+      and end_each(ending: ending, cause: cause) returned result
   }
 
   database.change(rules.no_caller(), (state, tx) => {
     tx.allow_when_full()
-    end_each(edit state.sample, ending, outcome)
+    end_each(edit state, ending, cause, time.date(tx.now))
   }) catch e {
     fail log_failure(e)
   }
 }
 
-fn end_each(edit sample: Sample, ending: [Code], outcome: Outcome) -> List<Code> {
-  claim before Sample.end(_, code, saved) { ending.has(code) and saved == outcome }
+fn end_each(edit state: State, ending: [Code], cause: Cause, today: Date) -> List<Code> {
+  claim before Sample.end(_, code, saved) { ending.has(code) and saved == cause.outcome() }
   claim every code: Code {
-    result.has(code) == (ending.has(code) and (old sample).active.has(code))
-      and sample.active.has(code) == (not ending.has(code) and (old sample).active.has(code))
+    result.has(code) == (ending.has(code) and (old state).sample.active.has(code))
+      and state.sample.active.has(code)
+        == (not ending.has(code) and (old state).sample.active.has(code))
   }
 
   var ended = List<Code>()
   for code in ending {
-    if sample.end(code, outcome) { ended.push(code) }
+    if state.end(code, cause, today) { ended.push(code) }
   }
 
   ended
+}
+
+// Returns false if the interview had ended already.
+fn State.end(edit self, code: Code, cause: Cause, today: Date) -> Bool {
+  if cause is :completed_by(interviewer) and @sample.active.get(code) is some(interview) {
+    @register.insert(interview.number, Record.new(interview, interviewer, today))
+  }
+
+  @sample.end(code, cause.outcome())
 }
 
 fn log_failure(failure: error.Error) -> Down {

@@ -10,6 +10,7 @@ import ./relay
 import ./state
 import ./survey { Survey }
 import ./wire
+import ./words
 
 // A connection has no memory limit of its own, since saving a change charges it for a copy of the
 // whole sample. What a client can send or have queued is bounded, and so is the survey.
@@ -29,7 +30,7 @@ pub data Setup {
 
 // Whether this connection has given one of these tokens.
 spec fn has_shown(tokens: config.Tokens) -> Bool {
-  doorway.check_token(tokens: tokens) returned :valid
+  doorway.check_token(tokens: tokens) returned :valid(_)
 }
 
 pub fn handle_connection(edit connection: Connection, setup: Setup) {
@@ -48,7 +49,7 @@ pub fn handle_connection(edit connection: Connection, setup: Setup) {
   // **Only interviewers can hear a caller or complete an interview, and only coordinators can see
   // the counts.**
   claim before relay.seat_interviewer(_) { has_shown(setup.interviewers) }
-  claim before state.end(_, outcome) { outcome is :withdrawn or has_shown(setup.interviewers) }
+  claim before state.end(_, cause) { cause is :withdrawn or has_shown(setup.interviewers) }
   claim before state.set_note(_, _) { has_shown(setup.interviewers) }
   claim before coordinators.serve(_, _) { has_shown(setup.coordinators) }
 
@@ -68,26 +69,31 @@ pub fn handle_connection(edit connection: Connection, setup: Setup) {
     "RESUME" => callers.resume(edit connection, request.rest)
     "INTERVIEWER" => {
       (token, languages) = request.rest.cut(' ')
-      if sign_in(edit connection, token, setup.interviewers) {
-        interviewers.serve(edit connection, setup.survey, languages else "")
+      if sign_in(edit connection, token, setup.interviewers) is some(name) {
+        interviewers.serve(
+          edit connection,
+          setup.survey,
+          words.as_one_word(name),
+          languages else "",
+        )
       }
     }
-    "COORDINATOR" => if sign_in(edit connection, request.rest, setup.coordinators) {
+    "COORDINATOR" => if sign_in(edit connection, request.rest, setup.coordinators) is not none {
       coordinators.serve(edit connection, setup.survey)
     }
     else => wire.send(edit connection, "BYE bad-command")
   }
 }
 
-// If this returns false, the client has been told why.
-fn sign_in(edit connection: Connection, token: Str, tokens: config.Tokens) -> Bool {
+// Returns the name on the token. If it returns none, the client has been told why.
+fn sign_in(edit connection: Connection, token: Str, tokens: config.Tokens) -> Text? {
   match doorway.check_token(connection.socket, token, tokens) {
-    :valid => return true
+    :valid(name) => return name
     :invalid => wire.send(edit connection, "BYE bad-token")
     :try_later => wire.send(edit connection, "BYE busy")
   }
 
-  false
+  none
 }
 
 pub fn send_goodbye(socket: net.Conn, reason: listener.EndReason) {

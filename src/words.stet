@@ -19,3 +19,15 @@ fn is_name(text: Str) -> Bool {
 fn is_speech(text: Str) -> Bool {
   1 <= text.size <= max_speech_size and not text.chars.any(c => c.is_unsafe_to_print())
 }
+
+// A token's name can be any text. This keeps it from passing for several fields of a line.
+pub fn as_one_word(text: Str) -> Text {
+  var word = ""
+  for c in text.chars {
+    word.push_char(if c.is_space() or c.is_unsafe_to_print() { '_' } else { c })
+  }
+
+  word
+}
+
+expect as_one_word("Ivy  Ŋom\t\u{a0}\u{1b}=2") == "Ivy__Ŋom___=2"

@@ -1,0 +1,24 @@
+// What's kept of a completed interview.
+import time { Date }
+import server/store
+import ./quotas { Answers }
+import ./sample { Interview }
+import ./words { Name }
+
+// Only this module can make or change one, and it's never given a code or an address.
+pub type Record {
+  pub readonly day: Date,
+  pub readonly interviewer: Text,
+  pub readonly language: Name,
+  pub readonly answers: Answers,
+}
+
+pub Record is store.Row
+pub Record is Equal
+
+// The records, by their interviews' numbers.
+pub type Register = store.Table<Int, Record>
+
+pub fn Record.new(interview: Interview, interviewer: Str, day: Date) -> Record {
+  Record { day, interviewer, language: interview.language, answers: interview.answers }
+}
