@@ -3,6 +3,7 @@ import cores
 import tasks
 import server/listener { Connection }
 import ./needs
+import ./query { Query }
 import ./records { Record }
 import ./sample { holders }
 import ./state { database }
@@ -18,7 +19,8 @@ pub fn serve(edit connection: Connection, survey: Survey) {
     match (request.verb, request.rest) {
       ("QUOTAS", "") => send_quotas(edit connection)
       ("NEEDED", filter) => send_needs(edit connection, survey, filter)
-      ("SAMPLE", "") => send_records(edit connection)
+      ("SAMPLE", filters) => send_records(edit connection, survey, filters)
+      ("COUNT", fields) => send_counts(edit connection, survey, fields)
       else => return wire.send(edit connection, "BYE bad-command")
     }
   }
@@ -69,10 +71,12 @@ fn narrow(questions: [Question], filter: Str) -> List<Question>? {
 // ## The register
 
 // Every line comes from one saved state, however long the coordinator takes to read them.
-fn send_records(edit connection: Connection) {
+fn send_records(edit connection: Connection, survey: Survey, filters: Str) {
+  query =
+    Query.parse_filters(survey, filters) else return wire.send(edit connection, "ERR bad-answer")
   connection.flush()
   saved = database.state()
-  numbers = cores.compute(() => saved.register.all().keys())
+  numbers = cores.compute(() => query.find(saved.register))
     else return wire.send(edit connection, "ERR busy")
 
   send_list(edit connection, numbers, number => {
@@ -83,6 +87,16 @@ fn send_records(edit connection: Connection) {
 fn describe_record(number: Int, record: Record) -> Text {
   answers = wire.describe_answers(record.answers)
   "{number} counted {record.day} {record.interviewer} {record.language} {answers}"
+}
+
+fn send_counts(edit connection: Connection, survey: Survey, fields: Str) {
+  query = Query.parse(survey, fields) else return wire.send(edit connection, "ERR bad-answer")
+  connection.flush()
+  saved = database.state()
+  lines = cores.compute(() => query.count(saved.register))
+    else return wire.send(edit connection, "ERR busy")
+
+  send_list(edit connection, lines, line => line)
 }
 
 // Makes each batch of lines only when the last has been sent, and lets calls go on between them.

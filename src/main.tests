@@ -1112,3 +1112,64 @@ test "a completed interview's note and its caller's address don't stay in the da
     expect_list("SAMPLE", ["1 counted 2027-03-01 ivy en age=young sex=f"])
   })
 }
+
+test "a coordinator lists the records that match every filter" {
+  with_five_interviews(() => {
+    expect_list("SAMPLE BY=joe LANG=en", [record_4])
+    expect_list("SAMPLE DAY=2027-01-07 district=gulu", [record_1, record_4])
+    for filter in ["DAY=2027-01-06", "DAY=soon", "BY=Joe", "BY=", "BY=joe=x", "LANG=?"] {
+      expect_list("SAMPLE {filter}", [])
+    }
+  })
+}
+
+test "a coordinator counts the records, split by the fields in the order asked" {
+  with_five_interviews(() => {
+    expect_list("COUNT area sex", ["1 area=rural sex=female", "2 area=urban sex=male"])
+    expect_list("COUNT district=gulu BY", ["1 BY=ivy", "1 BY=joe"])
+    expect_list("COUNT LANG DAY", ["2 LANG=en DAY=2027-01-07", "1 LANG=lg DAY=2027-01-07"])
+    expect_list("COUNT", ["3"])
+    expect_list("COUNT district=mbale", ["0"])
+    expect_list("COUNT sex district=mbale", [])
+  })
+}
+
+test "an unknown or repeated field, or an unknown answer, is refused" {
+  with_five_interviews(() => {
+    for verb in ["SAMPLE", "COUNT"] {
+      for fields in [
+        "tribe", "tribe=x", "by=ivy", "=male", "sex sex=male", "sex=male sex=male", "BY BY",
+        "DAY=a DAY=b", "sex=other", "sex=", "sex=?", "sex=rural",
+      ] {
+        expect ask_as_coordinator("{verb} {fields}") == "ERR bad-answer"
+      }
+    }
+
+    expect ask_as_coordinator("SAMPLE sex\nSAMPLE BY") == "ERR bad-answer\nERR bad-answer"
+  })
+}
+
+test "a record keeps a question, an answer and a language that have left the survey" {
+  with_survey(survey_with_water(), () => {
+    _ = admit_as("1", "lg 18-29 female gulu rural well")
+    sign_in("ivy", "lg")
+    complete("ivy", 1)
+    record = "1 counted 2027-03-01 ivy lg age=18-29 sex=female district=gulu area=rural water=well"
+
+    write_file("survey.json", survey_with_water().replace("well", "spring"))
+    start([])
+    expect_list("COUNT water", ["1 water=well"])
+    expect ask_as_coordinator("COUNT water=well") == "ERR bad-answer"
+
+    write_file("survey.json", example_survey().replace(`["en", "lg"]`, `["en"]`))
+    start([])
+    expect send("cora", "COORDINATOR {scene.coordinator_token}\nSAMPLE LANG=lg\nCOUNT water")
+      == "HELLO en\nOK\nOK 1\n{record}\nERR bad-answer"
+  })
+}
+
+// The example survey, with a fifth question.
+fn survey_with_water() -> Text {
+  water = `"name": "water", "answers": ["tap", "well"], "prompts": {"en": "Water?", "lg": "Amazzi?"`
+  example_survey().replace(`kibuga?"`, "kibuga?\"}}, \{{water}")
+}

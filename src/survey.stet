@@ -41,7 +41,7 @@ pub fn Survey.language(self, name: Str) -> Name? {
   @languages.first_where(language => language == name)
 }
 
-fn Survey.question(self, name: Str) -> read Question? {
+pub fn Survey.question(self, name: Str) -> read Question? {
   @questions.first_where(question => question.name == name)
 }
 

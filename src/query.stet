@@ -1,0 +1,93 @@
+// What a coordinator can ask of the register: which records match, and how many of each kind.
+import ./records { Record, Register }
+import ./survey { Survey }
+import ./words { Name }
+
+type Field = question(Name) | interviewer | language | day
+
+fn Field.parse(survey: Survey, word: Str) -> Field? {
+  match word {
+    "BY" => :interviewer
+    "LANG" => :language
+    "DAY" => :day
+    else => :question((try survey.question(word)).name)
+  }
+}
+
+fn Field.word(self) -> Str {
+  match self {
+    :question(name) => name
+    :interviewer => "BY"
+    :language => "LANG"
+    :day => "DAY"
+  }
+}
+
+// Returns none for a question that this record's caller wasn't asked.
+fn Field.value_in(self, record: Record) -> Text? {
+  match self {
+    :question(name) => "{try record.answers.get(name)}"
+    :interviewer => record.interviewer
+    :language => record.language
+    :day => "{record.day}"
+  }
+}
+
+data Filter { field: Field, value: Text }
+
+pub type Query { filters: List<Filter> = [], split_by: List<Field> = [] }
+
+// Reads fields and filters, such as "area sex=female". Returns none if one is unknown or repeated.
+pub fn Query.parse(survey: Survey, text: Str) -> Query? {
+  var query = Query {}, seen = List<Field>()
+  for word in text.words() {
+    (name, wanted) = word.cut('=')
+    field = try Field.parse(survey, name)
+    if seen.has(field) { return none }
+    seen.push(field)
+
+    if wanted is some(value) {
+      if survey.question(name) is some(question) and question.answer(value) is none { return none }
+      query.filters.push(Filter { field, value })
+    } else {
+      query.split_by.push(field)
+    }
+  }
+
+  query
+}
+
+pub fn Query.parse_filters(survey: Survey, text: Str) -> Query? {
+  query = try Query.parse(survey, text)
+  if query.split_by.is_empty() { query } else { none }
+}
+
+fn Query.matches(self, record: Record) -> Bool {
+  @filters.all(filter => filter.field.value_in(record) == filter.value)
+}
+
+// The numbers of the matching records, lowest first.
+pub fn Query.find(self, register: Register) -> List<Int> {
+  var numbers = List<Int>()
+  for row in register.all() {
+    if row.read(record => @matches(record)) { numbers.push(row.key()) }
+  }
+
+  numbers
+}
+
+// The lines of a `COUNT`, such as "57 sex=female area=urban".
+pub fn Query.count(self, register: Register) -> List<Text> {
+  var counts = Map<Text, Int>()
+  if @split_by.is_empty() { counts[""] = 0 }  // A total is shown even if it's 0.
+  for row in register.all() {
+    row.read(record => if @matches(record) { counts.increment(@label(record)) })
+  }
+
+  counts.keys().sorted().map(label => "{counts[label]}{label}")
+}
+
+// What follows the number on the line that counts this record.
+fn Query.label(self, record: Record) -> Text {
+  @split_by.map(field => " {field.word()}={field.value_in(record) else "?"}").join("")
+}
