@@ -5,10 +5,11 @@ import server/listener { Connection }
 import ./needs
 import ./query { Query }
 import ./records { Record }
-import ./sample { holders }
-import ./state { database }
+import ./sample { Full, holders }
+import ./state { Down, database }
 import ./survey { Question, Survey }
 import ./wire
+import ./words { Name }
 
 const lines_per_batch = 100
 
@@ -21,6 +22,8 @@ pub fn serve(edit connection: Connection, survey: Survey) {
       ("NEEDED", filter) => send_needs(edit connection, survey, filter)
       ("SAMPLE", filters) => send_records(edit connection, survey, filters)
       ("COUNT", fields) => send_counts(edit connection, survey, fields)
+      ("STRIKE", rest) => wire.send(edit connection, strike(rest))
+      ("RESTORE", digits) => wire.send(edit connection, restore(digits))
       else => return wire.send(edit connection, "BYE bad-command")
     }
   }
@@ -86,7 +89,8 @@ fn send_records(edit connection: Connection, survey: Survey, filters: Str) {
 
 fn describe_record(number: Int, record: Record) -> Text {
   answers = wire.describe_answers(record.answers)
-  "{number} counted {record.day} {record.interviewer} {record.language} {answers}"
+  status: Text = if record.struck_for is some(reason) { "struck:{reason}" } else { "counted" }
+  "{number} {status} {record.day} {record.interviewer} {record.language} {answers}"
 }
 
 fn send_counts(edit connection: Connection, survey: Survey, fields: Str) {
@@ -106,4 +110,32 @@ fn send_list<T>(edit connection: Connection, items: [T], describe: fn(T) -> Text
     wire.send(edit connection, batch.map(item => describe(item)).join("\n"))
     if not tasks.yield_now() { fail listener.EndReason.aborted }
   }
+}
+
+// Returns the reply.
+fn strike(rest: Str) -> Text {
+  (digits, word) = rest.cut(' ')
+  number = find_record(digits) else return "ERR no-record"
+  reason = Name.of(word else "") else return "ERR bad-text"
+  state.strike(number, reason) catch _ { return "ERR down" }
+  "OK"
+}
+
+// Returns the reply.
+fn restore(digits: Str) -> Text {
+  number = find_record(digits) else return "ERR no-record"
+  state.restore(number) catch e {
+    return match e {
+      Full(_) => "ERR full"
+      Down(_) => "ERR down"
+    }
+  }
+
+  "OK"
+}
+
+// A record is never removed, so a later change will still find it.
+fn find_record(digits: Str) -> Int? {
+  number = try digits.parse_digits(10)
+  if database.state().register.has(number) { number } else { none }
 }

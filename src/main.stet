@@ -46,6 +46,8 @@ claim never uses saved_state.Database.change except [
   state.admit,
   state.set_note,
   state.end,
+  state.strike,
+  state.restore,
 ]
 
 claim never uses sample.Sample.end except [state.end]

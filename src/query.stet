@@ -81,7 +81,9 @@ pub fn Query.count(self, register: Register) -> List<Text> {
   var counts = Map<Text, Int>()
   if @split_by.is_empty() { counts[""] = 0 }  // A total is shown even if it's 0.
   for row in register.all() {
-    row.read(record => if @matches(record) { counts.increment(@label(record)) })
+    row.read(record => {
+      if record.is_counted() and @matches(record) { counts.increment(@label(record)) }
+    })
   }
 
   counts.keys().sorted().map(label => "{counts[label]}{label}")

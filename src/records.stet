@@ -11,6 +11,7 @@ pub type Record {
   pub readonly interviewer: Text,
   pub readonly language: Name,
   pub readonly answers: Answers,
+  pub readonly struck_for: Name? = none,  // The reason, if it no longer counts.
 }
 
 pub Record is store.Row
@@ -22,3 +23,7 @@ pub type Register = store.Table<Int, Record>
 pub fn Record.new(interview: Interview, interviewer: Str, day: Date) -> Record {
   Record { day, interviewer, language: interview.language, answers: interview.answers }
 }
+
+pub fn Record.is_counted(self) -> Bool { @struck_for is none }
+
+pub fn Record.with_strike(self, reason: Name?) -> Record { Record { ..self, struck_for: reason } }

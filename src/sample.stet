@@ -28,6 +28,7 @@ pub data Tally { quota: Quota, completed: Count = 0 }
 
 pub type Outcome = completed | canceled | withdrawn | expired
 pub type Refusal = unneeded | busy
+pub data Full {}
 pub type Conflict = groups_changed | below_taken(quota: Name)
 
 pub type Sample {
@@ -68,10 +69,13 @@ spec fn place(quota: Quota, answers: Answers) -> Int {
   if quota.covers(answers) { 1 } else { 0 }
 }
 
+fn Sample.has_room_for(self, answers: Answers) -> Bool {
+  @tallies.all(tally => not tally.quota.covers(answers) or @free_places(tally) > 0)
+}
+
 // A caller is needed if they're in some quota, and every quota that they're in has a free place.
 pub fn Sample.needs(self, answers: Answers) -> Bool {
-  @tallies.any(tally => tally.quota.covers(answers))
-    and @tallies.all(tally => not tally.quota.covers(answers) or @free_places(tally) > 0)
+  @tallies.any(tally => tally.quota.covers(answers)) and @has_room_for(answers)
 }
 
 // Starts an interview, which holds a place in each of the caller's quotas.
@@ -173,6 +177,21 @@ pub fn Sample.end(edit self, code: Code, outcome: Outcome) -> Bool {
   }
 
   true
+}
+
+// Stops counting a completed interview that had these answers.
+pub fn Sample.strike(edit self, answers: Answers) {
+  for edit tally in @tallies {
+    if tally.quota.covers(answers) { tally.completed -= 1 }
+  }
+}
+
+// Counts a struck interview that had these answers again.
+pub fn Sample.restore(edit self, answers: Answers) fails Full {
+  if not @has_room_for(answers) { fail Full {} }
+  for edit tally in @tallies {
+    if tally.quota.covers(answers) { tally.completed += 1 }
+  }
 }
 
 // Takes up the survey file's quotas. Once a caller has been admitted, only their targets can

@@ -8,7 +8,7 @@ import server/store
 import ./codes { Code }
 import ./quotas { Answers, Quota }
 import ./records { Record, Register }
-import ./sample { Conflict, Outcome, Sample }
+import ./sample { Conflict, Full, Outcome, Sample }
 import ./words { Name, Note }
 
 // The sample is one value and not a set of tables, so that its rules can be claims about its type.
@@ -118,6 +118,39 @@ fn State.end(edit self, code: Code, cause: Cause, today: Date) -> Bool {
   }
 
   @sample.end(code, cause.outcome())
+}
+
+// `number` has to be a record's.
+pub fn strike(number: Int, reason: Name) {
+  database.change(rules.no_caller(), (state, tx) => {
+    tx.allow_when_full()
+    state.strike(number, reason)
+  }) catch e {
+    fail log_failure(e)
+  }
+}
+
+fn State.strike(edit self, number: Int, reason: Name) {
+  record = @register.get(number) else panic("a record is never removed")
+  if record.is_counted() { @sample.strike(record.answers) }
+  @register.put(number, record.with_strike(reason))
+}
+
+// `number` has to be a record's.
+pub fn restore(number: Int) {
+  database.change(rules.no_caller(), (state, tx) => {
+    tx.allow_when_full()
+    state.restore(number)
+  }) catch error.Error(e) {
+    fail log_failure(e)
+  }
+}
+
+fn State.restore(edit self, number: Int) fails Full {
+  record = @register.get(number) else panic("a record is never removed")
+  if record.is_counted() { return }
+  @sample.restore(record.answers)
+  @register.put(number, record.with_strike(none))
 }
 
 fn log_failure(failure: error.Error) -> Down {
