@@ -14,7 +14,7 @@ with scenarios
 
 fn with_server(scenario: fn()) { with_survey(survey_file, scenario) }
 
-fn with_survey(file: Str, scenario: fn()) {
+fn with_survey(file: Str, other_files: [(Str, [u8])] = [], scenario: fn()) {
   scenarios.run(
     main,
     settings: [
@@ -27,7 +27,7 @@ fn with_survey(file: Str, scenario: fn()) {
       "INTERVIEWERS=ivy:{scene.interviewer_token},joe:{scene.joes_token}",
       "COORDINATORS=cora:{scene.coordinator_token}",
     ],
-    files: [("survey.json", file)],
+    files: [("survey.json", file.bytes)] + other_files,
     scenario,
   )
 }
@@ -1364,5 +1364,30 @@ test "a restore and a caller can't both have the last place" {
       expect to_cora == "ERR full" and to_caller.starts_with("HELD ")
       expect counts() == "young 0+2 women 0+0"
     }
+  })
+}
+
+// The last build without records wrote these files on the example survey. It admitted three callers
+// like caller 1, and completed the first two.
+const old_files = embed "../test/before-records/"
+const third_callers_code = "885591962371"
+
+test "completions from before there were records stay counted, and later ones get records" {
+  files = old_files.map(((name, bytes)) => ("data/{name}", copy bytes))
+  with_survey(example_survey(), files.map(file => (file.0[..], file.1[..])), () => {
+    expect ask_as_coordinator("SAMPLE\nSTRIKE 1 duplicate") == "OK 0\nERR no-record"
+    expect quota_line("gulu") == "target=150 completed=2 active=1 free=147"
+
+    expect dial("3", "RESUME {third_callers_code}") == "HELD {third_callers_code}\nWAITING"
+    sign_in("ivy", "en,lg")
+    complete("ivy", 3)
+    expect_list("SAMPLE", [
+      "3 counted 2027-03-01 ivy en age=18-29 sex=female district=gulu area=rural",
+    ])
+    expect quota_line("gulu") == "target=150 completed=3 active=0 free=147"
+
+    expect ask_as_coordinator("STRIKE 3 duplicate") == "OK"
+    start([])
+    expect quota_line("gulu") == "target=150 completed=2 active=0 free=148"
   })
 }

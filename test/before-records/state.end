@@ -1,0 +1,2 @@
+
+49901044 4346 10 2 1397
