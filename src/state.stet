@@ -63,6 +63,12 @@ pub fn admit(language: Name, answers: Answers) -> Code {
     }
   }
 
+  // The register only grows. New calls stop first, so that those under way can still be completed.
+  if not config.has_memory_for_growth() {
+    Log.line("can't admit a caller: memory is nearly full")
+    fail Down {}
+  }
+
   database.change(rules.no_caller(), (state, _) => {
     var code = codes.random()
     while state.sample.active.has(code) { code = codes.random() }

@@ -1,6 +1,6 @@
 #!/usr/bin/env python3
 # Fills the built server's register with 100,000 interviews on the example's questions, and checks
-# that changes stay quick and that listings hold nobody up.
+# that changes stay quick and that listings hold nobody up. A second run fills a small memory.
 import itertools
 import json
 import os
@@ -48,7 +48,7 @@ class Client:
         return [self.read() for _ in range(int(self.read().removeprefix("OK ")))]
 
 
-def start():
+def start(data="data", **settings):
     questions = [
         {"name": name, "answers": answers, "prompts": {"en": "?"}}
         for name, answers in QUESTIONS.items()
@@ -62,9 +62,10 @@ def start():
         json.dump({"languages": ["en"], "questions": questions, "quotas": quotas}, file)
     server = subprocess.Popen(
         [os.environ["PROGRAM"], "--listen", f"127.0.0.1:{PORT}"]
-        + ["--survey", "survey.json", "--data", "data"],
+        + ["--survey", "survey.json", "--data", data],
         env={
             **os.environ,
+            **settings,
             "INTERVIEWERS": f"ivy:{INTERVIEWER_TOKEN}",
             "COORDINATORS": f"cora:{COORDINATOR_TOKEN}",
         },
@@ -84,13 +85,20 @@ def new_coordinator():
     return sign_in(f"COORDINATOR {COORDINATOR_TOKEN}")
 
 
-def admit(count):
+def screen(count):
     callers = [
         Client("CALL en", *(f"ANSWER {answer}" for answer in next(COMBINATIONS)))
         for _ in range(count)
     ]
     for caller in callers:
-        assert [caller.read().split()[0] for _ in range(6)] == ["ASK"] * 4 + ["HELD", "WAITING"]
+        assert all(caller.read().startswith("ASK ") for _ in QUESTIONS)
+    return callers, [caller.read() for caller in callers]
+
+
+def admit(count):
+    callers, replies = screen(count)
+    for caller, reply in zip(callers, replies):
+        assert reply.startswith("HELD ") and caller.read() == "WAITING"
     return callers
 
 
@@ -199,6 +207,33 @@ try:
     assert [line.split()[2] for line in cora.read_list()] == [
         f"completed={given[answer]}" for answers in QUESTIONS.values() for answer in answers
     ]
+
+    server.terminate()
+    assert server.wait(10) == 0
+
+    server = start("small-data", STET_MEMORY="32M")
+    ivy = sign_in(f"INTERVIEWER {INTERVIEWER_TOKEN} en")
+    early = admit(1)
+    take_call(ivy)
+    interviewers = [sign_in(f"INTERVIEWER {INTERVIEWER_TOKEN} en") for _ in range(INTERVIEWERS)]
+    replies, total = [], 1
+    while "BYE down" not in replies:
+        assert total < RECORDS
+        callers, replies = screen(INTERVIEWERS)
+        held = sum(reply.startswith("HELD ") for reply in replies)
+        assert held + replies.count("BYE down") == INTERVIEWERS
+        for interviewer in interviewers[:held]:
+            take_call(interviewer)
+        finish(interviewers[:held])
+        total += held
+
+    print(f"32 MB was full at {total} records")
+    finish([ivy])
+    cora = new_coordinator()
+    for line in ["STRIKE 1 duplicate", "STRIKE 2 duplicate", "RESTORE 2"]:
+        cora.do(line)
+    cora.send("COUNT", "SAMPLE")
+    assert cora.read_list() == [str(total - 1)] and len(cora.read_list()) == total
 
     server.terminate()
     assert server.wait(10) == 0
