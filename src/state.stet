@@ -26,6 +26,9 @@ pub State is saved_state.Stored {
 
 pub const database = saved_state.Database<State>.new()
 
+// Bytes to leave for the changes under way, each of which holds a copy of the sample.
+const spare_memory = 8 << 20
+
 // A change couldn't be confirmed. It may still turn out to have been saved.
 pub data Down {}
 
@@ -64,7 +67,7 @@ pub fn admit(language: Name, answers: Answers) -> Code {
   }
 
   // The register only grows. New calls stop first, so that those under way can still be completed.
-  if not config.has_memory_for_growth() {
+  if not config.has_memory_for_growth(spare_memory) {
     Log.line("can't admit a caller: memory is nearly full")
     fail Down {}
   }
