@@ -114,6 +114,8 @@ fn send_list<T>(edit connection: Connection, items: [T], describe: fn(T) -> Text
 
 // Returns the reply.
 fn strike(rest: Str) -> Text {
+  claim (result == "OK") == state.strike returned _
+
   (digits, word) = rest.cut(' ')
   number = find_record(digits) else return "ERR no-record"
   reason = Name.of(word else "") else return "ERR bad-text"
@@ -123,6 +125,8 @@ fn strike(rest: Str) -> Text {
 
 // Returns the reply.
 fn restore(digits: Str) -> Text {
+  claim (result == "OK") == state.restore returned _
+
   number = find_record(digits) else return "ERR no-record"
   state.restore(number) catch e {
     return match e {

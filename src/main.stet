@@ -52,6 +52,10 @@ claim never uses saved_state.Database.change except [
 
 claim never uses sample.Sample.end except [state.end]
 
+// **Only coordinators can strike or restore a record.**
+claim never uses state.State.strike except [coordinators.serve]
+claim never uses state.State.restore except [coordinators.serve]
+
 data Options is cli.Cli {
   listen: net.Address,                 // where clients connect
   survey: cli.File,                    // the JSON file with the questions and quotas

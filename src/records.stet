@@ -1,7 +1,7 @@
 // What's kept of a completed interview.
 import time { Date }
 import server/store
-import ./quotas { Answers }
+import ./quotas { Answers, Quota }
 import ./sample { Interview }
 import ./words { Name }
 
@@ -21,9 +21,21 @@ pub Record is Equal
 pub type Register = store.Table<Int, Record>
 
 pub fn Record.new(interview: Interview, interviewer: Str, day: Date) -> Record {
+  claim result.day == day and result.interviewer == interviewer and result.struck_for is none
+  claim result.language == interview.language and identical(result.answers, interview.answers)
+
   Record { day, interviewer, language: interview.language, answers: interview.answers }
 }
 
 pub fn Record.is_counted(self) -> Bool { @struck_for is none }
 
 pub fn Record.with_strike(self, reason: Name?) -> Record { Record { ..self, struck_for: reason } }
+
+pub spec fn Record.has_facts_of(self, other: Record) -> Bool {
+  identical(self, Record { ..other, struck_for: @struck_for })
+}
+
+// How much a record should add to a quota's completed count.
+pub fn Record.places_in(self, quota: Quota) -> Int {
+  if @struck_for is none and quota.covers(@answers) { 1 } else { 0 }
+}

@@ -179,8 +179,28 @@ pub fn Sample.end(edit self, code: Code, outcome: Outcome) -> Bool {
   true
 }
 
+// Whether the only difference is this many more completed in each quota that covers these answers.
+pub spec fn Sample.is_recounted(self, before: Sample, answers: Answers, added: Int) -> Bool {
+  identical(@active, before.active)
+    and @admitted == before.admitted
+    and @tallies.size == before.tallies.size
+    and every i, was in before.tallies {
+      identical(@tallies[i].quota, was.quota)
+        and @tallies[i].completed == was.completed + added * place(was.quota, answers)
+    }
+}
+
+pub spec fn Sample.is_full_for(self, answers: Answers) -> Bool {
+  any tally in @tallies {
+    tally.quota.covers(answers)
+      and tally.completed + holders(@active, tally.quota) >= tally.quota.target
+  }
+}
+
 // Stops counting a completed interview that had these answers.
 pub fn Sample.strike(edit self, answers: Answers) {
+  claim @is_recounted(old self, answers, -1)
+
   for edit tally in @tallies {
     if tally.quota.covers(answers) { tally.completed -= 1 }
   }
@@ -188,6 +208,9 @@ pub fn Sample.strike(edit self, answers: Answers) {
 
 // Counts a struck interview that had these answers again.
 pub fn Sample.restore(edit self, answers: Answers) fails Full {
+  claim fails == (old self).is_full_for(answers)
+  claim if fails { identical(self, old self) } else { @is_recounted(old self, answers, 1) }
+
   if not @has_room_for(answers) { fail Full {} }
   for edit tally in @tallies {
     if tally.quota.covers(answers) { tally.completed += 1 }

@@ -21,7 +21,33 @@ pub type State {
 pub State is store.Tables
 
 pub State is saved_state.Stored {
-  fn rules(_before: State, _after: State, edit _tx: saved_state.Tx) {}
+  // These are proved of every change, and never run.
+  fn rules(before: State, after: State, edit _tx: saved_state.Tx) {
+    proved require counts_follow_records(before, after)
+    proved require keeps_records(before, after)
+  }
+}
+
+// **Each quota's completed count moves by just as much as its group's counted records.** So the two
+// always differ by its completions from before there were records.
+spec fn counts_follow_records(before: State, after: State) -> Bool {
+  every was in before.sample.tallies {
+    every now in after.sample.tallies {
+      if now.quota.name == was.quota.name {
+        after.register.sum_change(before.register, record => record.places_in(was.quota))
+          == now.completed - was.completed
+      }
+    }
+  }
+}
+
+// **No record is lost or replaced,** and only whether it's struck can change.
+spec fn keeps_records(before: State, after: State) -> Bool {
+  every number: Int {
+    if before.register.row(number) is some(was) {
+      after.register.row(number) is some(now) and now.has_facts_of(was)
+    }
+  }
 }
 
 pub const database = saved_state.Database<State>.new()
@@ -122,6 +148,16 @@ fn end_each(edit state: State, ending: [Code], cause: Cause, today: Date) -> Lis
 
 // Returns false if the interview had ended already.
 fn State.end(edit self, code: Code, cause: Cause, today: Date) -> Bool {
+  // **A completion leaves one record, and no other ending leaves any.**
+  claim if cause is :completed_by(name) and (old @sample).active.get(code) is some(ended) {
+    @register.differs_only_at(old @register, ended.number)
+      and identical(@register.row(ended.number), some(Record.new(ended, name, today)))
+  } else {
+    identical(@register, old @register)
+  }
+
+  claim counts_follow_records(old self, self) and keeps_records(old self, self)
+
   if cause is :completed_by(interviewer) and @sample.active.get(code) is some(interview) {
     @register.insert(interview.number, Record.new(interview, interviewer, today))
   }
@@ -131,6 +167,11 @@ fn State.end(edit self, code: Code, cause: Cause, today: Date) -> Bool {
 
 // `number` has to be a record's.
 pub fn strike(number: Int, reason: Name) {
+  claim if succeeds {
+    saved_state.Database.change returned _
+      and State.strike(number: number, reason: reason) returned _
+  }
+
   database.change(rules.no_caller(), (state, tx) => {
     tx.allow_when_full()
     state.strike(number, reason)
@@ -140,6 +181,12 @@ pub fn strike(number: Int, reason: Name) {
 }
 
 fn State.strike(edit self, number: Int, reason: Name) {
+  // **A strike gives back exactly the places that the interview had, once.**
+  claim (old @register).row(number) is some(was)
+    and @sample.is_recounted(old @sample, was.answers, if was.struck_for is none { -1 } else { 0 })
+  claim @register.differs_only_at(old @register, number)
+  claim @register.row(number) is some(now) and now.struck_for == reason
+
   record = @register.get(number) else panic("a record is never removed")
   if record.is_counted() { @sample.strike(record.answers) }
   @register.put(number, record.with_strike(reason))
@@ -147,6 +194,10 @@ fn State.strike(edit self, number: Int, reason: Name) {
 
 // `number` has to be a record's.
 pub fn restore(number: Int) {
+  claim if succeeds {
+    saved_state.Database.change returned _ and State.restore(number: number) returned _
+  }
+
   database.change(rules.no_caller(), (state, tx) => {
     tx.allow_when_full()
     state.restore(number)
@@ -156,6 +207,20 @@ pub fn restore(number: Int) {
 }
 
 fn State.restore(edit self, number: Int) fails Full {
+  // **A restore takes all of those places or none,** and is refused only if a quota is full.
+  claim (old @register).row(number) is some(was)
+    and fails == (was.struck_for is not none and (old @sample).is_full_for(was.answers))
+    and if fails or was.struck_for is none {
+      identical(self, old self)
+    } else {
+      @sample.is_recounted(old @sample, was.answers, 1)
+    }
+
+  claim @register.differs_only_at(old @register, number)
+  claim if succeeds {
+    @register.row(number) is some(now) and now.struck_for is none
+  }
+
   record = @register.get(number) else panic("a record is never removed")
   if record.is_counted() { return }
   @sample.restore(record.answers)
