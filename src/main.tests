@@ -1309,6 +1309,8 @@ test "a strike or a restore that can't be saved isn't confirmed" {
   with_one_record(was_counted, () => {
     set_disk_fault(:full)
     expect send("cora", line) == "ERR down"
+    expect send("cora", "RESTORE 2\nSTRIKE 1") == "ERR no-record\nERR bad-text"
+    if was_counted { expect send("cora", "RESTORE 1") == "OK" }  // There's nothing to save.
     expect is_record_counted() == was_counted
     set_disk_fault(:ok)
     expect send("cora", line) == "OK"
@@ -1364,6 +1366,28 @@ test "a restore and a caller can't both have the last place" {
       expect to_cora == "ERR full" and to_caller.starts_with("HELD ")
       expect counts() == "young 0+2 women 0+0"
     }
+  })
+}
+
+test "a coordinator who stops reading holds nobody up, and later gets the moment that they asked" {
+  with_survey(example_survey().replace(`"target": `, `"target": 1`), () => {
+    name = "i".repeat(255)  // So that the list doesn't fit in the connection's buffer.
+    start(["INTERVIEWERS={name}:{scene.interviewer_token}"])
+    sign_in("ivy", "en")
+    _ = tasks.map_index(501, i => admit_from_gulu("caller-{i}"))
+    for number in 1..=500 { complete("ivy", number) }
+
+    sign_in_coordinator("cora")
+    early = write_bytes("cora", "SAMPLE\n", 0s).bytes()
+    wait(5s)
+    complete("ivy", 501)
+    expect ask_as_coordinator("STRIKE 500 duplicate\nCOUNT") == "OK\nOK 1\n500"
+
+    late = receive("cora")
+    expect late.size > 100_000
+    facts = "2027-03-01 {name} en age=18-29 sex=female district=gulu area=rural"
+    expect "{early.utf8_lossy()}{late}"
+      == "OK 500\n{List.filled_by(500, i => "{i + 1} counted {facts}").join("\n")}"
   })
 }
 

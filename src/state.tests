@@ -1,0 +1,114 @@
+import ./sample { holders }
+
+type Number = Int where 1 <= it <= 4
+type Target = Int where 1 <= it <= 4
+
+type Step =
+  | call(is_young: Bool, is_woman: Bool, end: Cause?)
+  | finish(Number, Cause)
+  | strike(Number)
+  | restore(Number)
+  | retarget(Target)
+
+type Status = active | counted | struck | gone
+
+data Person { groups: [Bool; 3], status: Status }
+
+// Everybody, the young and women, in the order of a Person's `groups`.
+fn three_quotas(target: Target) -> List<Quota> {
+  [
+    Quota { name: "all", target: 5, group: Map() },
+    Quota { name: "young", target, group: Map.of_pairs([("young", ["yes"])]) },
+    Quota { name: "women", target: 2, group: Map.of_pairs([("woman", ["yes"])]) },
+  ]
+}
+
+fn yes_or_no(is_yes: Bool) -> Name {
+  if is_yes { "yes" } else { "no" }
+}
+
+fn answers_of(is_young: Bool, is_woman: Bool) -> Answers {
+  Map.of_pairs([("young", yes_or_no(is_young)), ("woman", yes_or_no(is_woman))])
+}
+
+// A plain list of everyone who was admitted, in the order of their numbers.
+data Model { people: List<Person>, targets: [Int; 3] }
+
+fn Model.count(self, group: Int, status: Status) -> Int {
+  @people.count(person => person.groups[group] and person.status == status)
+}
+
+fn Model.taken(self, group: Int) -> Int { @count(group, :active) + @count(group, :counted) }
+
+fn Model.fits(self, person: Person) -> Bool {
+  [0, 1, 2].all(group => not person.groups[group] or @taken(group) < @targets[group])
+}
+
+fn Model.status(self, number: Int) -> Status { @people.get(number - 1)?.status else :gone }
+
+fn finish(edit state: State, edit model: Model, number: Int, cause: Cause) {
+  is_active = model.status(number) is :active
+  expect state.end(Code(number), cause, Date { year: 2027, month: 1, day: 7 }) == is_active
+  if is_active {
+    model.people[number - 1].status = if cause is :completed_by(_) { :counted } else { :gone }
+  }
+}
+
+fn take_step(edit state: State, edit model: Model, step: Step) {
+  match step {
+    :call(is_young, is_woman, ending) => {
+      person = Person { groups: [true, is_young, is_woman], status: :active }
+      answers = answers_of(is_young, is_woman)
+      expect state.sample.needs(answers) == model.fits(person)
+      if not model.fits(person) { return }
+      model.people.push(person)
+      state.sample.admit(Code(model.people.size), "en", answers)
+      if ending is some(cause) { finish(edit state, edit model, model.people.size, cause) }
+    }
+    :finish(number, cause) => finish(edit state, edit model, number, cause)
+    :strike(number) => if state.register.has(number) {
+      state.strike(number, "duplicate")
+      model.people[number - 1].status = :struck
+    }
+    :restore(number) => if state.register.has(number) {
+      if model.status(number) is :struck and not model.fits(model.people[number - 1]) {
+        expect state.restore(number) fails Full {}
+      } else {
+        state.restore(number)
+        model.people[number - 1].status = :counted
+      }
+    }
+    :retarget(target) => if target >= model.taken(1) {
+      state.sample.revise(three_quotas(target))
+      model.targets[1] = target
+    }
+  }
+}
+
+test "the quotas and the register agree with a plain list of callers" (steps: List<Step>) {
+  // A young man's interview was completed before there were records.
+  var state = State {}
+  state.sample.revise(three_quotas(3))
+  state.sample.admit(Code(1), "en", answers_of(true, false))
+  expect state.sample.end(Code(1), :completed)
+  var model = Model {
+    people: [Person { groups: [true, true, false], status: :counted }],
+    targets: [5, 3, 2],
+  }
+
+  for step in steps {
+    take_step(edit state, edit model, step)
+    for group, tally in state.sample.tallies {
+      expect tally.completed == model.count(group, :counted)
+      expect holders(state.sample.active, tally.quota) == model.count(group, :active)
+    }
+
+    var expected = List<(Int, Bool)>()
+    for number in 2..=model.people.size {
+      status = model.status(number)
+      if status is :counted | :struck { expected.push((number, status is :counted)) }
+    }
+
+    expect state.register.all().map(row => (row.key(), row.value().is_counted())) == expected
+  }
+}
