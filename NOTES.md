@@ -26,7 +26,8 @@
     before there were records, even after a crash.
 13. A strike gives back exactly the places that the interview had, once. A restore takes all of them
     or none, and never exceeds a quota. Either survives a crash once it has been confirmed.
-14. Only coordinators can see, strike or restore a record, and none holds a caller's address or code.
+14. Only coordinators can see, strike or restore a record, and none holds a caller's address or
+    code.
 15. Each completion leaves one record, saved together with it, and no other ending leaves any. A
     record stays and keeps its facts, and its number is never reused.
 

@@ -11,6 +11,7 @@ first. It speaks lines of text over TCP, so a client can be `nc`, an app or a ph
     tmp/main --listen 127.0.0.1:7000 --survey survey.example.json --data data
 
 Each variable is a comma-separated list of `name:token`. Make real tokens from 16 random bytes.
+An interviewer's name goes on the record of each interview that they complete.
 There's no TLS, so on an untrusted network put a TLS proxy or a VPN in front.
 
 Then run `nc 127.0.0.1 7000` in two terminals. Here `>` marks what you type.
@@ -79,16 +80,40 @@ if it has one, and `SAID text`, `DROPPED`, `RESUMED` and `ENDED outcome`.
 | `COORDINATOR token` | Signs in |
 | `QUOTAS` | Gets `OK n` and n lines such as `gulu target=150 completed=1 active=0 free=149` |
 | `NEEDED [question=answer …]` | Gets `OK n` and the n combinations that are still needed, scarcest first, such as `149 age=18-29 sex=female district=gulu area=rural`. The number is how many such callers would fit. Combinations share quotas, so the numbers don't add up |
+| `SAMPLE [filter …]` | Gets `OK n` and the n matching records, lowest number first, such as `1 counted 2027-01-07 ivy en age=18-29 sex=female district=gulu area=rural`. A struck one has `struck:reason` in place of `counted` |
+| `COUNT [field or filter …]` | Counts the matching records that aren't struck, split by the bare fields in the order asked. Gets `OK n` and a line for each combination that occurs, such as `57 sex=female area=urban`, in byte order of what follows the number. With no bare field, the one line is the total |
+| `STRIKE number reason` | Stops counting an interview, and frees its places at once. The record stays. The reason is 1 to 32 of `a-z`, `0-9`, `-`, `+` and `_`, and striking again changes only that |
+| `RESTORE number` | Counts a struck interview again, if all its quotas have room. It does nothing to a counted one |
+
+A field is a question's name, `BY` (the interviewer), `LANG` or `DAY`. A filter is `field=value`, and
+a record has to match them all. A question that a record lacks is counted as `?`, and matches no
+filter. An unknown or repeated field, or an answer that its question doesn't have, gets
+`ERR bad-answer`. Each answer shows one moment, however slowly it's read.
 
 | After `ERR` or `BYE` | |
 |-|-|
 | `bad-command`, `bad-language`, `bad-answer`, `bad-code`, `bad-token`, `bad-text`, `too-long` | The line isn't acceptable |
 | `alone`, `no-interview` | There's nobody to speak to, or no interview to act on, as when it has just expired |
+| `no-record` | That isn't the number of a record |
+| `full` | One of the struck interview's quotas has no free place, so nothing was restored |
 | `backlog` | The other side isn't reading, so this wasn't passed on |
 | `busy` | Try later. After `READY`, it means that your caller is still on the line |
 | `down` | The change couldn't be confirmed on disk. Try again |
 | `replaced` | Another connection has resumed this interview |
 | `idle`, `restarting` | You were silent for too long, or the server is stopping |
+
+## What's kept about a caller
+A completed interview leaves one record, which is kept for good, even if it's struck. It has the
+interview's number, language and screening answers, the UTC date, and the name on the token of the
+interviewer who sent `DONE`, with `_` for any space. It has no code, address, note or time of day.
+An interview that ends in any other way leaves nothing.
+
+While an interview is active, its number, language, screening answers, code and note are saved. What
+doesn't go into a record leaves the data files within a day of its end. Addresses and speech are
+never saved.
+
+Data from before there were records still opens. Its completions stay in `QUOTAS`, but can't be
+listed, counted by `COUNT` or struck. Once there's a record, an older build won't open the data.
 
 ## What's proved
 Each item says where its proof stops. All take Stet's store and its other libraries on trust. The
@@ -98,9 +123,10 @@ and sends its answer, so that `DONE` counts an interview and `CANCEL` doesn't.
 **Quotas**
 - Completed and active interviews together never exceed any quota.
 - A caller is admitted exactly when they're in some quota, all their quotas have room, and fewer
-  than 1,000 interviews are active, unless the save fails. They then take one place in each of those
-  quotas and in no other, and are recorded with their language, their answers and the next number. A
-  refusal changes nothing. Collecting those answers in the screening is only tested.
+  than 1,000 interviews are active, unless the save fails or memory is nearly full. They then take
+  one place in each of those quotas and in no other, and are recorded with their language, their
+  answers and the next number. A refusal changes nothing. Collecting those answers in the screening
+  is only tested.
 - An interview ends at most once. It then gives back exactly what it held, or if it was completed,
   counts once in each of those quotas. A note changes nothing but that interview's note.
 - Once a caller has been admitted, taking up the survey file's quotas keeps the active interviews,
@@ -108,6 +134,19 @@ and sends its answer, so that `DONE` counts an interview and `CANCEL` doesn't.
   refused for its order. Reading the file is only tested.
 - A combination's number in `NEEDED` is the free places in its tightest quota, and is above 0
   exactly when its quotas would take such a caller. Listing them all, in order, is only tested.
+
+**The register**
+- Every saved change moves each quota's completed count by just as much as its group's counted
+  records. So the two always differ by its completions from before there were records.
+- A completion adds one record in the same change, under the interview's number and with its
+  language and answers. No other ending adds any. The date is only tested.
+- No saved change removes a record, or alters anything but whether it's struck, and why.
+- A strike takes one from the completed count of each of that interview's quotas and no other, or
+  from none if it was already struck. A restore puts them all back, or changes nothing if the record
+  is counted. It's refused, and changes nothing, exactly when the record is struck and one of those
+  quotas is full. Neither touches another record or an active interview.
+- `STRIKE` and `RESTORE` get `OK` only after the store has confirmed the change. Reading their number
+  and reason is only tested, as is all that `SAMPLE` and `COUNT` show.
 
 **Calls**
 - A call has at most one caller and one interviewer, and nobody is given an interview in a language
@@ -139,18 +178,22 @@ and sends its answer, so that `DONE` counts an interview and `CANCEL` doesn't.
 
 **Privacy and access**
 - No code can read a network address, apart from the listener and three functions in
-  src/doorway.stet that limit abuse. Those send nothing, can't fail, and return only a yes, a no or
-  "try later". That they log no address is only tested.
+  src/doorway.stet that limit abuse. Those send nothing, can't fail, and return only a yes, a no,
+  "try later" or the name that the library found on a token. That they log no address is only tested.
 - A signed-in interviewer is sent only fixed lines, speech, and an interview's number, language,
   answers and note, none of which is made from the code. A caller can still say their own code.
 - Only a connection that has given an interviewer's token can become one, or complete, cancel or add
-  a note to an interview. Only one with a coordinator's token reaches `QUOTAS` and `NEEDED`. An
-  interview's number does show how many callers have been admitted, and `BYE unneeded` may show that
-  a quota is full.
+  a note to an interview. Only one with a coordinator's token reaches `QUOTAS`, `NEEDED`, `SAMPLE`
+  and `COUNT`, or can strike or restore a record. An interview's number does show how many callers
+  have been admitted, and `BYE unneeded` may show that a quota is full.
+- Besides the language and answers, a record's only text is made from the name on the token of the
+  connection that completed it. So it holds no code, note or address. Replacing that name's spaces
+  is only tested.
 
 It's checked at run time, and not proved, that the survey file's quotas have different names, that
 an interviewer has a language, that only an interviewer is made ready, that the longest life is
-above 0, and that the clock never goes back.
+above 0, that the clock never goes back, that a new record's number is unused, that a strike or a
+restore finds its record, and that a strike takes no count below 0.
 
 The rest is only tested. That includes the survey file's other checks, the text of `QUOTAS`, handing
 on a caller whose interviewer is silent, the bound on an interviewer's backlog, idle connections,
@@ -161,6 +204,13 @@ A survey can have 20 questions, 20,000 combinations of answers and 1,000 quotas,
 list 200,000 answers in all. 1,000 interviews can be active. Each saved change writes all the quotas
 and active interviews. With 1,000 of each, that takes about a tenth of a second, or about a second
 with the widest groups (slow/full-line.sh).
+
+The number of records is limited only by memory (`STET_MEMORY`, or else the container's or the
+machine's). 100,000 take about 70 MB on the example's questions, or 370 MB on the longest 20. With
+that many on the example's, changes are as quick as with a few, and `SAMPLE` or `COUNT` takes about
+a tenth of a second while calls go on (slow/full-register.sh). Once the data is within 8 MB of 70%
+of the memory, new callers get `BYE down`, which leaves room to complete the active interviews. A
+coordinator who reads none of an answer for a minute is disconnected.
 
 Speech can be 2,000 bytes and a note 200. One Internet address can start 120 calls an hour
 (`--calls-per-hour`). Local and private addresses aren't limited, so a proxy or a gateway there has
@@ -178,7 +228,8 @@ together can hold more for one life, up to the 1,000 that can be active. A resta
 and every address's calls. And an interview lasts past its life while an interviewer is on it.
 
 ## The code
-- **sample** and **quotas** have the quota rules, and **state** saves them.
+- **sample** and **quotas** have the quota rules, **records** has what's kept of a completed
+  interview, and **state** saves the two in step. **query** filters and counts the records.
 - **switchboard** has who is waiting and talking, **priority** says who is next, and **needs** works
   out the combinations. None of them waits or touches the network.
 - **talk** greets a connection and hands it to **callers**, **interviewers** or **coordinators**.
