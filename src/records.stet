@@ -36,6 +36,6 @@ pub spec fn Record.has_facts_of(self, other: Record) -> Bool {
 }
 
 // How much a record should add to a quota's completed count.
-pub fn Record.places_in(self, quota: Quota) -> Int {
+pub spec fn Record.places_in(self, quota: Quota) -> Int {
   if @struck_for is none and quota.covers(@answers) { 1 } else { 0 }
 }

@@ -62,6 +62,8 @@ pub data Down {}
 pub type Cause = completed_by(Text) | canceled | withdrawn | expired
 
 pub fn Cause.outcome(self) -> Outcome {
+  claim (result is :completed) == (self is :completed_by(_))
+
   match self {
     :completed_by(_) => :completed
     :canceled => :canceled
@@ -132,6 +134,7 @@ pub fn end(ending: [Code], cause: Cause) -> List<Code> {
 
 fn end_each(edit state: State, ending: [Code], cause: Cause, today: Date) -> List<Code> {
   claim before Sample.end(_, code, saved) { ending.has(code) and saved == cause.outcome() }
+  claim before State.end(_, _, given, day) { given == cause and day == today }
   claim every code: Code {
     result.has(code) == (ending.has(code) and (old state).sample.active.has(code))
       and state.sample.active.has(code)
