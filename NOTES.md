@@ -1,9 +1,9 @@
 # Notes
 
 ## Open questions
-- **Should `SAMPLE` and `COUNT` take a question or an answer that has left the survey?** Here they
-  go by today's survey, so naming one gets `ERR bad-answer`. `SAMPLE` still shows it on old records,
-  and `COUNT` still gives an old answer its own line.
+- **Should `CORRECT` take answers that put the caller in no quota?** Here it gets `ERR unneeded`,
+  since the screening would have turned that caller away, and their interview would count toward
+  nothing. That can't happen on the example survey.
 
 ## Rules that must always hold
 1. Completed and active interviews together never exceed any quota.
@@ -30,6 +30,10 @@
     code.
 15. Each completion leaves one record, saved together with it, and no other ending leaves any. A
     record stays and keeps its facts, and its number is never reused.
+16. A confirmed correction survives a crash, and a record has its interview's answers as last
+    corrected.
+17. Only the interviewer who is on an interview can correct it, and only the answers that they name
+    change. A correction that's refused changes none.
 
 ## Other rules
 - The scarcest group is the one with the smallest share of its target completed, and a caller counts
@@ -44,12 +48,13 @@
 - The screening has no time limit, since that would cut off slow callers. A line still has to come
   every five minutes.
 - Places are held from the last screening answer, even if no interviewer is signed in.
-- Activity is being admitted, connected or resumed, either side's speech or leaving, and a note.
-  Speech that reaches nobody doesn't count.
+- Activity is being admitted, connected or resumed, either side's speech or leaving, a note and a
+  correction. Speech that reaches nobody doesn't count. Nor does a refused correction, unless it fit
+  when it came, and then couldn't be saved or lost its place to a change that was saved first.
 - An interview is over as soon as it's found to be idle, or has had its longest life and has no
   interviewer, though it keeps its places and nobody is told until that's on disk. Meanwhile
-  `RESUME` gets `BYE bad-code`, speech gets `ERR alone`, and `NOTE`, `DONE`, `CANCEL` and `QUIT` get
-  `ERR no-interview`. An earlier `DONE` still counts.
+  `RESUME` gets `BYE bad-code`, speech gets `ERR alone`, and `NOTE`, `CORRECT`, `DONE`, `CANCEL` and
+  `QUIT` get `ERR no-interview`. An earlier `DONE` still counts.
   If the server stops before the expiry is on disk, the interview is active again at the restart.
 - While a `DONE`, `CANCEL` or `QUIT` is being saved, the interview goes on, since the save may fail.
   A caller who resumes then gets `HELD`, followed by the outcome.
@@ -64,8 +69,8 @@
   line, unless the interview has had its longest life. That interviewer can't then complete the
   interview, unless they're given it again.
 - That wait begins when the caller is connected, speaks or resumes, and only the interviewer's
-  speech or note ends it. It's paused while the caller is off the line, and redialing doesn't
-  restart it. If `hold_minutes` is under 5, a caller who waits in silence expires first.
+  speech, note or correction ends it. It's paused while the caller is off the line, and redialing
+  doesn't restart it. If `hold_minutes` is under 5, a caller who waits in silence expires first.
 - An interviewer who is 100 notices behind gets only the latest `DROPPED` or `RESUMED`.
 - A client that's silent for five minutes is disconnected, unless it's an admitted caller or a
   signed-in interviewer. So is any client whose line is over 4,000 bytes, or takes over a minute to
@@ -73,6 +78,14 @@
 - Speech isn't saved, so a line that's on its way when a connection drops is lost. An interview's
   code and note are deleted when it ends, as are its language and screening answers unless it was
   completed. They leave the data files within a day.
+- A correction needs a free place only in the quotas that it joins, and gets `ERR full` if one has
+  none. The places that it leaves are free at once, so correcting it back can be refused.
+- A correction is checked against who is on the interview when it comes. If the disk then stalls for
+  so long that the caller is handed on, it still counts, though the next interviewer was shown the
+  old answers.
+- `SAMPLE`, `COUNT` and `CORRECT` take only today's questions and answers, so naming one that has
+  left the survey gets `ERR bad-answer`. Interviews and records keep such an answer, `SAMPLE` still
+  shows it, and `COUNT` still gives it its own line.
 - A record's date is the day on which its `DONE` was saved. In its interviewer's name, any kind of
   space or control character becomes `_`, so two names that differ only there count as one.
 - A record's number is given in digits alone, and leading zeros don't matter. `RESTORE` with anything
