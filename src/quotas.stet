@@ -8,6 +8,13 @@ pub type Count = Int where 0 <= it <= max_target
 // A caller's answer to each screening question, by the question's name.
 pub type Answers = Map<Name, Name>
 
+// The answers keep their order, and those to new questions go last, in the order given.
+pub fn corrected(answers: Answers, corrections: Answers) -> Answers {
+  var merged = answers
+  for question, answer in corrections { merged[question] = answer }
+  merged
+}
+
 // `group` has the answers that belong, for each question that matters. An empty one is everybody.
 pub data Quota { name: Name, target: Count, group: Map<Name, List<Name>> }
 

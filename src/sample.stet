@@ -2,8 +2,8 @@
 // it. Other modules can read it, but can change it only through the methods here.
 //
 // An active interview holds one place in each quota that covers its answers. There's no count of
-// held places to keep in step, so the interview takes them all as it's added, and gives them all
-// back as it's removed.
+// held places to keep in step, so the interview takes them all as it's added, moves them all as
+// it's corrected, and gives them all back as it's removed.
 import bytes { Bytes }
 import server/store
 import ./codes { Code }
@@ -28,6 +28,7 @@ pub data Tally { quota: Quota, completed: Count = 0 }
 
 pub type Outcome = completed | canceled | withdrawn | expired
 pub type Refusal = unneeded | busy
+pub type Misfit = unneeded | full
 pub data Full {}
 pub type Conflict = groups_changed | below_taken(quota: Name)
 
@@ -143,6 +144,30 @@ pub fn Sample.set_note(edit self, code: Code, note: Note) -> Bool {
 
   edit interview = @active.get(code) else return false
   interview.note = note
+  true
+}
+
+// Returns an active interview's answers as they'd be after these corrections, if the quotas would
+// take them. It needs no free place in a quota where it holds one already.
+pub fn Sample.check_correction(self, code: Code, corrections: Answers) -> Answers fails Misfit {
+  require @active.has(code)
+
+  before = @active[code].answers
+  after = quotas.corrected(before, corrections)
+  if not @tallies.any(tally => tally.quota.covers(after)) { fail Misfit.unneeded }
+  for tally in @tallies {
+    is_joined = tally.quota.covers(after) and not tally.quota.covers(before)
+    if is_joined and @free_places(tally) <= 0 { fail Misfit.full }
+  }
+
+  after
+}
+
+// Replaces some of an interview's answers, which moves its places. Returns false if it has ended.
+pub fn Sample.correct(edit self, code: Code, corrections: Answers) -> Bool fails Misfit {
+  if not @active.has(code) { return false }
+  answers = @check_correction(code, corrections)
+  @active[code].answers = answers
   true
 }
 

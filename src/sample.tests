@@ -59,6 +59,38 @@ test "a note isn't saved on an interview that has ended" {
   expect sample.free() == [2, 3]
 }
 
+fn Sample.change(edit self, code: Int, corrections: [(Name, Name)]) -> Bool {
+  @correct(Code(code), Map.of_pairs(corrections))
+}
+
+test "a correction needs a free place only in the quotas that it joins" {
+  var sample = sample_of(young_and_women(1, 1))
+  sample.call(1, "young", "m")
+  expect sample.change(1, [("age", "young")])
+  expect sample.change(1, [("sex", "f")])
+  expect sample.free() == [0, 0]
+  expect sample.change(1, [("age", "old")])
+  expect sample.free() == [1, 0]
+}
+
+test "a correction into a full quota, or out of every quota, changes nothing" {
+  var sample = sample_of(young_and_women(1, 1))
+  sample.call(1, "young", "m")
+  sample.call(2, "old", "f")
+  if each(false, true) { expect sample.end(Code(2), :completed) }
+  expect sample.change(1, [("age", "old"), ("sex", "f")]) fails :full
+  expect sample.change(1, [("age", "old")]) fails :unneeded
+  expect sample.active[Code(1)].answers == answers_of("young", "m")
+}
+
+test "corrected answers keep their order, and new ones go last in the order given" {
+  var sample = sample_of(young_and_women(1, 1))
+  sample.call(1, "young", "m")
+  expect sample.change(1, [("water", "tap"), ("sex", "f"), ("soap", "no"), ("age", "old")])
+  expect sample.active[Code(1)].answers.map((question, answer) => "{question}={answer}")
+    == ["age=old", "sex=f", "water=tap", "soap=no"]
+}
+
 test "there are at most 1,000 active interviews" {
   var sample = sample_of([quota("all", 2_000, [])])
   for code in 0..1_000 { sample.call(code, "old", "m") }

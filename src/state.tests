@@ -5,6 +5,7 @@ type Target = Int where 1 <= it <= 4
 
 type Step =
   | call(is_young: Bool, is_woman: Bool, end: Cause?)
+  | correct(number: Number, is_young: Bool?, is_woman: Bool?)
   | finish(Number, Cause)
   | strike(Number)
   | restore(Number)
@@ -54,6 +55,28 @@ fn finish(edit state: State, edit model: Model, number: Int, cause: Cause) {
   }
 }
 
+fn correct_person(edit state: State, edit model: Model, number: Int, young: Bool?, woman: Bool?) {
+  var corrections: Answers = Map()
+  if woman is some(is_woman) { corrections["woman"] = yes_or_no(is_woman) }
+  if young is some(is_young) { corrections["young"] = yes_or_no(is_young) }
+  if model.status(number) is not :active {
+    expect not state.sample.correct(Code(number), corrections)
+    return
+  }
+
+  // It's accepted if they could have left, and called again with the right answers.
+  [_, was_young, was_woman] = model.people[number - 1].groups
+  person = Person { groups: [true, young else was_young, woman else was_woman], status: :active }
+  model.people[number - 1].status = :gone
+  if model.fits(person) {
+    expect state.sample.correct(Code(number), corrections)
+    model.people[number - 1] = person
+  } else {
+    expect state.sample.correct(Code(number), corrections) fails :full
+    model.people[number - 1].status = :active
+  }
+}
+
 fn take_step(edit state: State, edit model: Model, step: Step) {
   match step {
     :call(is_young, is_woman, ending) => {
@@ -65,6 +88,7 @@ fn take_step(edit state: State, edit model: Model, step: Step) {
       state.sample.admit(Code(model.people.size), "en", answers)
       if ending is some(cause) { finish(edit state, edit model, model.people.size, cause) }
     }
+    :correct(number, young, woman) => correct_person(edit state, edit model, number, young, woman)
     :finish(number, cause) => finish(edit state, edit model, number, cause)
     :strike(number) => if state.register.has(number) {
       state.strike(number, "duplicate")
@@ -110,5 +134,9 @@ test "the quotas and the register agree with a plain list of callers" (steps: Li
     }
 
     expect state.register.all().map(row => (row.key(), row.value().is_counted())) == expected
+    for row in state.register.all() {
+      [_, is_young, is_woman] = model.people[row.key() - 1].groups
+      expect row.value().answers == answers_of(is_young, is_woman)
+    }
   }
 }
