@@ -69,11 +69,19 @@ A caller's notices are `WAITING`, `CONNECTED`, `SAID text`, and `BYE outcome`. A
 | `READY` | Asks for one caller, and leaves an interview whose caller has dropped |
 | `SAY text` | Speaks to the caller |
 | `NOTE text` | Saves how far the interview has got, for whoever takes it over |
+| `CORRECT question=answer …` | Changes those screening answers, even if the caller has dropped |
 | `DONE` | Completes the interview, even if the caller has dropped |
 | `CANCEL` | Ends it without counting it |
 
 An interviewer's notices are `INTERVIEW number language question=answer …`, followed by `NOTE text`
 if it has one, and `SAID text`, `DROPPED`, `RESUMED` and `ENDED outcome`.
+
+A correction gets `OK` once it's on disk, and nobody else is told. The interview's places, turn and
+record then go by the new answers. The answers keep their order, and questions that the caller was
+never asked go last. Anything but one or more pairs, each with a different question of today's
+survey and one of its answers, gets `ERR bad-answer`. If the quotas can't take the new answers, it
+gets `ERR full` or `ERR unneeded`, and the interview goes on with the answers and places that it
+had. `CANCEL` then keeps it out of the sample.
 
 | A coordinator sends | |
 |-|-|
@@ -95,7 +103,8 @@ filter. An unknown or repeated field, or an answer that its question doesn't hav
 | `bad-command`, `bad-language`, `bad-answer`, `bad-code`, `bad-token`, `bad-text`, `too-long` | The line isn't acceptable |
 | `alone`, `no-interview` | There's nobody to speak to, or no interview to act on, as when it has just expired |
 | `no-record` | That isn't the number of a record |
-| `full` | One of the struck interview's quotas has no free place, so nothing was restored |
+| `full` | A quota that the restored or corrected interview would join has no free place, so nothing changed |
+| `unneeded` | After `CORRECT`, the new answers are in no quota, so nothing changed. After the screening, the caller is in no quota, or in a full one |
 | `backlog` | The other side isn't reading, so this wasn't passed on |
 | `busy` | Try later. After `READY`, it means that your caller is still on the line |
 | `down` | The change couldn't be confirmed on disk. Try again |

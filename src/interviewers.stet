@@ -1,7 +1,8 @@
 // An interviewer's connection, after they have signed in.
 import server/listener { Connection }
+import ./quotas { Answers }
 import ./relay { Seat }
-import ./sample { Sample }
+import ./sample { Misfit, Sample }
 import ./state
 import ./survey { Survey }
 import ./wire
@@ -22,6 +23,7 @@ pub fn serve(edit connection: Connection, survey: Survey, name: Str, spoken: Str
       ("READY", "") => make_ready(seat)
       ("SAY", text) => relay.say(seat, text)
       ("NOTE", text) => save_note(seat, text)
+      ("CORRECT", pairs) => correct(seat, survey, pairs)
       ("DONE", "") => relay.finish(seat, :completed_by(name))
       ("CANCEL", "") => relay.finish(seat, :canceled)
       else => return wire.send(edit connection, "BYE bad-command")
@@ -52,4 +54,42 @@ fn save_note(seat: Seat, text: Str) -> Text {
   code = relay.record_activity(seat) else return "ERR no-interview"
   is_saved = state.set_note(code, note) catch _ { return "ERR down" }
   if is_saved { "OK" } else { "ERR no-interview" }
+}
+
+fn correct(seat: Seat, survey: Survey, pairs: Str) -> Text {
+  corrections = parse_corrections(survey, pairs) else return "ERR bad-answer"
+  is_saved = save_corrections(seat, corrections) catch e {
+    return match e {
+      Misfit(misfit) => "ERR {misfit.name}"
+      state.Down(_) => "ERR down"
+    }
+  }
+
+  if is_saved { "OK" } else { "ERR no-interview" }
+}
+
+// Reads one or more pairs, such as "district=mbale area=urban".
+fn parse_corrections(survey: Survey, pairs: Str) -> Answers? {
+  var corrections: Answers = Map()
+  for pair in pairs.words() {
+    (name, answer) = pair.cut('=')
+    question = try survey.question(name)
+    if corrections.has(question.name) { return none }
+    corrections[question.name] = try question.answer(try answer)
+  }
+
+  if corrections.is_empty() { none } else { corrections }
+}
+
+// Returns false if this interviewer has no interview.
+fn save_corrections(seat: Seat, corrections: Answers) -> Bool {
+  // The activity comes before the save, or the interview could expire during it. A misfit undoes
+  // the activity here. The save checks again, since someone else may take the place first.
+  code = relay.change((board, sample) => {
+    own = try board.record_activity(seat.client)
+    if sample.active.has(own) { _ = sample.check_correction(own, corrections) }
+    some(own)
+  }) else return false
+
+  state.correct(code, corrections)
 }

@@ -45,6 +45,7 @@ claim never uses saved_state.Database.change except [
   state.revise,
   state.admit,
   state.set_note,
+  state.correct,
   state.end,
   state.strike,
   state.restore,

@@ -1415,3 +1415,160 @@ test "completions from before there were records stay counted, and later ones ge
     expect quota_line("gulu") == "target=150 completed=2 active=0 free=148"
   })
 }
+
+// ## Corrections
+
+// Begins on 2027-01-08, with "caller" connected to "ivy" and "joe" not ready. Passes on the code.
+fn with_gulu_interview(file: Str = example_survey(), scenario: fn(Str)) {
+  with_survey(file, () => {
+    move_clock(-24h * 52)
+    sign_in("ivy", "en")
+    sign_in("joe", "en", scene.joes_token)
+    code = admit_from_gulu("caller")
+    take_call("ivy", 1)
+    expect receive("caller") == "CONNECTED"
+    scenario(code)
+  })
+}
+
+fn expect_record(answers: Str) {
+  expect_list("SAMPLE", ["1 counted 2027-01-08 ivy en {answers}"])
+}
+
+test "a correction moves an interview's places, and its record and a strike follow it" {
+  with_gulu_interview(_ => {
+    var quotas = ask_as_coordinator("QUOTAS").lines().map(line => "{line}")
+    expect send("ivy", "CORRECT district=mbale") == "OK"
+    expect receive("caller") == "" and receive("joe") == ""
+    quotas[7] = "gulu target=150 completed=0 active=0 free=150"
+    quotas[8] = "mbale target=150 completed=0 active=1 free=149"
+    expect ask_as_coordinator("QUOTAS") == quotas.join("\n")
+
+    expect send("ivy", "DONE") == "OK\nENDED completed"
+    expect quota_line("mbale") == "target=150 completed=1 active=0 free=149"
+    expect_record("age=18-29 sex=female district=mbale area=rural")
+    expect ask_as_coordinator("STRIKE 1 duplicate") == "OK"
+    expect_only_completed(0)
+  })
+}
+
+test "the next interviewer and NEEDED go by the corrected answers" {
+  with_gulu_interview(_ => {
+    expect send("ivy", "NOTE at question 7\nCORRECT area=urban age=30-49") == "OK\nOK"
+    close("ivy")
+    expect send("joe", "READY")
+      == "OK\nINTERVIEW 1 en age=30-49 sex=female district=gulu area=urban\nNOTE at question 7"
+    expect_list("NEEDED age=50+ sex=male district=wakiso area=urban", [
+      "159 age=50+ sex=male district=wakiso area=urban",
+    ])
+  })
+}
+
+test "a dropped caller's answers can be corrected, and that outlasts a crash" {
+  with_gulu_interview(code => {
+    close("caller")
+    expect receive("ivy") == "DROPPED"
+    expect send("ivy", "CORRECT sex=male") == "OK"
+    if each(true, false) { kill() } else { power_loss() }
+    start([])
+    expect quota_line("rural-men") == "target=220 completed=0 active=1 free=219"
+    expect quota_line("rural-women") == "target=220 completed=0 active=0 free=220"
+    expect dial("again", "RESUME {code}") == "HELD {code}\nWAITING"
+    expect send("again", "QUIT") == "OK\nBYE withdrawn [closed]"
+    expect_only_completed(0)
+  })
+}
+
+test "a correction needs pairs of different questions and their answers, and may change nothing" {
+  with_gulu_interview(_ => {
+    before = ask_as_coordinator("QUOTAS")
+    for rest in [
+      "",
+      " district",
+      " LANG=lg",
+      " sex=male sex=male",
+      " district=mbale area=town",
+      " ",
+      " district=",
+      " =mbale",
+      " district=mbale=gulu",
+      " district=mbale now",
+      " district=urban",
+    ] {
+      expect send("ivy", "CORRECT{rest}") == "ERR bad-answer"
+      expect ask_as_coordinator("QUOTAS") == before
+    }
+
+    expect send("ivy", "CORRECT district=gulu") == "OK"
+    expect ask_as_coordinator("QUOTAS") == before
+  })
+}
+
+test "only the interviewer who is on an interview can correct it" {
+  with_gulu_interview(_ => {
+    line = "CORRECT district=mbale"
+    expect send("joe", line) == "ERR no-interview"
+    expect send("joe", "CORRECT district=jinja") == "ERR bad-answer"
+    expect ask_as_coordinator(line) == "BYE bad-command [closed]"
+    expect dial("stranger", line) == "BYE bad-command [closed]"
+    expect send("caller", line) == "BYE bad-command [closed]"
+    expect send("ivy", "DONE\n{line}") == "DROPPED\nOK\nENDED completed\nERR no-interview"
+    expect_record("age=18-29 sex=female district=gulu area=rural")
+  })
+}
+
+test "a caller who waits again takes their turn by the corrected answers" {
+  with_gulu_interview(_ => {
+    expect send("ivy", "DONE") == "OK\nENDED completed"
+    for caller in ["2", "3"] { _ = admit_as(caller, "en 30-49 male wakiso urban") }
+    take_call("ivy", 2)
+    expect send("ivy", "CORRECT age=18-29 sex=female district=gulu area=rural") == "OK"
+    close("ivy")
+    take_call("joe", 3)
+  })
+}
+
+// Restarts the server with this survey, and connects the caller to "ivy" again.
+fn resume_on_survey(file: Str, code: Str) {
+  for client in ["caller", "ivy"] { close(client) }
+  write_file("survey.json", file)
+  start([])
+  expect dial("caller", "RESUME {code}") == "HELD {code}\nWAITING"
+  sign_in("ivy", "en")
+  take_call("ivy", 1)
+}
+
+test "the answer to a question that was added later goes last" {
+  with_gulu_interview(code => {
+    water = `{"name": "water", "answers": ["tap", "well"], "prompts": {"en": "?", "lg": "?"}},`
+    resume_on_survey(example_survey().replace(`"questions": [`, `"questions": [` + water), code)
+    expect dial("new", "CALL en").starts_with("ASK water ")
+    expect send("ivy", "CORRECT water=tap district=mbale\nDONE") == "OK\nOK\nENDED completed"
+    expect_record("age=18-29 sex=female district=mbale area=rural water=tap")
+  })
+}
+
+test "a correction can't name what has left the survey, and leaves it on the interview" {
+  with_gulu_interview(code => {
+    resume_on_survey(survey_with_water(), code)
+    expect send("ivy", "CORRECT water=well district=mbale") == "OK"
+    resume_on_survey(each(example_survey(), survey_with_water().replace("well", "spring")), code)
+    expect send("ivy", "CORRECT water=well") == "ERR bad-answer"
+    expect send("ivy", "CORRECT district=wakiso\nDONE") == "OK\nOK\nENDED completed"
+    expect_record("age=18-29 sex=female district=wakiso area=rural water=well")
+  })
+}
+
+test "after a correction that the quotas can't take, the interview goes on as it was" {
+  with_server(() => {
+    _ = admit("caller", "en", "old", "f")
+    sign_in("ivy", "en")
+    take_call("ivy", 1)
+    for man in ["a", "b"] { _ = admit(man, "en", "young", "m") }
+    expect send("ivy", "CORRECT age=young\nCORRECT age=child") == "ERR full\nERR full"
+    expect send("ivy", "CORRECT sex=m") == "ERR unneeded"
+    expect counts() == "young 0+2 women 0+1" and receive("caller") == "CONNECTED"
+    expect send("ivy", "DONE") == "OK\nENDED completed"
+    expect_list("SAMPLE", ["1 counted 2027-03-01 ivy en age=old sex=f"])
+  })
+}

@@ -117,6 +117,16 @@ pub fn set_note(code: Code, note: Note) -> Bool {
   }
 }
 
+// Returns false if the interview has ended.
+pub fn correct(code: Code, corrections: Answers) -> Bool {
+  database.change(
+    rules.no_caller(),
+    (state, _) => state.sample.correct(code, corrections),
+  ) catch error.Error(e) {
+    fail log_failure(e)
+  }
+}
+
 // Ends these interviews, and returns the ones that hadn't ended already.
 pub fn end(ending: [Code], cause: Cause) -> List<Code> {
   claim if succeeds {

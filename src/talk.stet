@@ -51,6 +51,7 @@ pub fn handle_connection(edit connection: Connection, setup: Setup) {
   claim before relay.seat_interviewer(_) { has_shown(setup.interviewers) }
   claim before state.end(_, cause) { cause is :withdrawn or has_shown(setup.interviewers) }
   claim before state.set_note(_, _) { has_shown(setup.interviewers) }
+  claim before state.correct(_, _) { has_shown(setup.interviewers) }
   claim before coordinators.serve(_, _) { has_shown(setup.coordinators) }
 
   // The name for a record comes from the token, so it can't be a caller's code or address.

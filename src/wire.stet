@@ -29,7 +29,7 @@ pub fn send(edit connection: Connection, line: Str) {
 pub spec fn is_fixed(line: Str) -> Bool {
   line is "OK" | "WAITING" | "CONNECTED" | "RESUMED" | "DROPPED"
     or line is "ERR alone" | "ERR backlog" | "ERR bad-text" | "ERR busy" | "ERR down"
-      | "ERR no-interview"
+      | "ERR no-interview" | "ERR bad-answer" | "ERR full" | "ERR unneeded"
     or line is "BYE bad-command" | "BYE bad-language" | "BYE idle" | "BYE replaced"
     or line is "BYE completed" | "BYE canceled" | "BYE withdrawn" | "BYE expired"
     or line is "ENDED completed" | "ENDED canceled" | "ENDED withdrawn" | "ENDED expired"
