@@ -1572,3 +1572,162 @@ test "after a correction that the quotas can't take, the interview goes on as it
     expect_list("SAMPLE", ["1 counted 2027-03-01 ivy en age=old sex=f"])
   })
 }
+
+test "a correction puts off the expiry only if it's accepted" {
+  with_gulu_interview(example_survey(`"hold_minutes": 1,`), _ => {
+    connected = Clock.monotonic()
+    (pairs, reply, expiry) = each(
+      ("district=mbale", "OK", 100s),
+      ("district=gulu", "OK", 100s),
+      ("age=under-18", "ERR full", 60s),
+      ("district=jinja", "ERR bad-answer", 60s),
+    )
+    wait_until(connected + 40s)
+    expect send("ivy", "CORRECT {pairs}") == reply
+    wait_until(connected + expiry - 5s)
+    expect quota_line("under-thirty") == "target=300 completed=0 active=1 free=299"
+    wait_until(connected + expiry + 2s)
+    expect receive("caller") == "BYE expired [closed]"
+    expect_only_completed(0)
+  })
+}
+
+test "a correction ends the caller's wait only if it's accepted" {
+  with_server(() => {
+    _ = start_interview()
+    (pairs, reply, later) =
+      each(("age=old", "OK", ""), ("age=child", "ERR full", "BYE idle [closed]"))
+    wait(4m)
+    expect send("ivy", "CORRECT {pairs}") == reply
+    wait(2m)
+    expect receive("ivy") == later
+  })
+}
+
+test "a correction doesn't extend the longest life" {
+  with_survey(survey_with_life("15"), () => {
+    _ = talk_for_16_minutes()
+    expect send("ivy", "CORRECT district=mbale") == "OK"
+    close("ivy")
+    wait(1s)
+    expect receive("caller") == "BYE expired [closed]"
+    expect_only_completed(0)
+  })
+}
+
+test "an interview can't be corrected once it's expiring, or its interviewer has moved on" {
+  with_server(() => {
+    _ = start_interview()
+    close("caller")
+    expect receive("ivy") == "DROPPED"
+    if each(true, false) { wait_until_expiring() } else { expect send("ivy", "READY") == "OK" }
+    expect send("ivy", "CORRECT age=old\nCORRECT age=child") == "ERR no-interview\nERR no-interview"
+    expect counts() == "young 0+1 women 0+1"
+    finish_saving()
+  })
+}
+
+test "a last-moment correction isn't confirmed until it's saved, and doesn't expire meanwhile" {
+  with_server(() => {
+    _ = start_interview()
+    expect send("ivy", "SAY take your time") == "OK"
+    wait(9m + 55s)
+    set_disk_fault(:slow(20s))
+    expect send("ivy", "CORRECT age=old") == ""
+    expect counts() == "young 0+1 women 0+1"
+    finish_saving()
+    expect receive("ivy") == "OK" and counts() == "young 0+0 women 0+1"
+  })
+}
+
+test "a correction that can't be saved isn't confirmed, and can be sent again" {
+  with_server(() => {
+    _ = start_interview()
+    set_disk_fault(:full)
+    expect send("ivy", "CORRECT age=old") == "ERR down" and counts() == "young 0+1 women 0+1"
+    set_disk_fault(:ok)
+    expect send("ivy", "CORRECT age=old") == "OK" and counts() == "young 0+0 women 0+1"
+  })
+}
+
+test "whatever fails, a correction moves all its places or none, and a confirmed one is kept" {
+  with_server(() => {
+    _ = start_interview()
+    expect send("ivy", "CORRECT age=old") == "OK"
+    reply = simulate(() => send("ivy", "CORRECT age=young sex=m"))
+    after = counts()
+    expect after == "young 0+1 women 0+0"
+      or (after == "young 0+0 women 0+1" and not reply.contains("OK"))
+  })
+}
+
+test "of two corrections, a restore and a caller, just one gets the last place" {
+  with_one_record(is_counted: false, () => {
+    sign_in("joy", "en")
+    for i, interviewer in ["ivy", "joy"] {
+      _ = admit("woman-{i}", "en", "old", "f")
+      take_call(interviewer, 2 + i)
+    }
+
+    _ = admit("man", "en", "young", "m")
+    _ = dial("late", "CALL en\nANSWER young")
+    (to_ivy, to_joy, to_cora, to_caller) = simulate(only: [], () => {
+      tasks.all(
+        () => send("ivy", "CORRECT age=young"),
+        () => send("joy", "CORRECT age=young sex=m"),
+        () => send("cora", "RESTORE 1"),
+        () => send("late", "ANSWER m"),
+      )
+    })
+
+    expect (to_ivy[..], to_joy[..], to_cora[..], to_caller.cut(' ').0, counts()[..]) is (
+      "OK",
+      "ERR full",
+      "ERR full",
+      "BYE",
+      "young 0+2 women 0+2",
+    )
+      | ("ERR full", "OK", "ERR full", "BYE", "young 0+2 women 0+1")
+      | ("ERR full", "ERR full", "OK", "BYE", "young 1+1 women 1+2")
+      | ("ERR full", "ERR full", "ERR full", "HELD", "young 0+2 women 0+2")
+  })
+}
+
+test "a caller who withdraws as they're corrected gives back every place" {
+  with_server(() => {
+    _ = start_interview()
+    expect send("ivy", "CORRECT age=old") == "OK"
+    set_disk_fault(:slow(2s))
+    delay = 1s * each(0..4)
+    (to_caller, to_ivy) = simulate(only: [], () => {
+      tasks.all(
+        () => {
+          wait(1s)
+          send_and_listen("caller", "QUIT")
+        },
+        () => {
+          wait(delay)
+          send_and_listen("ivy", "CORRECT age=young sex=m")
+        },
+      )
+    })
+
+    expect to_caller == "OK\nBYE withdrawn [closed]"
+    expect to_ivy == "OK\nENDED withdrawn"
+      or to_ivy.lines().sorted() == ["ENDED withdrawn", "ERR no-interview"]
+    expect counts() == "young 0+0 women 0+0"
+  })
+}
+
+test "if an interviewer leaves while their correction is being saved, the next one is shown it" {
+  with_server(() => {
+    _ = start_interview()
+    sign_in("joy", "en")
+    expect send("joy", "READY") == "OK"
+    set_disk_fault(:slow(20s))
+    expect send("ivy", "CORRECT age=old") == ""
+    close("ivy")
+    finish_saving()
+    expect receive("joy") == "INTERVIEW 1 en age=old sex=f"
+  })
+}
