@@ -5,6 +5,7 @@ import ./relay { Seat }
 import ./sample { Misfit, Sample }
 import ./state
 import ./survey { Survey }
+import ./switchboard { Switchboard }
 import ./wire
 import ./words { Name, Note }
 
@@ -57,6 +58,16 @@ fn save_note(seat: Seat, text: Str) -> Text {
 }
 
 fn correct(seat: Seat, survey: Survey, pairs: Str) -> Text {
+  // **It corrects only this interviewer's own interview,** and with the pairs that they sent.
+  claim before Sample.correct(_, code, saved) {
+    Switchboard.record_activity(client: seat.client) returned some(code)
+      and any parse_corrections(_, text) returned some(parsed) {
+        text == pairs and identical(parsed, saved)
+      }
+  }
+
+  claim (result == "OK") == state.correct returned true
+
   corrections = parse_corrections(survey, pairs) else return "ERR bad-answer"
   is_saved = save_corrections(seat, corrections) catch e {
     return match e {

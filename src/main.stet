@@ -10,6 +10,7 @@ import server/rate
 import server/saved_state
 import ./coordinators
 import ./doorway { CallsPerHour }
+import ./interviewers
 import ./relay
 import ./sample
 import ./state { database }
@@ -52,6 +53,7 @@ claim never uses saved_state.Database.change except [
 ]
 
 claim never uses sample.Sample.end except [state.end]
+claim never uses sample.Sample.correct except [interviewers.serve]
 
 // **Only coordinators can strike or restore a record.**
 claim never uses state.State.strike except [coordinators.serve]

@@ -10,6 +10,11 @@ pub type Answers = Map<Name, Name>
 
 // The answers keep their order, and those to new questions go last, in the order given.
 pub fn corrected(answers: Answers, corrections: Answers) -> Answers {
+  // **Only the answers that are named change.**
+  claim every question: Name {
+    result.get(question) == (corrections.get(question) else answers.get(question))
+  }
+
   var merged = answers
   for question, answer in corrections { merged[question] = answer }
   merged

@@ -152,6 +152,19 @@ pub fn Sample.set_note(edit self, code: Code, note: Note) -> Bool {
 pub fn Sample.check_correction(self, code: Code, corrections: Answers) -> Answers fails Misfit {
   require @active.has(code)
 
+  claim if succeeds {
+    identical(result, quotas.corrected(@active[code].answers, corrections))
+  }
+
+  // It's refused exactly when it would leave the caller in no quota, or put one over its target.
+  spec was = @active[code].answers
+  spec now = quotas.corrected(was, corrections)
+  claim (fails :unneeded) == every tally in @tallies { not tally.quota.covers(now) }
+  claim (fails :full) == any tally in @tallies {
+    taken = tally.completed + holders(@active, tally.quota)
+    taken - place(tally.quota, was) + place(tally.quota, now) > tally.quota.target
+  }
+
   before = @active[code].answers
   after = quotas.corrected(before, corrections)
   if not @tallies.any(tally => tally.quota.covers(after)) { fail Misfit.unneeded }
@@ -165,6 +178,27 @@ pub fn Sample.check_correction(self, code: Code, corrections: Answers) -> Answer
 
 // Replaces some of an interview's answers, which moves its places. Returns false if it has ended.
 pub fn Sample.correct(edit self, code: Code, corrections: Answers) -> Bool fails Misfit {
+  claim fails == ((old @active).has(code) and (old self).check_correction(code, corrections) fails)
+  claim if succeeds { result == (old @active).has(code) }
+  claim if fails or not result { identical(self, old self) }
+
+  // Only this interview's answers change. **It gives up the places of the old ones and takes those
+  // of the new, all at once.**
+  claim if succeeds and (old @active).get(code) is some(before) {
+    now = quotas.corrected(before.answers, corrections)
+    @active.get(code) is some(after)
+      and identical(after, Interview { ..before, answers: now })
+      and every tally in @tallies {
+        holders(@active, tally.quota) - place(tally.quota, now)
+          == holders(old @active, tally.quota) - place(tally.quota, before.answers)
+      }
+  }
+
+  claim identical(@tallies, old @tallies) and @admitted == old @admitted
+  claim every other: Code {
+    other == code or identical(@active.get(other), (old @active).get(other))
+  }
+
   if not @active.has(code) { return false }
   answers = @check_correction(code, corrections)
   @active[code].answers = answers

@@ -119,6 +119,10 @@ pub fn set_note(code: Code, note: Note) -> Bool {
 
 // Returns false if the interview has ended.
 pub fn correct(code: Code, corrections: Answers) -> Bool {
+  claim if succeeds {
+    saved_state.Database.change returned _ and Sample.correct returned result
+  }
+
   database.change(
     rules.no_caller(),
     (state, _) => state.sample.correct(code, corrections),
