@@ -119,13 +119,25 @@ def counts():
     return [(int(row["completed"]), int(row["active"])) for row in rows]
 
 
-def interview(count):
+# The longest correction, which names every question.
+def correction(district):
+    answers = [district] + [question["answers"][-1] for question in QUESTIONS[1:]]
+    return "CORRECT " + " ".join(f"{name('q', q)}={answer}" for q, answer in enumerate(answers))
+
+
+# A correction that moves a caller to `closed_district` has to get `refusal`.
+def interview(count, closed_district=0, refusal="ERR full"):
     interviewer = Client(f"INTERVIEWER {INTERVIEWER_TOKEN} en")
     interviewer.expect("OK")
     for _ in range(count):
-        interviewer.send("READY", "NOTE " + "n" * 200, "SAY " + "s" * 2000, "DONE")
+        interviewer.send("READY")
         interviewer.expect("OK")
-        assert interviewer.read().startswith("INTERVIEW ")
+        notice = interviewer.read()
+        assert notice.startswith("INTERVIEW ")
+        district, closed = notice.split()[3].split("=")[1], name("a", closed_district)
+        interviewer.send(correction(closed), correction(district))
+        interviewer.expect("OK" if district == closed else refusal, "OK")
+        interviewer.send("NOTE " + "n" * 200, "SAY " + "s" * 2000, "DONE")
         interviewer.expect("OK", "OK", "OK", "ENDED completed")
     interviewer.close()
 
@@ -178,7 +190,8 @@ try:
             caller.expect("CONNECTED", "SAID " + "s" * 2000, "BYE completed")
             caller.close()
         assert counts() == [(active, 0) for _, active in before]
-        lap("completed every interview")
+        assert listing(f"COUNT {name('q', 2)}") == [f"{CALLERS} {name('q', 2)}={name('a', 9)}"]
+        lap("corrected and completed every interview")
 
     server.terminate()
     assert server.wait(10) == 0
@@ -186,7 +199,7 @@ try:
     server = start(WIDE_QUOTAS, "wide-data")
     screened = [screen(i % 163) for i in range(WIDE_CALLERS)]
     assert all(reply.startswith("HELD ") for _, reply in screened)
-    interview(2)
+    interview(2, closed_district=199, refusal="ERR unneeded")
     screened[-1][0].send("QUIT")
     screened[-1][0].expect("WAITING", "OK", "BYE withdrawn")
     assert counts() == [(2, WIDE_CALLERS - 3)] * 1000
