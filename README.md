@@ -138,6 +138,11 @@ and sends its answer, so that `DONE` counts an interview and `CANCEL` doesn't.
   is only tested.
 - An interview ends at most once. It then gives back exactly what it held, or if it was completed,
   counts once in each of those quotas. A note changes nothing but that interview's note.
+- A correction changes just the named answers of one interview, which gives up the places of its old
+  answers and takes those of the new in the same step. The quotas refuse it, and nothing changes,
+  exactly when it would put one over its target or leave the caller in none.
+- `CORRECT` gets `OK` only after the store has confirmed that step. Reading its pairs and the order
+  of the answers are only tested.
 - Once a caller has been admitted, taking up the survey file's quotas keeps the active interviews,
   each completed count stays with its group, and nobody joins or leaves a quota. A group is never
   refused for its order. Reading the file is only tested.
@@ -194,7 +199,9 @@ and sends its answer, so that `DONE` counts an interview and `CANCEL` doesn't.
 - Only a connection that has given an interviewer's token can become one, or complete, cancel or add
   a note to an interview. Only one with a coordinator's token reaches `QUOTAS`, `NEEDED`, `SAMPLE`
   and `COUNT`, or can strike or restore a record. An interview's number does show how many callers
-  have been admitted, and `BYE unneeded` may show that a quota is full.
+  have been admitted, and `BYE unneeded` or `ERR full` may show that a quota is full.
+- Only a connection that has given an interviewer's token can correct an interview, and only the one
+  that it's on as the line is taken up, just before the save.
 - Besides the language and answers, a record's only text is made from the name on the token of the
   connection that completed it. So it holds no code, note or address. Replacing that name's spaces
   is only tested.
