@@ -79,7 +79,8 @@
   code and note are deleted when it ends, as are its language and screening answers unless it was
   completed. They leave the data files within a day.
 - A correction needs a free place only in the quotas that it joins, and gets `ERR full` if one has
-  none. The places that it leaves are free at once, so correcting it back can be refused.
+  none, since rule 1 outranks a true answer. The places that it leaves are free at once, so
+  correcting it back can be refused.
 - A correction is checked against who is on the interview when it comes. If the disk then stalls for
   so long that the caller is handed on, it still counts, though the next interviewer was shown the
   old answers.
