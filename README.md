@@ -125,95 +125,95 @@ Data from before there were records still opens. Its completions stay in `QUOTAS
 listed, counted by `COUNT` or struck. Once there's a record, an older build won't open the data.
 
 ## What's proved
-Each item says where its proof stops. All take Stet's store and its other libraries on trust. The
-proofs cover the steps behind the commands. It's only tested that each command runs the right step
-and sends its answer, so that `DONE` counts an interview and `CANCEL` doesn't.
+The proofs cover the steps behind the commands, and take Stet's store and its other libraries on
+trust. What surrounds those steps is only tested: reading the survey file and each client's lines,
+running the right step for each command or hang-up, and wording and sending the answer. So it's only
+tested that `DONE` counts an interview and `CANCEL` doesn't, and that a step gets the answers,
+languages, code or speech that the client sent. Any other gap is given with its rule.
 
 **Quotas**
 - Completed and active interviews together never exceed any quota.
 - A caller is admitted exactly when they're in some quota, all their quotas have room, and fewer
-  than 1,000 interviews are active, unless the save fails or memory is nearly full. They then take
-  one place in each of those quotas and in no other, and are recorded with their language, their
-  answers and the next number. A refusal changes nothing. Collecting those answers in the screening
-  is only tested.
+  than 1,000 interviews are active, unless the save fails or memory is short. They then take one
+  place in each of those quotas and in no other, and are saved with their language, their answers
+  and the next number. A caller whom these rules turn away changes nothing.
 - An interview ends at most once. It then gives back exactly what it held, or if it was completed,
-  counts once in each of those quotas. A note changes nothing but that interview's note.
-- A correction changes just the named answers of one interview, which gives up the places of its old
-  answers and takes those of the new in the same step. The quotas refuse it, and nothing changes,
-  exactly when it would put one over its target or leave the caller in none.
-- `CORRECT` gets `OK` only after the store has confirmed that step. Reading its pairs and the order
-  of the answers are only tested.
-- Once a caller has been admitted, taking up the survey file's quotas keeps the active interviews,
-  each completed count stays with its group, and nobody joins or leaves a quota. A group is never
-  refused for its order. Reading the file is only tested.
+  counts once in each of those quotas.
+- A note changes nothing but one interview's note. That it's the sender's own is only tested.
+- A correction changes just the named answers of one interview, which gives up its old places and
+  takes its new ones at once. The quotas refuse it, and nothing changes, exactly when it would put
+  one over its target or leave the caller in none. The order of the answers is only tested.
+- Once a caller has been admitted, changing the survey file loses no active interview or completed
+  count, and moves nobody into or out of a quota. A group is never refused for its order.
 - A combination's number in `NEEDED` is the free places in its tightest quota, and is above 0
   exactly when its quotas would take such a caller. Listing them all, in order, is only tested.
 
-**The register**
-- Every saved change moves each quota's completed count by just as much as its group's counted
-  records. So the two always differ by its completions from before there were records.
-- A completion adds one record in the same change, under the interview's number and with its
-  language and answers. No other ending adds any. The date is only tested.
-- No saved change removes a record, or alters anything but whether it's struck, and why.
-- A strike takes one from the completed count of each of that interview's quotas and no other, or
-  from none if it was already struck. A restore puts them all back, or changes nothing if the record
-  is counted. It's refused, and changes nothing, exactly when the record is struck and one of those
-  quotas is full. Neither touches another record or an active interview.
-- `STRIKE` and `RESTORE` get `OK` only after the store has confirmed the change. Reading their number
-  and reason is only tested, as is all that `SAMPLE` and `COUNT` show.
+**Records**
+- Each quota's completed count stays in step with its group's counted records. They differ only by
+  its completions from before there were records.
+- A completion is saved together with one record, which has the interview's number, language and
+  answers. No other ending leaves a record. Its date is only tested.
+- A record is never removed, and nothing in it changes but whether it's struck, and why.
+- A strike takes one from the completed count of each of that interview's quotas, unless it's
+  already struck. A restore puts them all back, unless it's already counted. The quotas refuse a
+  restore, and nothing changes, exactly when the record is struck and one of them is full. Neither
+  command touches another quota, another record or an active interview.
+- All that `SAMPLE` and `COUNT` show is only tested.
+
+**Saving**
+- `DONE`, `CANCEL`, `QUIT`, `CORRECT`, `STRIKE` and `RESTORE` get `OK` only after the store has
+  confirmed the change. That it then survives a crash or a power failure is only tested.
+- `DONE`, `CANCEL` and `QUIT` end only the sender's own interview, and both sides are given the
+  outcome that was saved. But if the server drops the sender's connection mid-save, as it can when
+  memory runs out, whoever is left may later be told `expired`, whatever was saved.
 
 **Calls**
 - A call has at most one caller and one interviewer, and nobody is given an interview in a language
   that they don't speak.
 - An interviewer who becomes ready gets a caller if any is waiting in their languages: the one in
   the scarcest group, and of equals the one who was admitted first.
-- A caller who arrives or loses their interviewer gets the first one in the ready queue who speaks
-  their language, unless their interview is over, or they're resuming and their own is still there.
-  That the queue lists everyone who is ready, longest first, is only tested. So is that nobody waits
-  while one of those could serve them.
-- Speech that's accepted is queued once for the other person on the call, and for nobody else, and a
-  connection takes only its own queue. Waking that connection and writing the line are only tested.
+- A caller who needs an interviewer, and whose interview isn't over, gets the first in the line of
+  ready interviewers who speaks their language. One who resumes gets their own back, if that one is
+  still there. It's only tested that the line has everyone who is ready, longest first, and that
+  nobody waits while one of those could serve them.
+- Speech that's accepted is queued once for the other person on the call, and for nobody else.
 
 **Expiry and resuming**
-- The check for expiry picks exactly the interviews whose last recorded activity is as old as the
-  time allowed, and those that have had their longest life and have no interviewer. After that,
-  nobody can join one, speak on it or revive it while the server runs.
-- An interview gets its whole life when its caller is first seated or that check first sees it, and
-  nothing extends or shortens that while the server runs. Once it's that old and has no interviewer,
-  it can't be resumed or given to one, even before the check has picked it. That this life is the
-  survey's, and starts promptly at admission or after a restart, is only tested.
-- Being seated, being connected and accepted speech each record activity. The other kinds of
-  activity, the clock, running the check every second and saving what it picks are only tested.
-- A caller is seated only on the interview that they've just started or whose code they gave, and
-  only if it's still going at that step.
-- `DONE`, `CANCEL` and `QUIT` get `OK` only after the store has ended that client's interview, and
-  the outcome that's then queued for both sides is the one that was saved. If the server's task is
-  stopped between those two steps, they're told `expired` later on, whatever was saved.
+- The check for expiry picks exactly the interviews that have been inactive for the time allowed,
+  and those that have had their longest life and have no interviewer. After that, nobody can join
+  one, speak on it or revive it while the server runs.
+- Once an interview's longest life has begun, nothing extends or shortens it while the server runs.
+  When it's up and there's no interviewer, the interview can't be resumed or given to one.
+- Joining an interview, being connected and accepted speech each count as activity. The other kinds
+  of activity are only tested.
+- It's only tested that those two times are the survey's, that a life begins promptly at admission
+  or a restart, and that the check runs every second and saves what it picks.
+- A caller joins only the interview that they've just started or whose code they gave, and only if
+  it's still going. That codes are hard to guess is neither proved nor tested.
 
 **Privacy and access**
-- No code can read a network address, apart from the listener and three functions in
-  src/doorway.stet that limit abuse. Those send nothing, can't fail, and return only a yes, a no,
-  "try later" or the name that the library found on a token. That they log no address is only tested.
-- A signed-in interviewer is sent only fixed lines, speech, and an interview's number, language,
-  answers and note, none of which is made from the code. A caller can still say their own code.
-- Only a connection that has given an interviewer's token can become one, or complete, cancel or add
-  a note to an interview. Only one with a coordinator's token reaches `QUOTAS`, `NEEDED`, `SAMPLE`
-  and `COUNT`, or can strike or restore a record. An interview's number does show how many callers
-  have been admitted, and `BYE unneeded` or `ERR full` may show that a quota is full.
-- Only a connection that has given an interviewer's token can correct an interview, and only the one
-  that it's on as the line is taken up, just before the save.
-- Besides the language and answers, a record's only text is made from the name on the token of the
-  connection that completed it. So it holds no code, note or address. Replacing that name's spaces
+- Only the listener and three functions in src/doorway.stet, which limit abuse, can read a network
+  address. Those three can't send it or hand it to the rest of the server. That they don't log it
   is only tested.
+- A signed-in interviewer is sent only fixed lines, speech, and an interview's number, language,
+  answers and note. Those four aren't made from the caller's code, though a caller can say it.
+- Only a connection that has given an interviewer's token can become one, or complete, cancel,
+  correct or add a note to an interview. It can correct only the one that it's on when the server
+  reads the line.
+- Only a connection that has given a coordinator's token can use `QUOTAS`, `NEEDED`, `SAMPLE`,
+  `COUNT`, `STRIKE` or `RESTORE`. An interview's number does show how many callers have been
+  admitted, and `BYE unneeded` or `ERR full` may show that a quota is full.
+- A new record holds no code, note or address. Besides the language and answers, its only text comes
+  from the name on the interviewer's token. Replacing that name's spaces is only tested.
 
 It's checked at run time, and not proved, that the survey file's quotas have different names, that
 an interviewer has a language, that only an interviewer is made ready, that the longest life is
 above 0, that the clock never goes back, that a new record's number is unused, that a strike or a
 restore finds its record, and that a strike takes no count below 0.
 
-The rest is only tested. That includes the survey file's other checks, the text of `QUOTAS`, handing
-on a caller whose interviewer is silent, the bound on an interviewer's backlog, idle connections,
-the limits on each address, and that what's confirmed survives a crash or a power failure.
+The rest is only tested. That includes the survey file's other checks, the numbers that `QUOTAS`
+shows, handing on a caller whose interviewer is silent, the bound on an interviewer's backlog, idle
+connections, and the limits on each address and on memory.
 
 ## Limits
 A survey can have 20 questions, 20,000 combinations of answers and 1,000 quotas, whose groups can
