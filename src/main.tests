@@ -1731,3 +1731,63 @@ test "if an interviewer leaves while their correction is being saved, the next o
     expect receive("joy") == "INTERVIEW 1 en age=old sex=f"
   })
 }
+
+// ## Stopping
+
+// Has a client send this in the screening and read nothing, which holds a stop up for some seconds.
+fn stall_a_client(text: Str = "ANSWER x\n".repeat(1_000)) {
+  _ = dial("stalled", "CALL en")
+  _ = write_bytes("stalled", text, 0s)
+  wait(1s)
+}
+
+// Lets the interview pass its longest life with both sides on the line, and adds a note.
+fn with_old_interview(scenario: fn(Str)) {
+  with_gulu_interview(example_survey(`"hold_minutes": 1, "max_minutes": 1,`), code => {
+    for _ in 0..3 {
+      wait(21s)
+      expect send("caller", "SAY yes") == "OK" and receive("ivy") == "SAID yes"
+    }
+
+    expect send("ivy", "NOTE at question 7") == "OK"
+    scenario(code)
+  })
+}
+
+// Expects that the caller can resume after a restart, and that "ivy" is then shown the note.
+fn expect_to_go_on(code: Str, number: Int) {
+  expect dial("again", "RESUME {code}") == "HELD {code}\nWAITING"
+  close("ivy")
+  sign_in("ivy", "en")
+  expect send("ivy", "READY").lines() == [
+    "OK",
+    "INTERVIEW {number} en age=18-29 sex=female district=gulu area=rural",
+    "NOTE at question 7",
+  ]
+}
+
+test "an old interview that's under way outlasts a clean stop" {
+  with_old_interview(code => {
+    if each(false, true) { stall_a_client() }
+    send_sigterm()
+    for client in ["caller", "ivy"] { expect receive(client).ends_with("BYE restarting [closed]") }
+
+    start([])
+    expect quota_line("gulu") == "target=150 completed=0 active=1 free=149"
+    expect_to_go_on(code, 1)
+  })
+}
+
+test "an interview that expired before a stop stays expired" {
+  with_old_interview(code => {
+    close("ivy")
+    wait(1s)
+    expect receive("caller") == "BYE expired [closed]"
+    stall_a_client()
+    send_sigterm()
+
+    start([])
+    expect dial("again", "RESUME {code}") == "BYE bad-code [closed]"
+    expect_only_completed(0)
+  })
+}
