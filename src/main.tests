@@ -1757,9 +1757,8 @@ fn with_old_interview(scenario: fn(Str)) {
 // Expects that the caller can resume after a restart, and that "ivy" is then shown the note.
 fn expect_to_go_on(code: Str, number: Int) {
   expect dial("again", "RESUME {code}") == "HELD {code}\nWAITING"
-  close("ivy")
-  sign_in("ivy", "en")
-  expect send("ivy", "READY").lines() == [
+  sign_in("ivy-again", "en")
+  expect send("ivy-again", "READY").lines() == [
     "OK",
     "INTERVIEW {number} en age=18-29 sex=female district=gulu area=rural",
     "NOTE at question 7",
@@ -1789,5 +1788,79 @@ test "an interview that expired before a stop stays expired" {
     start([])
     expect dial("again", "RESUME {code}") == "BYE bad-code [closed]"
     expect_only_completed(0)
+  })
+}
+
+// What's nearly up, or already up, when a stop begins.
+type Deadline = idle_time | life | past_life
+
+// What makes a stop take some seconds.
+type Holdup = unread_replies | half_a_line | slow_disk
+
+fn hold_up_the_stop(holdup: Holdup) {
+  match holdup {
+    :unread_replies => stall_a_client()
+    :half_a_line => stall_a_client("ANSW")
+    :slow_disk => {
+      stall_a_client()
+      set_disk_fault(:slow(20s))
+    }
+  }
+}
+
+test "however near its end an interview is, and whoever is on it, a slow stop doesn't end it" {
+  (deadline, holdup) = (each(Deadline.all), each(Holdup.all))
+  has_caller = each(true, false)
+  has_interviewer = deadline is :past_life or each(true, false)
+  with_gulu_interview(example_survey(`"hold_minutes": 1, "max_minutes": 2,`), code => {
+    began = Clock.monotonic()
+    if deadline is not :idle_time {
+      for _ in 0..2 {
+        wait(45s)
+        expect send("ivy", "SAY go on") == "OK"
+      }
+    }
+
+    expect send("ivy", "NOTE at question 7") == "OK"
+    if not has_caller { close("caller") }
+    if not has_interviewer { close("ivy") }
+    wait_until(
+      began + match deadline {
+        :idle_time => 58s
+        :life => 117s + 500ms
+        :past_life => 125s
+      }
+    )
+
+    hold_up_the_stop(holdup)
+    send_sigterm()
+    set_disk_fault(:ok)
+    start([])
+    expect quota_line("gulu") == "target=150 completed=0 active=1 free=149"
+    expect_to_go_on(code, 1)
+  })
+}
+
+test "a request that comes with a stop ends an interview only if it's an ending that was saved" {
+  with_old_interview(code => {
+    expect receive("late") == "HELLO en,lg"
+    (client, line) = each(
+      ("ivy", "DONE"),
+      ("ivy", "CANCEL"),
+      ("caller", "QUIT"),
+      ("ivy", "READY"),
+      ("late", "RESUME {code}"[..]),
+    )
+    stall_a_client()
+    (_, reply) = simulate(only: [], () => tasks.all(() => send_sigterm(), () => send(client, line)))
+    heard = "{reply}\n{receive(client)}".lines()
+    expect not heard.has("BYE bad-code [closed]")
+
+    start([])
+    if line is "DONE" | "CANCEL" | "QUIT" and heard.has("OK") {
+      expect_only_completed(if line == "DONE" { 1 } else { 0 })
+    } else {
+      expect_to_go_on(code, 1)
+    }
   })
 }
