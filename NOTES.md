@@ -34,6 +34,9 @@
     corrected.
 17. Only the interviewer who is on an interview can correct it, and only the answers that they name
     change. A correction that's refused changes none.
+18. Stopping the server never ends an interview or loses a confirmed change. An interview that's
+    still going when a stop begins is active after the restart, however long the stop takes, unless
+    a `DONE`, `CANCEL` or `QUIT` for it was saved.
 
 ## Other rules
 - The scarcest group is the one with the smallest share of its target completed, and a caller counts

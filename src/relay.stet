@@ -169,6 +169,9 @@ fn expire_due(hold: Duration) {
       and any Switchboard.sweep(_, _, time) returned due { time == hold and due == ending }
   }
 
+  // A stop takes everybody off the line, and nobody can come back to keep an interview going.
+  if listener.is_stopping() { return }
+
   change((board, sample) => board.dismiss_unresponsive(sample))
   due = change((board, sample) => board.sweep(sample, hold))
   if due.is_empty() { return }
