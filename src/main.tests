@@ -1864,3 +1864,26 @@ test "a request that comes with a stop ends an interview only if it's an ending 
     }
   })
 }
+
+test "a clean stop erases an ended interview's note, and keeps an active one's" {
+  with_gulu_interview(_ => {
+    (client, ending) = each(("caller", "QUIT"), ("ivy", "CANCEL"), ("ivy", "DONE"))
+    expect send("ivy", "NOTE lives behind the mill") == "OK"
+    expect send(client, ending).starts_with("OK\n")
+    _ = receive("ivy")
+    code = admit_from_gulu("second")
+    take_call("ivy", 2)
+    expect send("ivy", "NOTE at question 7") == "OK"
+
+    since = checkpoint()
+    send_sigterm()
+    expect since.exit_codes() == [0]
+    expect scenarios.count_files_containing("behind the mill") == 0
+
+    start([])
+    expect_to_go_on(code, 2)
+    if ending == "DONE" {
+      expect_record("age=18-29 sex=female district=gulu area=rural")
+    }
+  })
+}
