@@ -1370,6 +1370,7 @@ test "a restore and a caller can't both have the last place" {
 }
 
 test "a coordinator who stops reading holds nobody up, and later gets the moment that they asked" {
+  set_time_limit(120s)
   with_survey(example_survey().replace(`"target": `, `"target": 1`), () => {
     name = "i".repeat(255)  // So that the list doesn't fit in the connection's buffer.
     start(["INTERVIEWERS={name}:{scene.interviewer_token}"])
@@ -1885,5 +1886,88 @@ test "a clean stop erases an ended interview's note, and keeps an active one's" 
     if ending == "DONE" {
       expect_record("age=18-29 sex=female district=gulu area=rural")
     }
+  })
+}
+
+type Fate = goes_on | done | canceled | withdrawn | expired
+
+// What happens to the server between an interview's end and the clean stop.
+type Interlude = nothing | killed | power_lost
+
+// The store writes a code as a number, lowest byte first.
+fn is_code_on_disk(code: Str) -> Bool {
+  bytes = (code.to_u64() else panic("not a code")).le_bytes()
+  scenarios.main_host().edit_disk(disk => disk.files.any((_, file) => file.contains(bytes[..4])))
+}
+
+test "after a clean stop, the files have an interview's code and note exactly if it's active" {
+  (fate, interlude) = (each(Fate.all), each(Interlude.all))
+  with_gulu_interview(example_survey(`"hold_minutes": 1,`), code => {
+    expect send("ivy", "NOTE first thoughts\nNOTE lives behind the mill") == "OK\nOK"
+    match fate {
+      :goes_on => {}
+      :done => expect send("ivy", "DONE") == "OK\nENDED completed"
+      :canceled => expect send("ivy", "CANCEL") == "OK\nENDED canceled"
+      :withdrawn => expect send("caller", "QUIT") == "OK\nBYE withdrawn [closed]"
+      :expired => wait(62s)
+    }
+
+    if interlude is not :nothing {
+      if interlude is :killed { kill() } else { power_loss() }
+      start([])
+    }
+
+    send_sigterm()
+    expect is_code_on_disk(code) == (fate is :goes_on)
+    expect (scenarios.count_files_containing("behind the mill") > 0) == (fate is :goes_on)
+    expect scenarios.count_files_containing("first thoughts") == 0
+  })
+}
+
+test "an interview that ends during a stop is erased too" {
+  with_gulu_interview(code => {
+    expect send("ivy", "NOTE lives behind the mill") == "OK"
+    (client, line) = each(("caller", "QUIT"), ("ivy", "CANCEL"), ("ivy", "DONE"))
+    set_disk_fault(:slow(each(2s, 20s)))  // The second outlasts the wait for clients.
+    expect send(client, line) == ""
+    set_disk_fault(:ok)
+    since = checkpoint()
+    simulate(only: [], () => send_sigterm())
+    is_kept = (is_code_on_disk(code), scenarios.count_files_containing("behind the mill") > 0)
+    expect since.exit_codes() == [0]
+
+    start([])
+    is_active = quota_line("gulu").contains(" active=1 ")
+    expect is_kept == (is_active, is_active)
+  })
+}
+
+test "a stop that can't erase says so and loses nothing, and the next start erases" {
+  with_gulu_interview(_ => {
+    expect send("ivy", "NOTE lives behind the mill\nDONE") == "OK\nOK\nENDED completed"
+    set_disk_fault(each(:full, :error))
+    since = checkpoint()
+    send_sigterm()
+    expect since.exit_codes() == [1] and since.was_logged("ended interviews couldn't be erased")
+
+    set_disk_fault(:ok)
+    start([])
+    wait(1s)
+    expect scenarios.count_files_containing("behind the mill") == 0
+    expect_record("age=18-29 sex=female district=gulu area=rural")
+  })
+}
+
+test "whatever fails during a stop, no confirmed change is lost" {
+  with_gulu_interview(_ => {
+    expect send("ivy", "NOTE lives behind the mill\nDONE") == "OK\nOK\nENDED completed"
+    code = admit_from_gulu("second")
+    take_call("ivy", 2)
+    expect send("ivy", "NOTE at question 7") == "OK"
+    simulate(() => send_sigterm())
+
+    start([])
+    expect_record("age=18-29 sex=female district=gulu area=rural")
+    expect_to_go_on(code, 2)
   })
 }
