@@ -37,6 +37,8 @@
 18. Stopping the server never ends an interview or loses a confirmed change. An interview that's
     still going when a stop begins is active after the restart, however long the stop takes, unless
     a `DONE`, `CANCEL` or `QUIT` for it was saved.
+19. After a clean stop, the data files hold nothing of an ended interview but its record and counts,
+    and so no code or note.
 
 ## Other rules
 - The scarcest group is the one with the smallest share of its target completed, and a caller counts
@@ -80,7 +82,7 @@
   arrive.
 - Speech isn't saved, so a line that's on its way when a connection drops is lost. An interview's
   code and note are deleted when it ends, as are its language and screening answers unless it was
-  completed. They leave the data files within a day.
+  completed.
 - A correction needs a free place only in the quotas that it joins, and gets `ERR full` if one has
   none, since rule 1 outranks a true answer. The places that it leaves are free at once, so
   correcting it back can be refused.

@@ -117,9 +117,16 @@ interview's number, language and screening answers, the UTC date, and the name o
 interviewer who sent `DONE`, with `_` for any space. It has no code, address, note or time of day.
 An interview that ends in any other way leaves nothing.
 
-While an interview is active, its number, language, screening answers, code and note are saved. What
-doesn't go into a record leaves the data files within a day of its end. Addresses and speech are
-never saved.
+While an interview is active, its number, language, screening answers, code and note are saved. Once
+it ends, what doesn't go into a record leaves the data files within a day, or at a clean stop
+(SIGTERM or Ctrl-C) if that comes first. Addresses and speech are never saved.
+
+- **A crash, a kill or a power failure erases nothing.** The codes, notes, languages and answers of
+  interviews that ended in the day before it can stay in the files until the next start.
+- The same goes for a stop whose erasing fails, as on a full disk. The server then logs that
+  "ended interviews couldn't be erased", and exits with 1.
+- **Active interviews stay saved while the server is off,** however long that is, with their codes
+  and notes. So after a survey's last call, stop it only once `QUOTAS` shows that none is active.
 
 Data from before there were records still opens. Its completions stay in `QUOTAS`, but can't be
 listed, counted by `COUNT` or struck. Once there's a record, an older build won't open the data.
@@ -187,7 +194,7 @@ languages, code or speech that the client sent. Any other gap is given with its 
 - Joining an interview, being connected and accepted speech each count as activity. The other kinds
   of activity are only tested.
 - It's only tested that those two times are the survey's, that a life begins promptly at admission
-  or a restart, and that the check runs every second and saves what it picks.
+  or a restart, and that the check runs every second until a stop begins, and saves what it picks.
 - A caller joins only the interview that they've just started or whose code they gave, and only if
   it's still going. That codes are hard to guess is neither proved nor tested.
 
@@ -213,7 +220,7 @@ restore finds its record, and that a strike takes no count below 0.
 
 The rest is only tested. That includes the survey file's other checks, the numbers that `QUOTAS`
 shows, handing on a caller whose interviewer is silent, the bound on an interviewer's backlog, idle
-connections, and the limits on each address and on memory.
+connections, what a stop keeps and erases, and the limits on each address and on memory.
 
 ## Limits
 A survey can have 20 questions, 20,000 combinations of answers and 1,000 quotas, whose groups can

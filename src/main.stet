@@ -92,6 +92,9 @@ fn main() {
   board = relay.new(setup.survey.longest_life())
   with saved_state.Store = database.open_in(options.data.path()), relay.Board = take board {
     state.revise(setup.survey.quotas)
-    database.upkeep().run(() => serve(options.listen, setup))
+    database.upkeep().run(() => {
+      serve(options.listen, setup)
+      state.erase_ended()
+    })
   }
 }

@@ -244,6 +244,13 @@ fn State.restore(edit self, number: Int) fails Full {
   @register.put(number, record.with_strike(none))
 }
 
+// Rewrites the data files, which until then still hold the codes and notes of ended interviews.
+pub fn erase_ended() {
+  database.erase_removed_data() catch e {
+    fail config.exit_error(1, "ended interviews couldn't be erased from the data files: {e}")
+  }
+}
+
 fn log_failure(failure: error.Error) -> Down {
   Log.line("can't save a change: {failure}")
   Down {}
