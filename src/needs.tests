@@ -31,12 +31,16 @@ test "each needed combination is listed once, with the number of callers who wou
 ) {
   var sample = Sample.new()
   sample.revise([
-    Quota { name: "minors", target: minors, group: Map.of_pairs([("age", ["child", "young"])]) },
-    Quota { name: "women", target: women, group: Map.of_pairs([("sex", ["f"])]) },
+    Quota {
+      name: "minors",
+      target: minors,
+      group: Frozen.of(Map.of_pairs([("age", ["child", "young"])])),
+    },
+    Quota { name: "women", target: women, group: Frozen.of(Map.of_pairs([("sex", ["f"])])) },
     Quota {
       name: "old-women",
       target: old_women,
-      group: Map.of_pairs([("age", ["old"]), ("sex", ["f"])]),
+      group: Frozen.of(Map.of_pairs([("age", ["old"]), ("sex", ["f"])])),
     },
   ])
   for i, caller in callers {

@@ -34,7 +34,7 @@ fn Entry.cell(self, column: Column) -> Value? {
 fn Entry.record(self) -> Record {
   var answers: Answers = Map.of_pairs([("soap", @soap.word)]), sample = Sample.new()
   if @water is some(water) { answers["water"] = water.word }
-  sample.revise([Quota { name: "all", target: 1, group: Map() }])
+  sample.revise([Quota { name: "all", target: 1, group: Frozen.of(Map()) }])
   sample.admit(Code(0), @language.word, answers)
   Record.new(sample.active[Code(0)], @who.word, Date { year: 2027, month: 1, day: 7 })
 }

@@ -21,7 +21,10 @@ pub fn corrected(answers: Answers, corrections: Answers) -> Answers {
 }
 
 // `group` has the answers that belong, for each question that matters. An empty one is everybody.
-pub data Quota { name: Name, target: Count, group: Map<Name, List<Name>> }
+// It's frozen because it can be large, and every change copies the quotas.
+pub data Quota { name: Name, target: Count, group: Frozen<Map<Name, List<Name>>> }
+
+pub fn Quota.listed_answer_count(self) -> Int { @group.map((_, answers) => answers.size).sum() }
 
 pub fn Quota.covers(self, answers: Answers) -> Bool {
   // A caller is in a group if they gave one of its answers to each of its questions.

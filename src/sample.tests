@@ -1,5 +1,5 @@
 fn quota(name: Name, target: Count, group: [(Name, List<Name>)]) -> Quota {
-  Quota { name, target, group: Map.of_pairs(group) }
+  Quota { name, target, group: Frozen.of(Map.of_pairs(group)) }
 }
 
 fn young_and_women(young: Count, women: Count) -> List<Quota> {

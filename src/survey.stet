@@ -66,7 +66,7 @@ fn Survey.check(self) {
     }
   }
 
-  if @quotas.sum(quota => quota.group.values().sum(answers => answers.size)) > max_group_answers {
+  if @quotas.sum(quota => quota.listed_answer_count()) > max_group_answers {
     reject("the groups list over {max_group_answers} answers in all")
   }
 

@@ -72,10 +72,11 @@ test "a survey has at most 20 questions and 1,000 quotas" {
 test "the groups list at most 200,000 answers, which test/load.py shows that the server can carry" {
   var survey = json.decode<Survey>(survey_file)
   for i in 3..200 { survey.questions[0].answers.push("age-{i}") }
-  group: Map<Name, List<Name>> = Map.of_pairs([("age", survey.questions[0].answers)])
+  group: Frozen<Map<Name, List<Name>>> =
+    Frozen.of(Map.of_pairs([("age", survey.questions[0].answers)]))
   survey.quotas = List.filled_by(1_000, i => Quota { name: "quota-{i}", target: 1, group })
   expect problem_in(survey) == ""
 
-  survey.quotas[each(0, 999)].group["sex"] = ["f"]
+  survey.quotas[each(0, 999)].group.edit_value(listed => { listed["sex"] = ["f"] })
   expect problem_in(survey) == "the groups list over 200000 answers in all"
 }

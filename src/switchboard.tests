@@ -36,8 +36,8 @@ type Center {
 fn open_center(longest_life: Duration = 40m) -> Center {
   var sample = Sample.new()
   sample.revise([
-    Quota { name: "women", target: 7, group: Map.of_pairs([("sex", ["f"])]) },
-    Quota { name: "men", target: 4, group: Map.of_pairs([("sex", ["m"])]) },
+    Quota { name: "women", target: 7, group: Frozen.of(Map.of_pairs([("sex", ["f"])])) },
+    Quota { name: "men", target: 4, group: Frozen.of(Map.of_pairs([("sex", ["m"])])) },
   ])
   Center { sample, board: Switchboard.new(longest_life), longest_life }
 }
