@@ -39,6 +39,8 @@
     a `DONE`, `CANCEL` or `QUIT` for it was saved.
 19. After a clean stop, the data files hold nothing of an ended interview but its record and counts,
     and so no code or note.
+20. Within the limits that README.md gives, short memory never keeps an admitted caller from being
+    completed, or leaves a request unanswered.
 
 ## Other rules
 - The scarcest group is the one with the smallest share of its target completed, and a caller counts

@@ -107,7 +107,7 @@ filter. An unknown or repeated field, or an answer that its question doesn't hav
 | `unneeded` | After `CORRECT`, the new answers are in no quota, so nothing changed. After the screening, the caller is in no quota, or in a full one |
 | `backlog` | The other side isn't reading, so this wasn't passed on |
 | `busy` | Try later. After `READY`, it means that your caller is still on the line |
-| `down` | The change couldn't be confirmed on disk. Try again |
+| `down` | The change couldn't be confirmed on disk, or there's no memory for a new caller. Try again |
 | `replaced` | Another connection has resumed this interview |
 | `idle`, `restarting` | You were silent for too long, or the server is stopping |
 
@@ -171,8 +171,8 @@ languages, code or speech that the client sent. Any other gap is given with its 
 - `DONE`, `CANCEL`, `QUIT`, `CORRECT`, `STRIKE` and `RESTORE` get `OK` only after the store has
   confirmed the change. That it then survives a crash or a power failure is only tested.
 - `DONE`, `CANCEL` and `QUIT` end only the sender's own interview, and both sides are given the
-  outcome that was saved. But if the server drops the sender's connection mid-save, as it can when
-  memory runs out, whoever is left may later be told `expired`, whatever was saved.
+  outcome that was saved. But if a save is cut short, as it can be when memory runs out, they may
+  later be told `expired`, whatever was saved.
 
 **Calls**
 - A call has at most one caller and one interviewer, and nobody is given an interview in a language
@@ -231,9 +231,21 @@ with the widest groups (slow/full-line.sh).
 The number of records is limited only by memory (`STET_MEMORY`, or else the container's or the
 machine's). 100,000 take about 70 MB on the example's questions, or 370 MB on the longest 20. With
 that many on the example's, changes are as quick as with a few, and `SAMPLE` or `COUNT` takes about
-a tenth of a second while calls go on (slow/full-register.sh). Once the data is within 8 MB of 70%
-of the memory, new callers get `BYE down`, which leaves room to complete the active interviews. A
-coordinator who reads none of an answer for a minute is disconnected.
+a tenth of a second while calls go on (slow/full-register.sh). A coordinator who reads none of an
+answer for a minute is disconnected.
+
+**A new caller gets `BYE down` unless the data, and room to complete the active interviews, fit in
+70% of the memory.** That room is 8 MB, plus 400 bytes for each quota and each answer that a group
+lists, plus 21 KB for each active interview and 800 bytes for each of its answers. Changes that
+wouldn't fit in it together wait their turn (slow/any-memory.sh).
+
+So a survey needs 12 MB, plus 1 KB for each quota and each answer that a group lists, which is 209 MB
+for the widest. With less, or with too little for the data that it has saved, the server says that
+"the survey needs more memory" and exits with 2.
+
+The room allows for a caller and an interviewer on every active interview, and about 200 other
+connections. A client who is behind on speech counts as ten. If more than that fill the memory,
+callers get `BYE down` during the screening, and a change can get `ERR down` until they've gone.
 
 Speech can be 2,000 bytes and a note 200. One Internet address can start 120 calls an hour
 (`--calls-per-hour`). Local and private addresses aren't limited, so a proxy or a gateway there has
@@ -253,6 +265,7 @@ and every address's calls. And an interview lasts past its life while an intervi
 ## The code
 - **sample** and **quotas** have the quota rules, **records** has what's kept of a completed
   interview, and **state** saves the two in step. **query** filters and counts the records.
+  **memory** keeps room for the saves.
 - **switchboard** has who is waiting and talking, **priority** says who is next, and **needs** works
   out the combinations. None of them waits or touches the network.
 - **talk** greets a connection and hands it to **callers**, **interviewers** or **coordinators**.

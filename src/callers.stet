@@ -2,6 +2,7 @@
 import server/listener { Connection }
 import ./codes { Code }
 import ./doorway
+import ./memory
 import ./quotas { Answers }
 import ./relay
 import ./sample { Refusal }
@@ -15,6 +16,7 @@ pub fn call(edit connection: Connection, survey: Survey, spoken: Str) {
 
   var answers: Answers = Map()
   for question in survey.questions {
+    if memory.is_exhausted() { return wire.send(edit connection, "BYE down") }
     answers[question.name] = ask(edit connection, question, language) else return
   }
 

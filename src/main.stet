@@ -11,6 +11,7 @@ import server/saved_state
 import ./coordinators
 import ./doorway { CallsPerHour }
 import ./interviewers
+import ./memory
 import ./relay
 import ./sample
 import ./state { database }
@@ -34,10 +35,12 @@ claim never uses network except [
 
 claim never uses rate.Rates except [doorway.check_token, doorway.check_code, doorway.may_call]
 
-// The saved state is read only for a coordinator, to check a code, and by the switchboard.
+// The saved state is read only for a coordinator, to check a code, to size a save, and by the
+// switchboard.
 claim never uses saved_state.Database.state except [
   coordinators.serve,
   doorway.check_code,
+  memory.needs,
   relay.change,
 ]
 
@@ -89,8 +92,10 @@ fn main() {
     calls_per_hour: options.calls_per_hour,
   }
 
+  memory.check_survey(setup.survey.quotas)
   board = relay.new(setup.survey.longest_life())
   with saved_state.Store = database.open_in(options.data.path()), relay.Board = take board {
+    memory.check_data()
     state.revise(setup.survey.quotas)
     database.upkeep().run(() => {
       serve(options.listen, setup)

@@ -6,6 +6,7 @@ import server/rules
 import server/saved_state
 import server/store
 import ./codes { Code }
+import ./memory
 import ./quotas { Answers, Quota }
 import ./records { Record, Register }
 import ./sample { Conflict, Full, Outcome, Sample }
@@ -52,9 +53,6 @@ spec fn keeps_records(before: State, after: State) -> Bool {
 
 pub const database = saved_state.Database<State>.new()
 
-// Bytes to leave for the changes under way, each of which holds a copy of the sample.
-const spare_memory = 8 << 20
-
 // A change couldn't be confirmed. It may still turn out to have been saved.
 pub data Down {}
 
@@ -94,17 +92,19 @@ pub fn admit(language: Name, answers: Answers) -> Code {
     }
   }
 
-  // The register only grows. New calls stop first, so that those under way can still be completed.
-  if not config.has_memory_for_growth(spare_memory) {
-    Log.line("can't admit a caller: memory is nearly full")
-    fail Down {}
-  }
+  memory.in_turn(() => {
+    // The register only grows. New calls stop first, so that those under way can be completed.
+    if not memory.has_room_for_caller() {
+      Log.line("can't admit a caller: memory is nearly full")
+      fail Down {}
+    }
 
-  database.change(rules.no_caller(), (state, _) => {
-    var code = codes.random()
-    while state.sample.active.has(code) { code = codes.random() }
-    state.sample.admit(code, language, answers)
-    code
+    database.change(rules.no_caller(), (state, _) => {
+      var code = codes.random()
+      while state.sample.active.has(code) { code = codes.random() }
+      state.sample.admit(code, language, answers)
+      code
+    })
   }) catch error.Error(e) {
     fail log_failure(e)
   }
@@ -112,7 +112,9 @@ pub fn admit(language: Name, answers: Answers) -> Code {
 
 // Returns false if the interview has ended.
 pub fn set_note(code: Code, note: Note) -> Bool {
-  database.change(rules.no_caller(), (state, _) => state.sample.set_note(code, note)) catch e {
+  memory.in_turn(() => {
+    database.change(rules.no_caller(), (state, _) => state.sample.set_note(code, note))
+  }) catch error.Error(e) {
     fail log_failure(e)
   }
 }
@@ -123,10 +125,9 @@ pub fn correct(code: Code, corrections: Answers) -> Bool {
     saved_state.Database.change returned _ and Sample.correct returned result
   }
 
-  database.change(
-    rules.no_caller(),
-    (state, _) => state.sample.correct(code, corrections),
-  ) catch error.Error(e) {
+  memory.in_turn(() => {
+    database.change(rules.no_caller(), (state, _) => state.sample.correct(code, corrections))
+  }) catch error.Error(e) {
     fail log_failure(e)
   }
 }
@@ -138,10 +139,10 @@ pub fn end(ending: [Code], cause: Cause) -> List<Code> {
       and end_each(ending: ending, cause: cause) returned result
   }
 
-  database.change(rules.no_caller(), (state, tx) => {
+  memory.in_turn(() => database.change(rules.no_caller(), (state, tx) => {
     tx.allow_when_full()
     end_each(edit state, ending, cause, time.date(tx.now))
-  }) catch e {
+  })) catch error.Error(e) {
     fail log_failure(e)
   }
 }
@@ -189,10 +190,10 @@ pub fn strike(number: Int, reason: Name) {
       and State.strike(number: number, reason: reason) returned _
   }
 
-  database.change(rules.no_caller(), (state, tx) => {
+  memory.in_turn(() => database.change(rules.no_caller(), (state, tx) => {
     tx.allow_when_full()
     state.strike(number, reason)
-  }) catch e {
+  })) catch error.Error(e) {
     fail log_failure(e)
   }
 }
@@ -215,10 +216,10 @@ pub fn restore(number: Int) {
     saved_state.Database.change returned _ and State.restore(number: number) returned _
   }
 
-  database.change(rules.no_caller(), (state, tx) => {
+  memory.in_turn(() => database.change(rules.no_caller(), (state, tx) => {
     tx.allow_when_full()
     state.restore(number)
-  }) catch error.Error(e) {
+  })) catch error.Error(e) {
     fail log_failure(e)
   }
 }
