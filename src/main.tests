@@ -1971,3 +1971,40 @@ test "whatever fails during a stop, no confirmed change is lost" {
     expect_to_go_on(code, 2)
   })
 }
+
+// ## Filters
+
+test "a mistyped day, language or interviewer is refused, and a good one may match nothing" {
+  with_gulu_interview(_ => {
+    expect send("ivy", "DONE") == "OK\nENDED completed"
+    for filter in [
+      "DAY=2027-1-8", "DAY=today", "DAY=2027-02-29", "DAY=", "LANG=EN", "LANG=?", "BY=Ivy", "BY=",
+    ] {
+      expect ask_as_coordinator("SAMPLE {filter}\nCOUNT {filter}")
+        == "ERR bad-answer\nERR bad-answer"
+    }
+
+    for filter in ["DAY=2028-02-29", "LANG=lg", "BY=joe"] {
+      expect ask_as_coordinator("SAMPLE {filter}\nCOUNT {filter}") == "OK 0\nOK 1\n0"
+    }
+
+    expect_list("COUNT DAY=2027-01-08 LANG=en BY=ivy", ["1"])
+  })
+}
+
+test "a language or an interviewer that has left can be asked for if any record has it" {
+  with_gulu_interview(_ => {
+    expect send("ivy", "DONE") == "OK\nENDED completed"
+    expect ask_as_coordinator("STRIKE 1 duplicate") == "OK"
+    write_file("survey.json", example_survey().replace(`["en", "lg"]`, `["lg"]`))
+    start(["INTERVIEWERS=ann lee:{scene.interviewer_token}"])
+
+    expect send("cora", "COORDINATOR {scene.coordinator_token}") == "HELLO lg\nOK"
+    expect send("cora", "SAMPLE BY=ivy LANG=en").lines() == [
+      "OK 1",
+      "1 struck:duplicate 2027-01-08 ivy en age=18-29 sex=female district=gulu area=rural",
+    ]
+    expect send("cora", "COUNT BY=ivy\nCOUNT BY=ann_lee") == "OK 1\n0\nOK 1\n0"
+    expect send("cora", "COUNT BY=joe") == "ERR bad-answer"
+  })
+}
