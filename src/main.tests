@@ -2008,3 +2008,51 @@ test "a language or an interviewer that has left can be asked for if any record 
     expect send("cora", "COUNT BY=joe") == "ERR bad-answer"
   })
 }
+
+// The word, and every word that's one character more, fewer or different, or is in capitals.
+fn typos_of(word: Str) -> List<Text> {
+  var typos: List<Text> = [word, word.upper_ascii(), ""]
+  for at in 0..=word.size {
+    for slip in ["", "0", "3", "-", "+", "g", "J", "="] {
+      typos.push("{word[..at]}{slip}{word[at..]}")
+      if at < word.size { typos.push("{word[..at]}{slip}{word[at + 1..]}") }
+    }
+  }
+
+  Set.of(typos).keys()
+}
+
+fn is_real_date(text: Str) -> Bool {
+  parts = text.split('-').list()
+  if parts.map(part => part.size) != [4, 2, 2] { return false }
+  [year, month, day] = parts.filter_map(part => part.parse_digits(10)) else return false
+  february = if year % 4 == 0 and (year % 100 != 0 or year % 400 == 0) { 29 } else { 28 }
+  lengths = [31, february, 31, 30, 31, 30, 31, 31, 30, 31, 30, 31]
+  1 <= month <= 12 and 1 <= day <= lengths[month - 1]
+}
+
+test "a filter is answered exactly if its value is one that its field can have" {
+  with_five_interviews(() => {
+    // Only records have "lg" and "joe" now, and only today's settings have "eg" and "Jo e".
+    expect ask_as_coordinator("STRIKE 2 duplicate") == "OK"
+    write_file(
+      "survey.json",
+      example_survey().replace(`["en", "lg"]`, `["en", "eg"]`).replace(`"lg":`, `"eg":`),
+    )
+    start(["INTERVIEWERS=ivy:{scene.interviewer_token},Jo e:{scene.joes_token}"])
+    expect send("cora", "COORDINATOR {scene.coordinator_token}") == "HELLO en,eg\nOK"
+
+    (field, values) = each(
+      ("DAY", "2027-01-07 2028-02-29"),
+      ("LANG", "en eg lg"),
+      ("BY", "ivy Jo_e joe"),
+      ("area", "rural urban"),
+    )
+    verb = each("SAMPLE", "COUNT", "COUNT sex", "SAMPLE district=mbale")
+    for typo in values.words().list().flat_map(value => typos_of(value)) + ["cora"] {
+      is_good = if field == "DAY" { is_real_date(typo) } else { values.words().has(typo) }
+      reply = send("cora", "{verb} {field}={typo}")
+      if is_good { expect reply.starts_with("OK ") } else { expect reply == "ERR bad-answer" }
+    }
+  })
+}
