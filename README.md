@@ -95,8 +95,13 @@ had. `CANCEL` then keeps it out of the sample.
 
 A field is a question's name, `BY` (the interviewer), `LANG` or `DAY`. A filter is `field=value`, and
 a record has to match them all. A question that a record lacks is counted as `?`, and matches no
-filter. An unknown or repeated field, or an answer that its question doesn't have, gets
-`ERR bad-answer`. Each answer shows one moment, however slowly it's read.
+filter. Each answer shows one moment, however slowly it's read. An unknown or repeated field gets
+`ERR bad-answer`, and so does a filter with any value but these:
+- A question takes one of its answers.
+- `DAY` takes a real date, written as YYYY-MM-DD.
+- `LANG` takes a language of today's survey, or of any record, even a struck one.
+- `BY` takes the name of one of today's interviewers, as a record would show it, or the name on any
+  record, even a struck one.
 
 | After `ERR` or `BYE` | |
 |-|-|

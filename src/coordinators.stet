@@ -3,7 +3,7 @@ import cores
 import tasks
 import server/listener { Connection }
 import ./needs
-import ./query { Query }
+import ./query { Query, Vocabulary }
 import ./records { Record }
 import ./sample { Full, holders }
 import ./state { Down, database }
@@ -13,15 +13,16 @@ import ./words { Name }
 
 const lines_per_batch = 100
 
-pub fn serve(edit connection: Connection, survey: Survey) {
+// `interviewers` has their names as a record would show them.
+pub fn serve(edit connection: Connection, survey: Survey, interviewers: [Text]) {
   wire.send(edit connection, "OK")
   loop {
     request = wire.read_request(edit connection)
     match (request.verb, request.rest) {
       ("QUOTAS", "") => send_quotas(edit connection)
       ("NEEDED", filter) => send_needs(edit connection, survey, filter)
-      ("SAMPLE", filters) => send_records(edit connection, survey, filters)
-      ("COUNT", fields) => send_counts(edit connection, survey, fields)
+      ("SAMPLE", filters) => send_records(edit connection, survey, interviewers, filters)
+      ("COUNT", fields) => send_counts(edit connection, survey, interviewers, fields)
       ("STRIKE", rest) => wire.send(edit connection, strike(rest))
       ("RESTORE", digits) => wire.send(edit connection, restore(digits))
       else => return wire.send(edit connection, "BYE bad-command")
@@ -74,13 +75,12 @@ fn narrow(questions: [Question], filter: Str) -> List<Question>? {
 // ## The register
 
 // Every line comes from one saved state, however long the coordinator takes to read them.
-fn send_records(edit connection: Connection, survey: Survey, filters: Str) {
-  query =
-    Query.parse_filters(survey, filters) else return wire.send(edit connection, "ERR bad-answer")
-  connection.flush()
+fn send_records(edit connection: Connection, survey: Survey, interviewers: [Text], filters: Str) {
   saved = database.state()
-  numbers = cores.compute(() => query.find(saved.register))
-    else return wire.send(edit connection, "ERR busy")
+  numbers = work_out(edit connection, () => {
+    known = Vocabulary { survey, interviewers, register: saved.register }
+    (try Query.parse_filters(known, filters)).find(saved.register)
+  }) else return
 
   send_list(edit connection, numbers, number => {
     describe_record(number, saved.register.get(number) else panic("it was found in this state"))
@@ -93,14 +93,30 @@ fn describe_record(number: Int, record: Record) -> Text {
   "{number} {status} {record.day} {record.interviewer} {record.language} {answers}"
 }
 
-fn send_counts(edit connection: Connection, survey: Survey, fields: Str) {
-  query = Query.parse(survey, fields) else return wire.send(edit connection, "ERR bad-answer")
-  connection.flush()
+fn send_counts(edit connection: Connection, survey: Survey, interviewers: [Text], fields: Str) {
   saved = database.state()
-  lines = cores.compute(() => query.count(saved.register))
-    else return wire.send(edit connection, "ERR busy")
+  lines = work_out(edit connection, () => {
+    known = Vocabulary { survey, interviewers, register: saved.register }
+    (try Query.parse(known, fields)).count(saved.register)
+  }) else return
 
   send_list(edit connection, lines, line => line)
+}
+
+// Makes a list while calls go on. `make` returns none if the request isn't acceptable. If this
+// returns none, the coordinator has been told why.
+fn work_out<T: Copy + Owned>(
+  edit connection: Connection,
+  make: pure fn() -> List<T>? allowing tasks.Pauses,
+) -> List<T>? {
+  connection.flush()
+  match cores.compute(make) {
+    some(some(items)) => return items
+    some(none) => wire.send(edit connection, "ERR bad-answer")
+    none => wire.send(edit connection, "ERR busy")
+  }
+
+  none
 }
 
 // Makes each batch of lines only when the last has been sent, and lets calls go on between them.

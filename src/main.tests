@@ -1117,8 +1117,9 @@ test "a coordinator lists the records that match every filter" {
   with_five_interviews(() => {
     expect_list("SAMPLE BY=joe LANG=en", [record_4])
     expect_list("SAMPLE DAY=2027-01-07 district=gulu", [record_1, record_4])
-    for filter in ["DAY=2027-01-06", "DAY=soon", "BY=Joe", "BY=", "BY=joe=x", "LANG=?"] {
-      expect_list("SAMPLE {filter}", [])
+    expect_list("SAMPLE DAY=2027-01-06", [])
+    for filter in ["DAY=soon", "BY=Joe", "BY=", "BY=joe=x", "LANG=?"] {
+      expect ask_as_coordinator("SAMPLE {filter}") == "ERR bad-answer"
     }
   })
 }
@@ -1138,8 +1139,19 @@ test "an unknown or repeated field, or an unknown answer, is refused" {
   with_five_interviews(() => {
     for verb in ["SAMPLE", "COUNT"] {
       for fields in [
-        "tribe", "tribe=x", "by=ivy", "=male", "sex sex=male", "sex=male sex=male", "BY BY",
-        "DAY=a DAY=b", "sex=other", "sex=", "sex=?", "sex=rural",
+        "tribe",
+        "tribe=x",
+        "by=ivy",
+        "=male",
+        "sex sex=male",
+        "sex=male sex=male",
+        "BY BY",
+        "DAY=a DAY=b",
+        "DAY=2027-01-07 DAY=2027-01-08",
+        "sex=other",
+        "sex=",
+        "sex=?",
+        "sex=rural",
       ] {
         expect ask_as_coordinator("{verb} {fields}") == "ERR bad-answer"
       }

@@ -1,7 +1,11 @@
 // What a coordinator can ask of the register: which records match, and how many of each kind.
+import time { Date }
 import ./records { Record, Register }
 import ./survey { Survey }
 import ./words { Name }
+
+// What a filter can name: today's survey and interviewers, and what the records have.
+pub data Vocabulary { survey: read Survey, interviewers: [Text], register: read Register }
 
 type Field = question(Name) | interviewer | language | day
 
@@ -33,21 +37,35 @@ fn Field.value_in(self, record: Record) -> Text? {
   }
 }
 
+// Any other value is taken for a mistake, which mustn't pass for a filter that matches nothing.
+fn Field.can_be(self, value: Str, known: Vocabulary) -> Bool {
+  match self {
+    :question(name) => known.survey.question(name)?.answer(value) is not none
+    :interviewer => known.interviewers.has(value) or @is_on_a_record(value, known.register)
+    :language => known.survey.language(value) is not none or @is_on_a_record(value, known.register)
+    :day => Date.parse(value) is not none
+  }
+}
+
+fn Field.is_on_a_record(self, value: Str, register: Register) -> Bool {
+  register.all().any(row => row.read(record => @value_in(record) == value))
+}
+
 data Filter { field: Field, value: Text }
 
 pub type Query { filters: List<Filter> = [], split_by: List<Field> = [] }
 
 // Reads fields and filters, such as "area sex=female". Returns none if one is unknown or repeated.
-pub fn Query.parse(survey: Survey, text: Str) -> Query? {
+pub fn Query.parse(known: Vocabulary, text: Str) -> Query? {
   var query = Query {}, seen = List<Field>()
   for word in text.words() {
     (name, wanted) = word.cut('=')
-    field = try Field.parse(survey, name)
+    field = try Field.parse(known.survey, name)
     if seen.has(field) { return none }
     seen.push(field)
 
     if wanted is some(value) {
-      if survey.question(name) is some(question) and question.answer(value) is none { return none }
+      if not field.can_be(value, known) { return none }
       query.filters.push(Filter { field, value })
     } else {
       query.split_by.push(field)
@@ -57,8 +75,8 @@ pub fn Query.parse(survey: Survey, text: Str) -> Query? {
   query
 }
 
-pub fn Query.parse_filters(survey: Survey, text: Str) -> Query? {
-  query = try Query.parse(survey, text)
+pub fn Query.parse_filters(known: Vocabulary, text: Str) -> Query? {
+  query = try Query.parse(known, text)
   if query.split_by.is_empty() { query } else { none }
 }
 

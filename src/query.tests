@@ -39,7 +39,7 @@ fn Entry.record(self) -> Record {
   Record.new(sample.active[Code(0)], @who.word, Date { year: 2027, month: 1, day: 7 })
 }
 
-fn query_of(terms: Map<Column, Value?>) -> Query {
+fn query_of(terms: Map<Column, Value?>, register: Register) -> Query {
   answers = Value.all.map(value => value.word)
   questions: List<Question> = [
     Question { name: "water", answers, prompts: Map() },
@@ -49,8 +49,9 @@ fn query_of(terms: Map<Column, Value?>) -> Query {
     if wanted is some(value) { "{column.word}={value.word}" } else { "{column.word}" }
   })
 
-  Query.parse(Survey { languages: [], questions, quotas: [] }, parts.join(" "))
-    else panic("refused")
+  survey = Survey { languages: answers, questions, quotas: [] }
+  interviewers = answers.map(answer => "{answer}")
+  Query.parse(Vocabulary { survey, interviewers, register }, parts.join(" ")) else panic("refused")
 }
 
 test "listing and counting agree with a plain list" (
@@ -76,7 +77,7 @@ test "listing and counting agree with a plain list" (
     if is_match { labels.push(label) }
   }
 
-  query = query_of(terms)
+  query = query_of(terms, register)
   expect query.find(register) == numbers.sorted()
   if terms.all((_, wanted) => wanted is not none) {
     expect query.count(register) == ["{labels.size}"]

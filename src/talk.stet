@@ -52,7 +52,7 @@ pub fn handle_connection(edit connection: Connection, setup: Setup) {
   claim before state.end(_, cause) { cause is :withdrawn or has_shown(setup.interviewers) }
   claim before state.set_note(_, _) { has_shown(setup.interviewers) }
   claim before state.correct(_, _) { has_shown(setup.interviewers) }
-  claim before coordinators.serve(_, _) { has_shown(setup.coordinators) }
+  claim before coordinators.serve(_, _, _) { has_shown(setup.coordinators) }
 
   // The name for a record comes from the token, so it can't be a caller's code or address.
   claim before state.end(_, cause) {
@@ -89,7 +89,8 @@ pub fn handle_connection(edit connection: Connection, setup: Setup) {
       }
     }
     "COORDINATOR" => if sign_in(edit connection, request.rest, setup.coordinators) is not none {
-      coordinators.serve(edit connection, setup.survey)
+      names = setup.interviewers.names().map(name => words.as_one_word(name))
+      coordinators.serve(edit connection, setup.survey, names)
     }
     else => wire.send(edit connection, "BYE bad-command")
   }
