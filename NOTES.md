@@ -1,9 +1,7 @@
 # Notes
 
 ## Open questions
-- **Should `CORRECT` take answers that put the caller in no quota?** Here it gets `ERR unneeded`,
-  since the screening would have turned that caller away, and their interview would count toward
-  nothing. That can't happen on the example survey.
+None.
 
 ## Rules that must always hold
 1. Completed and active interviews together never exceed any quota.
@@ -88,6 +86,8 @@
 - A correction needs a free place only in the quotas that it joins, and gets `ERR full` if one has
   none, since rule 1 outranks a true answer. The places that it leaves are free at once, so
   correcting it back can be refused.
+- A correction that would leave the caller in no quota gets `ERR unneeded`, since their interview
+  would count toward nothing.
 - A correction is checked against who is on the interview when it comes. If the disk then stalls for
   so long that the caller is handed on, it still counts, though the next interviewer was shown the
   old answers.

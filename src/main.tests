@@ -1586,6 +1586,14 @@ test "after a correction that the quotas can't take, the interview goes on as it
   })
 }
 
+test "a correction can't leave the caller in no quota" {
+  only_gulu = `"quotas": [{"name": "gulu", "target": 150, "group": {"district": ["gulu"]}}]}`
+  with_gulu_interview(example_survey().cut_text(`"quotas"`).0 + only_gulu, _ => {
+    expect send("ivy", "CORRECT district=mbale") == "ERR unneeded"
+    expect_list("QUOTAS", ["gulu target=150 completed=0 active=1 free=149"])
+  })
+}
+
 test "a correction puts off the expiry only if it's accepted" {
   with_gulu_interview(example_survey(`"hold_minutes": 1,`), _ => {
     connected = Clock.monotonic()
