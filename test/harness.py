@@ -153,3 +153,17 @@ def all_send(clients, line, *replies):
         client.send(line)
     for client in clients:
         client.expect(*replies)
+
+
+# Completes callers from `draw_call` with 16 interviewers until one gets `BYE down`. Returns how many.
+def fill_register(server, draw_call):
+    interviewers, total = [server.interviewer(number) for number in range(16)], 0
+    while True:
+        held = call([draw_call() for _ in interviewers])
+        take_calls(interviewers[: len(held)])
+        all_send(interviewers[: len(held)], "DONE", "OK", "ENDED completed")
+        for caller, _ in held:
+            caller.close()
+        total += len(held)
+        if len(held) < len(interviewers):
+            return total
