@@ -7,7 +7,7 @@ import random
 import sys
 
 sys.dont_write_bytecode = True
-from harness import EXAMPLE, Server, fill_register, name
+from harness import EXAMPLE, Server, all_send, call, fill_register, long_survey, name, take_calls
 
 MEGABYTES = int(os.environ.get("MEGABYTES", 32))
 random.seed(1)
@@ -56,3 +56,48 @@ with Server(DISTRICTS, MEGABYTES) as server:
     check_fine_count(server, total)
 with Server(DISTRICTS, MEGABYTES, keeps_data=True) as server:
     check_fine_count(server, total)
+
+# The longest lines, and the most combinations.
+LONGEST = long_survey([200, 10, 10] + [1] * 17, 1, 0)
+FIELDS = [question["name"] for question in LONGEST["questions"]] + ["BY", "LANG", "DAY"]
+
+
+def draw_anybody():
+    return "en", [random.choice(question["answers"]) for question in LONGEST["questions"]]
+
+
+def draw_request():
+    fields = random.sample(FIELDS, random.choice([0, 2, 5, 12, len(FIELDS)]))
+    return random.choice(["QUOTAS", "NEEDED", "SAMPLE", *[" ".join(["COUNT", *fields])] * 3])
+
+
+# Coordinators keep asking for any list, and read nothing until the last interview is completed.
+with Server(LONGEST, 32) as server:
+    held = call([draw_anybody() for _ in range(60)])
+    interviewers = [server.interviewer(number) for number in range(60)]
+    take_calls(interviewers)
+    total = fill_register(server, draw_anybody)
+
+    asked = []
+    for first in range(0, 60, 5):
+        for _ in range(4):
+            asked.append((server.coordinator(), draw_request()))
+            asked[-1][0].send(asked[-1][1])
+        all_send(interviewers[first : first + 5], "DONE", "OK", "ENDED completed")
+
+    refused = 0
+    for cora, request in asked:
+        lines = read_list(cora)
+        if lines is None:
+            refused += 1
+        elif request.startswith("COUNT"):
+            assert total <= total_of(lines) <= total + 60
+        elif request == "SAMPLE":
+            assert total <= len(lines) <= total + 60
+        else:
+            assert len(lines) == {"QUOTAS": 1, "NEEDED": 20_000}[request]
+        assert len(ask(cora, "QUOTAS")) == 1
+    print(f"{total} long records: {refused} of {len(asked)} lists at once had no memory")
+
+    # What they held is free again.
+    assert len(ask(cora, "SAMPLE")) == total + 60 and len(ask(cora, "NEEDED")) == 20_000
