@@ -113,6 +113,7 @@ filter. Each answer shows one moment, however slowly it's read. An unknown or re
 | `backlog` | The other side isn't reading, so this wasn't passed on |
 | `busy` | Try later. After `READY`, it means that your caller is still on the line |
 | `down` | The change couldn't be confirmed on disk, or there's no memory for a new caller. Try again |
+| `no-memory` | There's too little memory for this `NEEDED`, `SAMPLE` or `COUNT` just now. Add a filter, split by fewer fields, try later, or restart with more |
 | `replaced` | Another connection has resumed this interview |
 | `idle`, `restarting` | You were silent for too long, or the server is stopping |
 
@@ -244,7 +245,10 @@ answer for a minute is disconnected.
 lists, plus 21 KB for each active interview and 800 bytes for each of its answers. Changes that
 wouldn't fit in it together wait their turn (slow/any-memory.sh).
 
-So a survey needs 12 MB, plus 1 KB for each quota and each answer that a group lists, which is 209 MB
+`NEEDED`, `SAMPLE` and `COUNT` get only memory that those interviews don't need. Each is answered in
+full or gets `ERR no-memory`, and the connection stays open (slow/full-lists.sh).
+
+A survey needs 12 MB, plus 1 KB for each quota and each answer that a group lists, which is 209 MB
 for the widest. With less, or with too little for the data that it has saved, the server says that
 "the survey needs more memory" and exits with 2.
 
@@ -270,7 +274,7 @@ and every address's calls. And an interview lasts past its life while an intervi
 ## The code
 - **sample** and **quotas** have the quota rules, **records** has what's kept of a completed
   interview, and **state** saves the two in step. **query** filters and counts the records.
-  **memory** keeps room for the saves.
+  **memory** keeps room for the saves, and gives the lists what's left.
 - **switchboard** has who is waiting and talking, **priority** says who is next, and **needs** works
   out the combinations. None of them waits or touches the network.
 - **talk** greets a connection and hands it to **callers**, **interviewers** or **coordinators**.

@@ -2,16 +2,19 @@
 import cores
 import tasks
 import server/listener { Connection }
+import ./memory
 import ./needs
 import ./query { Query, Vocabulary }
 import ./records { Record }
 import ./sample { Full, holders }
-import ./state { Down, database }
+import ./state { Down, State, database }
 import ./survey { Question, Survey }
 import ./wire
 import ./words { Name }
 
-const lines_per_batch = 100
+const bytes_per_batch = 8 << 10
+
+data BadAnswer {}
 
 // `interviewers` has their names as a record would show them.
 pub fn serve(edit connection: Connection, survey: Survey, interviewers: [Text]) {
@@ -44,20 +47,15 @@ fn send_quotas(edit connection: Connection) {
 }
 
 fn send_needs(edit connection: Connection, survey: Survey, filter: Str) {
-  questions =
-    narrow(survey.questions, filter) else return wire.send(edit connection, "ERR bad-answer")
-  connection.flush()
+  found = work_out(edit connection, saved => {
+    narrowed = try narrow(survey.questions, filter)
+    (needs.list(saved.sample, narrowed), narrowed)
+  }) else return
 
-  // A large survey takes a while, and conversations have to go on meanwhile.
-  saved = database.state()
-  needed = cores.compute(() => needs.list(saved.sample, questions))
-    else return wire.send(edit connection, "ERR busy")
-
-  wire.send(edit connection, "OK {needed.size}")
-  for need in needed {
-    answers = needs.combination(questions, need.position)
-    wire.send(edit connection, "{need.free} {wire.describe_answers(answers)}")
-  }
+  (needed, questions) = found.value
+  send_list(edit connection, needed, need => {
+    "{need.free} {wire.describe_answers(needs.combination(questions, need.position))}"
+  })
 }
 
 // Leaves just one answer to each question that's in a filter such as "sex=female area=rural".
@@ -76,14 +74,14 @@ fn narrow(questions: [Question], filter: Str) -> List<Question>? {
 
 // Every line comes from one saved state, however long the coordinator takes to read them.
 fn send_records(edit connection: Connection, survey: Survey, interviewers: [Text], filters: Str) {
-  saved = database.state()
-  numbers = work_out(edit connection, () => {
+  found = work_out(edit connection, saved => {
     known = Vocabulary { survey, interviewers, register: saved.register }
-    (try Query.parse_filters(known, filters)).find(saved.register)
+    ((try Query.parse_filters(known, filters)).find(saved.register), copy saved.register)
   }) else return
 
+  (numbers, register) = found.value
   send_list(edit connection, numbers, number => {
-    describe_record(number, saved.register.get(number) else panic("it was found in this state"))
+    describe_record(number, register.get(number) else panic("it was found in this state"))
   })
 }
 
@@ -94,38 +92,12 @@ fn describe_record(number: Int, record: Record) -> Text {
 }
 
 fn send_counts(edit connection: Connection, survey: Survey, interviewers: [Text], fields: Str) {
-  saved = database.state()
-  lines = work_out(edit connection, () => {
+  lines = work_out(edit connection, saved => {
     known = Vocabulary { survey, interviewers, register: saved.register }
     (try Query.parse(known, fields)).count(saved.register)
   }) else return
 
-  send_list(edit connection, lines, line => line)
-}
-
-// Makes a list while calls go on. `make` returns none if the request isn't acceptable. If this
-// returns none, the coordinator has been told why.
-fn work_out<T: Copy + Owned>(
-  edit connection: Connection,
-  make: pure fn() -> List<T>? allowing tasks.Pauses,
-) -> List<T>? {
-  connection.flush()
-  match cores.compute(make) {
-    some(some(items)) => return items
-    some(none) => wire.send(edit connection, "ERR bad-answer")
-    none => wire.send(edit connection, "ERR busy")
-  }
-
-  none
-}
-
-// Makes each batch of lines only when the last has been sent, and lets calls go on between them.
-fn send_list<T>(edit connection: Connection, items: [T], describe: fn(T) -> Text) {
-  wire.send(edit connection, "OK {items.size}")
-  for batch in items.chunks(lines_per_batch) {
-    wire.send(edit connection, batch.map(item => describe(item)).join("\n"))
-    if not tasks.yield_now() { fail listener.EndReason.aborted }
-  }
+  send_list(edit connection, lines.value, line => line)
 }
 
 // Returns the reply.
@@ -158,4 +130,44 @@ fn restore(digits: Str) -> Text {
 fn find_record(digits: Str) -> Int? {
   number = try digits.parse_digits(10)
   if database.state().register.has(number) { number } else { none }
+}
+
+// ## Long lists
+
+// Makes a list from the saved state while calls go on. `make` returns none if the request isn't
+// acceptable. If this returns none, the coordinator has been told why.
+fn work_out<T: Copy + Owned>(
+  edit connection: Connection,
+  make: pure fn(State) -> T? allowing tasks.Pauses,
+) -> Frozen<T>? {
+  connection.flush()
+  made = memory.make_list(() => {
+    saved = database.state()
+    cores.compute(() => Frozen.of(make(saved.value) else fail BadAnswer {}))
+  }) catch e {
+    wire.send(edit connection, match e {
+      BadAnswer(_) => "ERR bad-answer"
+      memory.Shortage(_) => "ERR no-memory"
+    })
+
+    return none
+  }
+
+  if made is none { wire.send(edit connection, "ERR busy") }
+  made
+}
+
+// Makes each batch of lines only when the last has been sent, and lets calls go on between them.
+fn send_list<T>(edit connection: Connection, items: [T], describe: fn(T) -> Text) {
+  var batch = "OK {items.size}"
+  for item in items {
+    if batch.size < bytes_per_batch {
+      batch.add("\n{describe(item)}")
+    } else {
+      wire.send(edit connection, replace(edit batch, describe(item)))
+      if not tasks.yield_now() { fail listener.EndReason.aborted }
+    }
+  }
+
+  wire.send(edit connection, batch)
 }

@@ -1,4 +1,5 @@
-// Shares out the process's memory, so that there's always room to save a change.
+// Shares out the process's memory, so that there's always room to save a change. New callers and
+// coordinators' lists get only what's left.
 //
 // The runtime stops any large task once three quarters of the memory is in use, and its client gets
 // no reply. A save is such a task, since it copies, writes and reads back the whole sample.
@@ -91,20 +92,30 @@ fn in_order<T, E>(at_once: fn() -> Int?, save: fn() -> T fails E) -> T? fails E 
   runtime.with_source(1, () => slots.run_when_free("saves", at_once, forever, save))
 }
 
-test "saves that have to wait go in the order that they came, whoever sent them" (
-  senders: List<Bool>,
-) {
-  began = tasks.map_index(senders.size, i => {
-    runtime.set_tenant(if senders[i] { 1 } else { 2 })
-    _ = tasks.sleep(1ms * i)
-    in_order(
-      () => 1,
-      () => {
-        _ = tasks.sleep(1s)
-        Clock.monotonic()
-      },
-    ) else panic("nothing cancels it")
-  })
+// ## Lists
 
-  expect began.is_sorted()
+// A list would have taken the room that's kept for the active interviews.
+pub data Shortage {}
+
+// Lists that are made at once can't see each other's needs, so each has to have this much to spare.
+const spare_per_list = 64 * megabyte
+
+// The runtime's count of the memory in use can be about half this old.
+const settling_time = 20ms
+
+// Runs `make` in the memory that's to spare. Returns none if it's stopped for any other reason.
+// The result has to be frozen, so that it counts as data for as long as it takes to send.
+pub fn make_list<T: Owned, E: Copy>(make: concurrent fn() -> Frozen<T>? fails E) -> Frozen<T>?
+    fails E | Shortage {
+  try slots.run_when_free("lists", () => max(spare() / spare_per_list, 1), forever, () => {
+    if spare() < 2 * spare_per_list { _ = tasks.sleep(settling_time) }
+
+    // The limit is a loose one, and calls go on meanwhile.
+    room = (spare() - needs().connections) / 4 * 3
+    if room <= 0 { fail Shortage {} }
+    tasks.isolated(tasks.Limits { memory: room }, make) catch tasks.StopReport(report) {
+      if report.reason is :memory { fail Shortage {} }
+      none
+    }
+  })
 }

@@ -104,7 +104,11 @@ pub fn Query.count(self, register: Register) -> List<Text> {
     })
   }
 
-  counts.keys().sorted().map(label => "{counts[label]}{label}")
+  // There may be a label for each record, so they're moved and not copied.
+  var counted = counts.into_list(), lines = List<Text>()
+  counted.sort()
+  for (label, count) in take counted { lines.push("{count}{label}") }
+  lines
 }
 
 // What follows the number on the line that counts this record.
