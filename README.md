@@ -248,9 +248,9 @@ wouldn't fit in it together wait their turn (slow/any-memory.sh).
 `NEEDED`, `SAMPLE` and `COUNT` get only memory that those interviews don't need. Each is answered in
 full or gets `ERR no-memory`, and the connection stays open (slow/full-lists.sh).
 
-A survey needs 12 MB, plus 1 KB for each quota and each answer that a group lists, which is 209 MB
-for the widest. With less, or with too little for the data that it has saved, the server says that
-"the survey needs more memory" and exits with 2.
+To start at all, the server needs 12 MB, plus 1 KB for each quota and each answer that a group
+lists, which is 209 MB for the widest survey. With less, or with too little for the data that it has
+saved, it says that "the survey needs more memory" and exits with 2.
 
 The room allows for a caller and an interviewer on every active interview, and about 200 other
 connections. A client who is behind on speech counts as ten. If more than that fill the memory,

@@ -58,7 +58,7 @@ pub fn has_room_for_caller() -> Bool {
   config.has_memory_for_growth(margin + save + connections) and spare() > connections
 }
 
-// The least with which callers are admitted. A kilobyte covers holding an item and saving it.
+// With much less, every caller would be turned away. A kilobyte holds an item and saves it.
 pub fn check_survey(quotas: [Quota]) {
   least = 12 * megabyte + kilobyte * quotas.sum(quota => items_in(quota))
   if limit() < least {

@@ -155,7 +155,7 @@ def all_send(clients, line, *replies):
         client.expect(*replies)
 
 
-# Completes callers from `draw_call` with 16 interviewers until one gets `BYE down`. Returns how many.
+# Completes callers from `draw_call` until one gets `BYE down`, and returns how many.
 def fill_register(server, draw_call):
     interviewers, total = [server.interviewer(number) for number in range(16)], 0
     while True:
