@@ -128,7 +128,8 @@ it ends, what doesn't go into a record leaves the data files within a day, or at
 (SIGTERM or Ctrl-C) if that comes first. Addresses and speech are never saved.
 
 - **A crash, a kill or a power failure erases nothing.** The codes, notes, languages and answers of
-  interviews that ended in the day before it can stay in the files until the next start.
+  interviews that ended in the day before it can stay in the files until the next start. With a lot
+  of data, they go a minute or two after that start.
 - The same goes for a stop whose erasing fails, as on a full disk. The server then logs that
   "ended interviews couldn't be erased", and exits with 1.
 - **Active interviews stay saved while the server is off,** however long that is, with their codes
@@ -242,7 +243,7 @@ answer for a minute is disconnected.
 
 **A new caller gets `BYE down` unless the data, and room to complete the active interviews, fit in
 70% of the memory.** That room is 8 MB, plus 400 bytes for each quota and each answer that a group
-lists, plus 21 KB for each active interview and 800 bytes for each of its answers. Changes that
+lists, plus 41 KB for each active interview and 1,200 bytes for each of its answers. Changes that
 wouldn't fit in it together wait their turn (slow/any-memory.sh).
 
 `NEEDED`, `SAMPLE` and `COUNT` get only memory that those interviews don't need. Each is answered in
@@ -250,7 +251,7 @@ full or gets `ERR no-memory`, and the connection stays open (slow/full-lists.sh)
 
 To start at all, the server needs 12 MB, plus 1 KB for each quota and each answer that a group
 lists, which is 209 MB for the widest survey. With less, or with too little for the data that it has
-saved, it says that "the survey needs more memory" and exits with 2.
+saved and its active interviews, it says that "the survey needs more memory" and exits with 2.
 
 The room allows for a caller and an interviewer on every active interview, and about 200 other
 connections. A client who is behind on speech counts as ten. If more than that fill the memory,

@@ -17,7 +17,7 @@ const megabyte = 1 << 20
 // item is a quota or an active interview, or one of its answers.
 const bytes_per_save = 64 * kilobyte
 const bytes_per_quota_item = 400
-const bytes_per_interview_item = 800
+const bytes_per_interview_item = 1_200
 const bytes_per_connection = 20 * kilobyte
 
 // For the connections, notes and lists that go on coming after the last caller has been admitted.
@@ -27,7 +27,7 @@ fn limit() -> Int { runtime.read(:memory_limit) else Size.largest() }
 
 fn items_in(quota: Quota) -> Int { 1 + quota.listed_answer_count() }
 
-// The bytes that the active interviews still need: for one save, and for an interviewer each.
+// The bytes that the active interviews may still need: for one save, and for both sides to connect.
 data Needs { save: Int, connections: Int }
 
 fn needs() -> Needs {
@@ -38,7 +38,7 @@ fn needs() -> Needs {
     save: bytes_per_save
       + bytes_per_quota_item * quota_items
       + bytes_per_interview_item * interview_items,
-    connections: bytes_per_connection * saved.sample.active.size,
+    connections: 2 * bytes_per_connection * saved.sample.active.size,
   }
 }
 
@@ -66,9 +66,10 @@ pub fn check_survey(quotas: [Quota]) {
   }
 }
 
-// The data may have been saved with more memory than there is now.
+// The data may have been saved with more memory than there is now. This asks for less than
+// admitting a caller does, so that a server that has filled up can start again.
 pub fn check_data() {
-  if is_exhausted() {
+  if spare() < needs().connections + margin / 2 {
     fail config.exit_error(2, "the survey needs more memory to hold its data")
   }
 }

@@ -85,22 +85,27 @@ for seed in range(int(os.environ.get("ROUNDS", 6))):
     print(f"{len(sizes)} questions, quotas {shape}, {megabytes} MB, {crowd} at once:", flush=True)
     print("  " + complete_a_crowd(long_survey(sizes, *shape), megabytes, crowd, screening))
 
-# Interviews that were admitted with plenty of memory are restarted with little.
+# Interviews that were admitted with plenty of memory are restarted with the least that's accepted.
 LONGEST = long_survey([1] * 20, 1, 0)
 with Server(LONGEST, 256):
-    admitted = call([first_answers(LONGEST)] * 600)
+    admitted = call([first_answers(LONGEST)] * 400)
     for caller, _ in admitted:
         caller.close()
 
-for megabytes, (_, code) in zip([16, 18, 20, 32], admitted):
+for megabytes in range(16, 65):
     with Server(LONGEST, megabytes, keeps_data=True) as server:
         if server.refusal is not None:
-            assert "the survey needs more memory" in server.refusal and megabytes < 32
+            assert "the survey needs more memory" in server.refusal and megabytes < 64
             continue
-        caller, ivy = Client(f"RESUME {code}"), server.interviewer()
-        caller.expect(f"HELD {code}", "WAITING")
-        take_calls([ivy])
-        all_send([ivy], "DONE", "OK", "ENDED completed")
+        interviewers = [server.interviewer(number) for number in range(400)]
+        callers = [Client(f"RESUME {code}") for _, code in admitted]
+        for caller, (_, code) in zip(callers, admitted):
+            caller.expect(f"HELD {code}", "WAITING")
+        take_calls(interviewers)
+        all_send(interviewers, "DONE", "OK", "ENDED completed")
+        for client in callers + interviewers:
+            client.close()
+        break
 
 # More connections come than README.md promises room for. A change may then fail, but it's answered,
 # and it works once they've gone.
