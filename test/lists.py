@@ -101,3 +101,16 @@ with Server(LONGEST, 32) as server:
 
     # What they held is free again.
     assert len(ask(cora, "SAMPLE")) == total + 60 and len(ask(cora, "NEEDED")) == 20_000
+
+    # These can't all fit. Those who are refused stay connected.
+    fill_register(server, draw_anybody)
+    crowd = [server.coordinator() for _ in range(16)]
+    for cora in crowd:
+        cora.send(" ".join(["COUNT", *FIELDS]))
+    assert None in [read_list(cora) for cora in crowd]
+    assert all(len(ask(cora, "QUOTAS")) == 1 for cora in crowd)
+
+    # A refusal doesn't spoil the request that's right behind it.
+    cora.send(" ".join(["COUNT", *FIELDS]), "COUNT", "SAMPLE")
+    read_list(cora)
+    assert total_of(read_list(cora)) == len(read_list(cora))
