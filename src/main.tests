@@ -5,9 +5,8 @@ import server/scenarios {
   write_bytes, write_file,
 }
 import ./scene {
-  admit, admit_as, admit_from_gulu, ask_as_coordinator, call_as, counts, dial, example_survey,
-  last_line_from, quota_line, receive, screen, send, send_and_listen, sign_in, start_interview,
-  survey_file, wait_until,
+  admit, ask_as_coordinator, counts, dial, example_survey, gulu_woman, last_line_from, quota_line,
+  receive, screen, send, send_and_listen, sign_in, start_interview, survey_file, wait_until,
 }
 
 with scenarios
@@ -99,7 +98,7 @@ test "each kind of client is refused the others' commands" {
 
 test "a client who is silent for five minutes is sent away, unless they may be just listening" {
   with_server(() => {
-    _ = admit("caller", "lg", "young", "f")
+    _ = admit("caller", "lg young f")
     sign_in("ivy", "en")
     _ = dial("screened", "CALL en")
     wait(4m + 50s)
@@ -129,7 +128,7 @@ test "a shutdown says goodbye to an idle client, and doesn't wait for it" {
 
 test "an Internet address gets only 30 wrong codes or tokens at once" {
   with_server(() => {
-    code = admit("caller", "en", "young", "f")
+    code = admit("caller", "en young f")
     since = checkpoint()
     (guess, refusal) = each(
       ("RESUME 123456789012", "BYE bad-code"),
@@ -174,9 +173,9 @@ test "a caller is screened in their language, and holds a place in each of their
 
 test "a caller who isn't needed takes no place" {
   with_server(() => {
-    for caller in ["a", "b"] { _ = admit(caller, "en", "young", "m") }
-    for (age, sex) in [("young", "f"), ("child", "f"), ("old", "m")] {
-      expect screen("c", "en", age, sex) == "BYE unneeded [closed]"
+    for caller in ["a", "b"] { _ = admit(caller, "en young m") }
+    for who in ["en young f", "en child f", "en old m"] {
+      expect screen("c", who) == "BYE unneeded [closed]"
     }
 
     expect counts() == "young 0+2 women 0+0"
@@ -188,7 +187,7 @@ test "a caller can withdraw, during the screening or after it" {
     _ = dial("a", "CALL en")
     expect send("a", "QUIT") == "BYE withdrawn [closed]"
 
-    _ = admit("b", "en", "young", "f")
+    _ = admit("b", "en young f")
     expect send("b", "QUIT") == "OK\nBYE withdrawn [closed]"
     expect counts() == "young 0+0 women 0+0"
   })
@@ -207,7 +206,7 @@ test "callers who answer at once can't overfill a quota" {
 test "a place that can't be saved isn't promised" {
   with_server(() => {
     set_disk_fault(:full)
-    expect screen("a", "en", "young", "f") == "BYE down [closed]"
+    expect screen("a", "en young f") == "BYE down [closed]"
     set_disk_fault(:ok)
     expect counts() == "young 0+0 women 0+0"
   })
@@ -215,7 +214,7 @@ test "a place that can't be saved isn't promised" {
 
 test "held places outlast a restart, at which a target can change but a group can't" {
   with_server(() => {
-    for caller in ["a", "b"] { _ = admit(caller, "en", "young", "f") }
+    for caller in ["a", "b"] { _ = admit(caller, "en young f") }
     power_loss()
     write_file("survey.json", survey_file.replace(`"target": 2`, `"target": 5`))
     start([])
@@ -232,7 +231,7 @@ test "held places outlast a restart, at which a target can change but a group ca
 test "completed counts outlast a restart that reorders the quotas, and still fill them" {
   with_server(() => {
     _ = start_interview()
-    _ = admit("man", "en", "young", "m")
+    _ = admit("man", "en young m")
     expect send("ivy", "DONE\nREADY\nDONE").ends_with("OK\nENDED completed")
     power_loss()
 
@@ -244,14 +243,14 @@ test "completed counts outlast a restart that reorders the quotas, and still fil
     )
     start([])
     expect counts() == "women 1+0 young 2+0"
-    expect screen("late", "en", "young", "f") == "BYE unneeded [closed]"
+    expect screen("late", "en young f") == "BYE unneeded [closed]"
   })
 }
 
 test "counts and codes outlast a restart that reorders a group's answers" {
   with_survey(example_survey(), () => {
-    _ = admit_from_gulu("first", "50+")
-    code = admit_from_gulu("second", "50+")
+    _ = admit("first", "en 50+ female gulu rural")
+    code = admit("second", "en 50+ female gulu rural")
     close("second")
     sign_in("ivy", "en")
     expect send("ivy", "READY\nDONE").ends_with("OK\nENDED completed")
@@ -292,12 +291,12 @@ test "a caller waits for an interviewer who is ready and speaks their language" 
     sign_in("english", "en")
     sign_in("both", "en,lg")
     expect send("english", "READY") == "OK"
-    expect screen("caller", "lg", "old", "f").ends_with("\nWAITING")
+    expect screen("caller", "lg old f").ends_with("\nWAITING")
     expect send("caller", "SAY hello?") == "ERR alone"
 
     expect send("both", "READY") == "OK\nINTERVIEW 1 lg age=old sex=f"
     expect receive("english") == ""
-    expect screen("next", "en", "old", "f").ends_with("\nCONNECTED")
+    expect screen("next", "en old f").ends_with("\nCONNECTED")
     expect receive("english") == "INTERVIEW 2 en age=old sex=f"
   })
 }
@@ -306,7 +305,7 @@ test "a new caller goes to whoever has been ready the longest, and calls don't o
   with_server(() => {
     for interviewer in ["ivy", "joy", "kim"] { sign_in(interviewer, "en") }
     for interviewer in ["kim", "ivy", "joy", "kim"] { expect send(interviewer, "READY") == "OK" }
-    for caller in ["a", "b"] { _ = admit(caller, "en", "old", "f") }
+    for caller in ["a", "b"] { _ = admit(caller, "en old f") }
     expect receive("kim") == "INTERVIEW 1 en age=old sex=f"
     expect receive("ivy") == "INTERVIEW 2 en age=old sex=f"
 
@@ -327,8 +326,8 @@ test "the scarcest group is served first, and equals in the order that they call
     expect send("ivy", "DONE") == "OK\nENDED completed"
 
     // The young have 1 of 2, and women have 1 of 3.
-    _ = admit("man", "en", "young", "m")
-    for woman in ["first", "second"] { _ = admit(woman, "en", "old", "f") }
+    _ = admit("man", "en young m")
+    for woman in ["first", "second"] { _ = admit(woman, "en old f") }
     expect send("ivy", "READY") == "OK\nINTERVIEW 3 en age=old sex=f"
 
     // Now women have 2 of 3.
@@ -343,7 +342,7 @@ test "an interview that either side abandons gives its places back" {
     expect send("ivy", "CANCEL\nREADY") == "OK\nENDED canceled\nOK"
     expect receive("caller") == "BYE canceled [closed]"
 
-    _ = admit("next", "en", "old", "f")
+    _ = admit("next", "en old f")
     expect send("next", "QUIT") == "OK\nBYE withdrawn [closed]"
     expect receive("ivy") == "INTERVIEW 2 en age=old sex=f\nENDED withdrawn"
     expect counts() == "young 0+0 women 0+0"
@@ -408,7 +407,7 @@ test "a caller who floods an interviewer is refused, and the interviewer stays o
 
 test "interviewers who are ready at once don't share a caller" {
   with_server(() => {
-    _ = admit("caller", "en", "young", "f")
+    _ = admit("caller", "en young f")
     for i in 0..3 { sign_in("interviewer-{i}", "en") }
     replies = simulate(only: [], () => tasks.map_index(3, i => send("interviewer-{i}", "READY")))
     expect replies.sorted() == ["OK", "OK", "OK\nINTERVIEW 1 en age=young sex=f"]
@@ -577,21 +576,21 @@ test "a dropped interview expires, and gives back exactly what it held" {
     code = start_interview()
     close("caller")
     wait(9m)
-    _ = admit("other", "en", "young", "m")
-    expect screen("late", "en", "young", "f") == "BYE unneeded [closed]"
+    _ = admit("other", "en young m")
+    expect screen("late", "en young f") == "BYE unneeded [closed]"
 
     wait(65s)
     expect receive("ivy") == "DROPPED\nENDED expired"
     expect send("ivy", "DONE") == "ERR no-interview"
     expect counts() == "young 0+1 women 0+0"
     expect dial("again", "RESUME {code}") == "BYE bad-code [closed]"
-    _ = admit("late", "en", "young", "f")
+    _ = admit("late", "en young f")
   })
 }
 
 test "a caller whom nobody serves doesn't hold their places forever" {
   with_server(() => {
-    _ = admit("caller", "lg", "young", "f")
+    _ = admit("caller", "lg young f")
     wait(10m + 2s)
     expect receive("caller") == "BYE expired [closed]"
     expect counts() == "young 0+0 women 0+0"
@@ -629,7 +628,7 @@ test "after a restart, an interview gets its whole time again, and then expires"
 
 test "an expiry that can't be saved is tried again" {
   with_server(() => {
-    _ = admit("caller", "en", "young", "f")
+    _ = admit("caller", "en young f")
     wait(9m + 55s)
     set_disk_fault(:full)
     wait(10s)
@@ -701,14 +700,14 @@ test "nobody can speak, add a note or finish while an expiry is being saved" {
 
 test "an interviewer isn't given a caller whose expiry is being saved" {
   with_server(() => {
-    _ = admit("caller", "en", "young", "f")
+    _ = admit("caller", "en young f")
     sign_in("ivy", "en")
     wait_until_expiring()
     expect send("ivy", "READY") == "OK"
 
     finish_saving()
     expect receive("caller") == "BYE expired [closed]"
-    expect screen("next", "en", "old", "f").ends_with("\nCONNECTED")
+    expect screen("next", "en old f").ends_with("\nCONNECTED")
     expect receive("ivy") == "INTERVIEW 2 en age=old sex=f"
   })
 }
@@ -817,7 +816,7 @@ test "a caller who keeps redialing a silent interviewer still goes to another af
 test "callers who keep redialing give their places back after two hours" {
   with_survey(example_survey(), () => {
     began = Clock.monotonic()
-    codes = tasks.map_index(150, i => admit_from_gulu("caller-{i}"))
+    codes = tasks.map_index(150, i => admit("caller-{i}", gulu_woman))
     for i in 0..150 { close("caller-{i}") }
     for minute in [25, 50, 75, 100] {
       wait_until(began + 1m * minute)
@@ -829,7 +828,7 @@ test "callers who keep redialing give their places back after two hours" {
     wait_until(began + 121m)
     expect quota_line("gulu") == "target=150 completed=0 active=0 free=150"
     expect redial_all(codes).all(reply => reply == "BYE bad-code [closed]")
-    _ = admit_from_gulu("new")
+    _ = admit("new", gulu_woman)
   })
 }
 
@@ -865,7 +864,7 @@ fn expect_expiry_at(caller: Str, time: MonotonicTime) {
 test "resuming doesn't extend a waiting caller's life" {
   with_survey(survey_with_life("15"), () => {
     began = Clock.monotonic()
-    code = admit_from_gulu("caller")
+    code = admit("caller", gulu_woman)
     wait_until(began + 8m)
     expect dial("again", "RESUME {code}") == "HELD {code}\nWAITING"
     expect_expiry_at("again", began + 15m)
@@ -875,7 +874,7 @@ test "resuming doesn't extend a waiting caller's life" {
 test "after a restart, an interview gets its whole life again" {
   with_survey(survey_with_life("15"), () => {
     began = Clock.monotonic()
-    code = admit_from_gulu("caller")
+    code = admit("caller", gulu_woman)
     wait_until(began + 9m)
     start([])
     wait_until(began + 16m)
@@ -893,7 +892,7 @@ fn talk_for_16_minutes() -> Text {
   }
 
   began = Clock.monotonic()
-  code = admit_from_gulu("caller")
+  code = admit("caller", gulu_woman)
   expect receive("ivy").starts_with("INTERVIEW 1 ")
   for minute in 1..=16 {
     wait_until(began + 1m * minute)
@@ -950,7 +949,7 @@ test "an old interview expires if its interviewer disconnects or keeps the calle
     expect receive("caller") == "BYE expired [closed]"
     expect_only_completed(0)
     expect receive("joy") == ""
-    _ = admit_from_gulu("next")
+    _ = admit("next", gulu_woman)
     expect receive("joy").starts_with("INTERVIEW 2 ")
   })
 }
@@ -1013,7 +1012,7 @@ test "a coordinator sees the combinations that are needed, scarcest first" {
     expect ask_as_coordinator("NEEDED")
       == "OK 3\n1 age=young sex=f\n2 age=old sex=f\n1 age=young sex=m"
 
-    _ = admit("man", "en", "young", "m")
+    _ = admit("man", "en young m")
     expect ask_as_coordinator("NEEDED") == "OK 1\n2 age=old sex=f"
   })
 }
@@ -1030,7 +1029,6 @@ test "a coordinator can ask about just some answers" {
 
 // ## The register
 
-const like_caller_1 = "en 18-29 female gulu rural"
 const record_1 = "1 counted 2027-01-07 ivy en age=18-29 sex=female district=gulu area=rural"
 const record_2 = "2 counted 2027-01-07 joe lg age=50+ sex=male district=wakiso area=urban"
 const record_4 = "4 counted 2027-01-07 joe en age=18-29 sex=male district=gulu area=urban"
@@ -1054,23 +1052,23 @@ fn with_five_interviews(file: Str = example_survey(), scenario: fn()) {
     move_clock(-24h * 53)
     sign_in("ivy", "en,lg")
     sign_in("joe", "en,lg", scene.joes_token)
-    _ = admit_as("1", like_caller_1)
+    _ = admit("1", gulu_woman)
     take_call("ivy", 1)
-    _ = admit_as("2", "lg 50+ male wakiso urban")
+    _ = admit("2", "lg 50+ male wakiso urban")
     complete("joe", 2)
     expect send("ivy", "DONE") == "OK\nENDED completed"
 
-    _ = admit_as("3", "en 30-49 female mbale rural")
+    _ = admit("3", "en 30-49 female mbale rural")
     expect send("ivy", "READY\nCANCEL").ends_with("OK\nENDED canceled")
 
-    _ = admit_as("4", "en 18-29 male gulu urban")
+    _ = admit("4", "en 18-29 male gulu urban")
     take_call("ivy", 4)
     expect send("ivy", "NOTE halfway") == "OK"
     close("ivy")
     sign_in("ivy", "en,lg")
     complete("joe", 4)
 
-    _ = admit_as("5", "lg 18-29 female gulu rural")
+    _ = admit("5", "lg 18-29 female gulu rural")
     close("5")
     scenario()
   })
@@ -1079,7 +1077,7 @@ fn with_five_interviews(file: Str = example_survey(), scenario: fn()) {
 test "only a completion leaves a record, and it outlasts a power failure" {
   with_five_interviews(() => {
     expect_list("SAMPLE", [record_1, record_2, record_4])
-    _ = admit_as("6", like_caller_1)
+    _ = admit("6", gulu_woman)
     expect send("6", "QUIT") == "OK\nBYE withdrawn [closed]"
     wait(31m)
     expect quota_line("gulu") == "target=150 completed=2 active=0 free=148"
@@ -1163,7 +1161,7 @@ test "an unknown or repeated field, or an unknown answer, is refused" {
 
 test "a record keeps a question, an answer and a language that have left the survey" {
   with_survey(survey_with_water(), () => {
-    _ = admit_as("1", "lg 18-29 female gulu rural well")
+    _ = admit("1", "lg 18-29 female gulu rural well")
     sign_in("ivy", "lg")
     complete("ivy", 1)
     record = "1 counted 2027-03-01 ivy lg age=18-29 sex=female district=gulu area=rural water=well"
@@ -1208,9 +1206,9 @@ test "a strike gives back its places once, and a second changes only the reason"
 test "a struck interview's place can go to a caller, and it's restored only if all have room" {
   file = example_survey().replace(`"gulu", "target": 150`, `"gulu", "target": 3`)
   with_five_interviews(file, () => {
-    expect call_as("early", like_caller_1) == "BYE unneeded [closed]"
+    expect screen("early", gulu_woman) == "BYE unneeded [closed]"
     expect ask_as_coordinator("STRIKE 4 duplicate") == "OK"
-    _ = admit_as("6", like_caller_1)
+    _ = admit("6", gulu_woman)
     before = ask_as_coordinator("QUOTAS\nSAMPLE")
     expect ask_as_coordinator("RESTORE 4") == "ERR full"
     expect ask_as_coordinator("QUOTAS\nSAMPLE") == before
@@ -1226,8 +1224,8 @@ test "a struck interview's place can go to a caller, and it's restored only if a
 
 test "a strike changes which waiting caller is the scarcest" {
   with_five_interviews(() => {
-    _ = admit_as("6", "en 30-49 male wakiso urban")
-    _ = admit_as("7", like_caller_1)
+    _ = admit("6", "en 30-49 male wakiso urban")
+    _ = admit("7", gulu_woman)
     is_struck = each(false, true)
     if is_struck { expect ask_as_coordinator("STRIKE 1 duplicate") == "OK" }
     take_call("joe", if is_struck { 7 } else { 6 })
@@ -1265,7 +1263,7 @@ test "nobody but a coordinator can see, strike or restore a record" {
     line = each("SAMPLE", "COUNT", "STRIKE 1 duplicate", "RESTORE 1")
     expect receive("stranger") == "HELLO en,lg"
     _ = dial("screened", "CALL en")
-    _ = admit_as("caller", like_caller_1)
+    _ = admit("caller", gulu_woman)
     for client in ["stranger", "screened", "caller", "ivy"] {
       expect send(client, line) == "BYE bad-command [closed]"
     }
@@ -1281,7 +1279,7 @@ test "records and strikes outlast a kill, a lost token and a new question" {
     close("ivy")
     write_file("survey.json", survey_with_water())
     start(["INTERVIEWERS=ivy:{scene.interviewer_token}"])
-    _ = admit_as("6", "{like_caller_1} tap")
+    _ = admit("6", "{gulu_woman} tap")
     sign_in("ivy", "en,lg")
     complete("ivy", 6)
     expect_list("COUNT water BY", ["1 water=? BY=ivy", "1 water=? BY=joe", "1 water=tap BY=ivy"])
@@ -1366,7 +1364,7 @@ test "coordinators who strike or restore at once move the places just once" {
 
 test "a restore and a caller can't both have the last place" {
   with_one_record(is_counted: false, () => {
-    _ = admit("man", "en", "young", "m")
+    _ = admit("man", "en young m")
     _ = dial("late", "CALL en\nANSWER young")
     (to_cora, to_caller) = simulate(only: [], () => {
       tasks.all(() => send("cora", "RESTORE 1"), () => send("late", "ANSWER m"))
@@ -1387,7 +1385,7 @@ test "a coordinator who stops reading holds nobody up, and later gets the moment
     name = "i".repeat(255)  // So that the list doesn't fit in the connection's buffer.
     start(["INTERVIEWERS={name}:{scene.interviewer_token}"])
     sign_in("ivy", "en")
-    _ = tasks.map_index(501, i => admit_from_gulu("caller-{i}"))
+    _ = tasks.map_index(501, i => admit("caller-{i}", gulu_woman))
     for number in 1..=500 { complete("ivy", number) }
 
     sign_in_coordinator("cora")
@@ -1405,7 +1403,7 @@ test "a coordinator who stops reading holds nobody up, and later gets the moment
 }
 
 // The last build without records wrote these files on the example survey. It admitted three callers
-// like caller 1, and completed the first two.
+// like `gulu_woman`, and completed the first two.
 const old_files = embed "../test/before-records/"
 const third_callers_code = "885591962371"
 
@@ -1437,7 +1435,7 @@ fn with_gulu_interview(file: Str = example_survey(), scenario: fn(Str)) {
     move_clock(-24h * 52)
     sign_in("ivy", "en")
     sign_in("joe", "en", scene.joes_token)
-    code = admit_from_gulu("caller")
+    code = admit("caller", gulu_woman)
     take_call("ivy", 1)
     expect receive("caller") == "CONNECTED"
     scenario(code)
@@ -1533,7 +1531,7 @@ test "only the interviewer who is on an interview can correct it" {
 test "a caller who waits again takes their turn by the corrected answers" {
   with_gulu_interview(_ => {
     expect send("ivy", "DONE") == "OK\nENDED completed"
-    for caller in ["2", "3"] { _ = admit_as(caller, "en 30-49 male wakiso urban") }
+    for caller in ["2", "3"] { _ = admit(caller, "en 30-49 male wakiso urban") }
     take_call("ivy", 2)
     expect send("ivy", "CORRECT age=18-29 sex=female district=gulu area=rural") == "OK"
     close("ivy")
@@ -1574,10 +1572,10 @@ test "a correction can't name what has left the survey, and leaves it on the int
 
 test "after a correction that the quotas can't take, the interview goes on as it was" {
   with_server(() => {
-    _ = admit("caller", "en", "old", "f")
+    _ = admit("caller", "en old f")
     sign_in("ivy", "en")
     take_call("ivy", 1)
-    for man in ["a", "b"] { _ = admit(man, "en", "young", "m") }
+    for man in ["a", "b"] { _ = admit(man, "en young m") }
     expect send("ivy", "CORRECT age=young\nCORRECT age=child") == "ERR full\nERR full"
     expect send("ivy", "CORRECT sex=m") == "ERR unneeded"
     expect counts() == "young 0+2 women 0+1" and receive("caller") == "CONNECTED"
@@ -1686,11 +1684,11 @@ test "of two corrections, a restore and a caller, just one gets the last place" 
   with_one_record(is_counted: false, () => {
     sign_in("joy", "en")
     for i, interviewer in ["ivy", "joy"] {
-      _ = admit("woman-{i}", "en", "old", "f")
+      _ = admit("woman-{i}", "en old f")
       take_call(interviewer, 2 + i)
     }
 
-    _ = admit("man", "en", "young", "m")
+    _ = admit("man", "en young m")
     _ = dial("late", "CALL en\nANSWER young")
     (to_ivy, to_joy, to_cora, to_caller) = simulate(only: [], () => {
       tasks.all(
@@ -1892,7 +1890,7 @@ test "a clean stop erases an ended interview's note, and keeps an active one's" 
     expect send("ivy", "NOTE lives behind the mill") == "OK"
     expect send(client, ending).starts_with("OK\n")
     _ = receive("ivy")
-    code = admit_from_gulu("second")
+    code = admit("second", gulu_woman)
     take_call("ivy", 2)
     expect send("ivy", "NOTE at question 7") == "OK"
 
@@ -1981,7 +1979,7 @@ test "a stop that can't erase says so and loses nothing, and the next start eras
 test "whatever fails during a stop, no confirmed change is lost" {
   with_gulu_interview(_ => {
     expect send("ivy", "NOTE lives behind the mill\nDONE") == "OK\nOK\nENDED completed"
-    code = admit_from_gulu("second")
+    code = admit("second", gulu_woman)
     take_call("ivy", 2)
     expect send("ivy", "NOTE at question 7") == "OK"
     simulate(() => send_sigterm())

@@ -31,6 +31,9 @@ pub fn example_survey(settings: Str = "") -> Text {
   example_file.utf8_lossy().replace(`"languages"`, "{settings} \"languages\"")
 }
 
+// The usual caller on the example survey, who is in under-thirty, rural-women and gulu.
+pub const gulu_woman = "en 18-29 female gulu rural"
+
 pub fn wait_until(time: MonotonicTime) { wait(time - Clock.monotonic()) }
 
 // Sends a line on the named connection, which stays open, and returns the lines that arrive.
@@ -94,32 +97,27 @@ pub fn counts() -> Text {
     .join(" ")
 }
 
-// Answers the screening questions, and returns the lines that follow the last answer.
-pub fn screen(caller: Str, language: Str, age: Str, sex: Str) -> Text {
-  expect dial(caller, "CALL {language}").starts_with("ASK age ")
-  expect send(caller, "ANSWER {age}").starts_with("ASK sex ")
-  send(caller, "ANSWER {sex}")
+// Calls with a language and answers such as "en young f", and returns the lines that follow the
+// last answer.
+pub fn screen(caller: Str, who: Str) -> Text {
+  words = who.words().list()
+  var reply = dial(caller, "CALL {words[0]}")
+  for answer in words[1..] {
+    expect offers(reply, answer)
+    reply = send(caller, "ANSWER {answer}")
+  }
+
+  reply
+}
+
+// Whether this is a question that has this among its answers.
+fn offers(reply: Str, answer: Str) -> Bool {
+  reply.words().list() is ["ASK", _, choices, ..] and choices.split(',').has(answer)
 }
 
 // Screens a caller who has to be admitted, and returns their code.
-pub fn admit(caller: Str, language: Str, age: Str, sex: Str) -> Text {
-  screen(caller, language, age, sex).lines()[0].strip_prefix("HELD ") else panic("not admitted")
-}
-
-// Admits a woman from rural Gulu to the example survey, and returns her code.
-pub fn admit_from_gulu(caller: Str, age: Str = "18-29") -> Text {
-  admit_as(caller, "en {age} female gulu rural")
-}
-
-// Calls with a language and answers such as "en young f", and returns what follows the questions.
-pub fn call_as(caller: Str, who: Str) -> Text {
-  lines = dial(caller, "CALL {who.replace(" ", "\nANSWER ")}")
-  lines.lines().filter(line => not line.starts_with("ASK ")).join("\n")
-}
-
-// The same for a caller who has to be admitted. Returns their code.
-pub fn admit_as(caller: Str, who: Str) -> Text {
-  call_as(caller, who).lines()[0].strip_prefix("HELD ") else panic("not admitted")
+pub fn admit(caller: Str, who: Str) -> Text {
+  screen(caller, who).lines()[0].strip_prefix("HELD ") else panic("not admitted")
 }
 
 pub fn sign_in(interviewer: Str, languages: Str, token: Str = interviewer_token) {
@@ -128,7 +126,7 @@ pub fn sign_in(interviewer: Str, languages: Str, token: Str = interviewer_token)
 
 // Connects a young woman on "caller" with "ivy", and returns her code.
 pub fn start_interview() -> Text {
-  code = admit("caller", "en", "young", "f")
+  code = admit("caller", "en young f")
   sign_in("ivy", "en")
   expect send("ivy", "READY") == "OK\nINTERVIEW 1 en age=young sex=f"
   expect receive("caller") == "CONNECTED"
