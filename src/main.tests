@@ -1,42 +1,24 @@
 // These tests run the real main on a simulated network, disk and clock.
 import tasks
 import server/scenarios {
-  checkpoint, close, kill, move_clock, power_loss, send_sigterm, set_disk_fault, start, wait,
-  write_bytes, write_file,
+  checkpoint, close, kill, power_loss, send_sigterm, set_disk_fault, start, wait, write_bytes,
+  write_file,
 }
 import ./scene {
-  admit, ask_as_coordinator, counts, dial, example_survey, gulu_woman, last_line_from, quota_line,
-  receive, screen, send, send_and_listen, sign_in, start_interview, survey_file, wait_until,
+  admit, ask_as_coordinator, complete, coordinator_token, counts, dial, example_survey, expect_list,
+  expect_only_completed, expect_record, finish_saving, gulu_woman, interviewer_token, joes_token,
+  last_line_from, quota_line, receive, record_1, record_2, record_4, refuses_survey, restart_with,
+  screen, send, send_and_listen, set_clock, sign_in, sign_in_coordinator, start_interview,
+  survey_file, survey_with_life, survey_with_water, take_call, talk_for_16_minutes, wait_until,
+  wait_until_expiring, with_five_interviews, with_gulu_interview, with_one_record, with_server,
+  with_survey,
 }
 
 with scenarios
 
-fn with_server(scenario: fn()) { with_survey(survey_file, scenario) }
-
-fn with_survey(file: Str, other_files: [(Str, [u8])] = [], scenario: fn()) {
-  scenarios.run(
-    main,
-    settings: [
-      "--listen",
-      "127.0.0.1:8090",
-      "--survey",
-      "survey.json",
-      "--data",
-      "data",
-      "INTERVIEWERS=ivy:{scene.interviewer_token},joe:{scene.joes_token}",
-      "COORDINATORS=cora:{scene.coordinator_token}",
-    ],
-    files: [("survey.json", file.bytes)] + other_files,
-    scenario,
-  )
-}
-
-// Restarts the server with another survey, and returns whether it refused that for this reason.
-fn refuses_survey(file: Str, reason: Str) -> Bool {
-  write_file("survey.json", file)
-  since = checkpoint()
-  start([])
-  since.exit_codes().last() == 2 and since.was_logged(reason)
+// This is here because no other file's tests can see `main`.
+pub fn run_scene(settings: [Str], files: [(Str, [u8])], scenario: fn()) {
+  scenarios.run(main, settings: settings, files: files, scenario)
 }
 
 // ## Starting, stopping and signing in
@@ -61,10 +43,10 @@ test "a stranger is sent away, and their later lines aren't run" {
       ("CALL fr", "BYE bad-language"),
       ("COORDINATOR", "BYE bad-token"),
       ("COORDINATOR guess", "BYE bad-token"),
-      ("COORDINATOR {scene.interviewer_token}"[..], "BYE bad-token"),
-      ("INTERVIEWER {scene.coordinator_token} en"[..], "BYE bad-token"),
-      ("INTERVIEWER {scene.interviewer_token}"[..], "BYE bad-language"),
-      ("INTERVIEWER {scene.interviewer_token} en,fr"[..], "BYE bad-language"),
+      ("COORDINATOR {interviewer_token}"[..], "BYE bad-token"),
+      ("INTERVIEWER {coordinator_token} en"[..], "BYE bad-token"),
+      ("INTERVIEWER {interviewer_token}"[..], "BYE bad-language"),
+      ("INTERVIEWER {interviewer_token} en,fr"[..], "BYE bad-language"),
       ("x".repeat(5_000)[..], "BYE too-long"),
     ] {
       expect dial("stranger", "{line}\nQUOTAS") == "{goodbye} [closed]"
@@ -216,8 +198,7 @@ test "held places outlast a restart, at which a target can change but a group ca
   with_server(() => {
     for caller in ["a", "b"] { _ = admit(caller, "en young f") }
     power_loss()
-    write_file("survey.json", survey_file.replace(`"target": 2`, `"target": 5`))
-    start([])
+    restart_with(survey_file.replace(`"target": 2`, `"target": 5`))
     expect ask_as_coordinator("QUOTAS").contains("young target=5 completed=0 active=2 free=3")
 
     expect refuses_survey(
@@ -237,11 +218,7 @@ test "completed counts outlast a restart that reorders the quotas, and still fil
 
     young = `{"name": "young", "target": 2, "group": {"age": ["young"]}}`
     women = `{"name": "women", "target": 3, "group": {"sex": ["f"]}}`
-    write_file(
-      "survey.json",
-      survey_file.replace(young, "@").replace(women, young).replace("@", women),
-    )
-    start([])
+    restart_with(survey_file.replace(young, "@").replace(women, young).replace("@", women))
     expect counts() == "women 1+0 young 2+0"
     expect screen("late", "en young f") == "BYE unneeded [closed]"
   })
@@ -256,9 +233,8 @@ test "counts and codes outlast a restart that reorders a group's answers" {
     expect send("ivy", "READY\nDONE").ends_with("OK\nENDED completed")
 
     ages = `["30-49", "50+"]`
-    write_file("survey.json", example_survey().replace(ages, `["50+", "30-49"]`))
     since = checkpoint()
-    start([])
+    restart_with(example_survey().replace(ages, `["50+", "30-49"]`))
     expect since.exit_codes() == [0]
     expect quota_line("thirty-and-over") == "target=300 completed=1 active=1 free=298"
     expect dial("again", "RESUME {code}") == "HELD {code}\nWAITING"
@@ -656,18 +632,6 @@ test "an interview that's completed as it expires has just one outcome" {
   })
 }
 
-// Lets ten minutes pass since the last activity, and returns while the expiry is still being saved.
-fn wait_until_expiring() {
-  wait(9m + 50s)
-  set_disk_fault(:slow(20s))
-  wait(13s)
-}
-
-fn finish_saving() {
-  set_disk_fault(:ok)
-  wait(1m)
-}
-
 test "a caller can't resume while their expiry is being saved" {
   with_server(() => {
     code = start_interview()
@@ -850,10 +814,6 @@ test "max_minutes has to be a whole number from hold_minutes to 172,800" {
   })
 }
 
-fn survey_with_life(minutes: Str) -> Text {
-  example_survey("\"hold_minutes\": 10, \"max_minutes\": {minutes},")
-}
-
 fn expect_expiry_at(caller: Str, time: MonotonicTime) {
   wait_until(time - 1s)
   expect receive(caller) == ""  // This listens for a second.
@@ -881,37 +841,6 @@ test "after a restart, an interview gets its whole life again" {
     expect dial("again", "RESUME {code}") == "HELD {code}\nWAITING"
     expect_expiry_at("again", began + 24m)
   })
-}
-
-// Has "caller" and "ivy" talk until their interview is 16 minutes old, while "joy" is ready for a
-// caller. Returns the code.
-fn talk_for_16_minutes() -> Text {
-  for interviewer in ["ivy", "joy"] {
-    sign_in(interviewer, "en")
-    expect send(interviewer, "READY") == "OK"
-  }
-
-  began = Clock.monotonic()
-  code = admit("caller", gulu_woman)
-  expect receive("ivy").starts_with("INTERVIEW 1 ")
-  for minute in 1..=16 {
-    wait_until(began + 1m * minute)
-    expect send("caller", "SAY yes") == "OK"
-    expect send("ivy", "SAY go on") == "SAID yes\nOK"
-    expect receive("caller") == "SAID go on"
-  }
-
-  code
-}
-
-// Expects that no place is held, and that just the Gulu caller's quotas have this many completed.
-fn expect_only_completed(completed: Int) {
-  lines = ask_as_coordinator("QUOTAS").lines()
-  expect lines.size == 10
-  for line in lines[1..] {
-    is_hers = line.cut(' ').0 is "under-thirty" | "rural-women" | "gulu"
-    expect line.contains(" completed={if is_hers { completed } else { 0 }} active=0 ")
-  }
 }
 
 test "a conversation goes on past the longest life, even if the caller drops and resumes" {
@@ -1029,51 +958,6 @@ test "a coordinator can ask about just some answers" {
 
 // ## The register
 
-const record_1 = "1 counted 2027-01-07 ivy en age=18-29 sex=female district=gulu area=rural"
-const record_2 = "2 counted 2027-01-07 joe lg age=50+ sex=male district=wakiso area=urban"
-const record_4 = "4 counted 2027-01-07 joe en age=18-29 sex=male district=gulu area=urban"
-
-fn expect_list(request: Str, lines: [Str]) {
-  expect ask_as_coordinator(request).lines() == ["OK {lines.size}"[..]] + lines
-}
-
-fn take_call(interviewer: Str, number: Int) {
-  expect send(interviewer, "READY").starts_with("OK\nINTERVIEW {number} ")
-}
-
-fn complete(interviewer: Str, number: Int) {
-  take_call(interviewer, number)
-  expect send(interviewer, "DONE") == "OK\nENDED completed"
-}
-
-// Begins on 2027-01-07. Interviews 1, 2 and 4 are completed, 3 is canceled and 5 is still active.
-fn with_five_interviews(file: Str = example_survey(), scenario: fn()) {
-  with_survey(file, () => {
-    move_clock(-24h * 53)
-    sign_in("ivy", "en,lg")
-    sign_in("joe", "en,lg", scene.joes_token)
-    _ = admit("1", gulu_woman)
-    take_call("ivy", 1)
-    _ = admit("2", "lg 50+ male wakiso urban")
-    complete("joe", 2)
-    expect send("ivy", "DONE") == "OK\nENDED completed"
-
-    _ = admit("3", "en 30-49 female mbale rural")
-    expect send("ivy", "READY\nCANCEL").ends_with("OK\nENDED canceled")
-
-    _ = admit("4", "en 18-29 male gulu urban")
-    take_call("ivy", 4)
-    expect send("ivy", "NOTE halfway") == "OK"
-    close("ivy")
-    sign_in("ivy", "en,lg")
-    complete("joe", 4)
-
-    _ = admit("5", "lg 18-29 female gulu rural")
-    close("5")
-    scenario()
-  })
-}
-
 test "only a completion leaves a record, and it outlasts a power failure" {
   with_five_interviews(() => {
     expect_list("SAMPLE", [record_1, record_2, record_4])
@@ -1089,8 +973,8 @@ test "only a completion leaves a record, and it outlasts a power failure" {
 
 test "a record has the UTC date of its DONE, and its interviewer's name as one word" {
   with_server(() => {
-    start(["INTERVIEWERS=Ivy de Akello:{scene.interviewer_token}"])
-    move_clock(14h + 58m)
+    start(["INTERVIEWERS=Ivy de Akello:{interviewer_token}"])
+    set_clock("2027-03-01T23:58:00Z")
     _ = start_interview()
     (delay, day) = each((1m, "2027-03-01"), (2m, "2027-03-02"))
     wait(delay)
@@ -1166,22 +1050,14 @@ test "a record keeps a question, an answer and a language that have left the sur
     complete("ivy", 1)
     record = "1 counted 2027-03-01 ivy lg age=18-29 sex=female district=gulu area=rural water=well"
 
-    write_file("survey.json", survey_with_water().replace("well", "spring"))
-    start([])
+    restart_with(survey_with_water().replace("well", "spring"))
     expect_list("COUNT water", ["1 water=well"])
     expect ask_as_coordinator("COUNT water=well") == "ERR bad-answer"
 
-    write_file("survey.json", example_survey().replace(`["en", "lg"]`, `["en"]`))
-    start([])
-    expect send("cora", "COORDINATOR {scene.coordinator_token}\nSAMPLE LANG=lg\nCOUNT water")
+    restart_with(example_survey().replace(`["en", "lg"]`, `["en"]`))
+    expect send("cora", "COORDINATOR {coordinator_token}\nSAMPLE LANG=lg\nCOUNT water")
       == "HELLO en\nOK\nOK 1\n{record}\nERR bad-answer"
   })
-}
-
-// The example survey, with a fifth question.
-fn survey_with_water() -> Text {
-  water = `"name": "water", "answers": ["tap", "well"], "prompts": {"en": "Water?", "lg": "Amazzi?"`
-  example_survey().replace(`kibuga?"`, "kibuga?\"}}, \{{water}")
 }
 
 // ## Striking and restoring
@@ -1278,7 +1154,7 @@ test "records and strikes outlast a kill, a lost token and a new question" {
     kill()
     close("ivy")
     write_file("survey.json", survey_with_water())
-    start(["INTERVIEWERS=ivy:{scene.interviewer_token}"])
+    start(["INTERVIEWERS=ivy:{interviewer_token}"])
     _ = admit("6", "{gulu_woman} tap")
     sign_in("ivy", "en,lg")
     complete("ivy", 6)
@@ -1287,21 +1163,6 @@ test "records and strikes outlast a kill, a lost token and a new question" {
     expect quota_line("wakiso").contains(" completed=0 ")
     expect ask_as_coordinator("RESTORE 2") == "OK"
     expect quota_line("wakiso").contains(" completed=1 ")
-  })
-}
-
-fn sign_in_coordinator(name: Str) {
-  expect dial(name, "COORDINATOR {scene.coordinator_token}") == "OK"
-}
-
-// Completes a young woman's interview, and signs "cora" in.
-fn with_one_record(is_counted: Bool, scenario: fn()) {
-  with_server(() => {
-    _ = start_interview()
-    expect send("ivy", "DONE") == "OK\nENDED completed"
-    sign_in_coordinator("cora")
-    if not is_counted { expect send("cora", "STRIKE 1 duplicate") == "OK" }
-    scenario()
   })
 }
 
@@ -1383,7 +1244,7 @@ test "a coordinator who stops reading holds nobody up, and later gets the moment
   set_time_limit(120s)
   with_survey(example_survey().replace(`"target": `, `"target": 1`), () => {
     name = "i".repeat(255)  // So that the list doesn't fit in the connection's buffer.
-    start(["INTERVIEWERS={name}:{scene.interviewer_token}"])
+    start(["INTERVIEWERS={name}:{interviewer_token}"])
     sign_in("ivy", "en")
     _ = tasks.map_index(501, i => admit("caller-{i}", gulu_woman))
     for number in 1..=500 { complete("ivy", number) }
@@ -1428,23 +1289,6 @@ test "completions from before there were records stay counted, and later ones ge
 }
 
 // ## Corrections
-
-// Begins on 2027-01-08, with "caller" connected to "ivy" and "joe" not ready. Passes on the code.
-fn with_gulu_interview(file: Str = example_survey(), scenario: fn(Str)) {
-  with_survey(file, () => {
-    move_clock(-24h * 52)
-    sign_in("ivy", "en")
-    sign_in("joe", "en", scene.joes_token)
-    code = admit("caller", gulu_woman)
-    take_call("ivy", 1)
-    expect receive("caller") == "CONNECTED"
-    scenario(code)
-  })
-}
-
-fn expect_record(answers: Str) {
-  expect_list("SAMPLE", ["1 counted 2027-01-08 ivy en {answers}"])
-}
 
 test "a correction moves an interview's places, and its record and a strike follow it" {
   with_gulu_interview(_ => {
@@ -1542,8 +1386,7 @@ test "a caller who waits again takes their turn by the corrected answers" {
 // Restarts the server with this survey, and connects the caller to "ivy" again.
 fn resume_on_survey(file: Str, code: Str) {
   for client in ["caller", "ivy"] { close(client) }
-  write_file("survey.json", file)
-  start([])
+  restart_with(file)
   expect dial("caller", "RESUME {code}") == "HELD {code}\nWAITING"
   sign_in("ivy", "en")
   take_call("ivy", 1)
@@ -2015,9 +1858,9 @@ test "a language or an interviewer that has left can be asked for if any record 
     expect send("ivy", "DONE") == "OK\nENDED completed"
     expect ask_as_coordinator("STRIKE 1 duplicate") == "OK"
     write_file("survey.json", example_survey().replace(`["en", "lg"]`, `["lg"]`))
-    start(["INTERVIEWERS=ann lee:{scene.interviewer_token}"])
+    start(["INTERVIEWERS=ann lee:{interviewer_token}"])
 
-    expect send("cora", "COORDINATOR {scene.coordinator_token}") == "HELLO lg\nOK"
+    expect send("cora", "COORDINATOR {coordinator_token}") == "HELLO lg\nOK"
     expect send("cora", "SAMPLE BY=ivy LANG=en").lines() == [
       "OK 1",
       "1 struck:duplicate 2027-01-08 ivy en age=18-29 sex=female district=gulu area=rural",
@@ -2057,8 +1900,8 @@ test "a filter is answered exactly if its value is one that its field can have" 
       "survey.json",
       example_survey().replace(`["en", "lg"]`, `["en", "eg"]`).replace(`"lg":`, `"eg":`),
     )
-    start(["INTERVIEWERS=ivy:{scene.interviewer_token},Jo e:{scene.joes_token}"])
-    expect send("cora", "COORDINATOR {scene.coordinator_token}") == "HELLO en,eg\nOK"
+    start(["INTERVIEWERS=ivy:{interviewer_token},Jo e:{joes_token}"])
+    expect send("cora", "COORDINATOR {coordinator_token}") == "HELLO en,eg\nOK"
 
     (field, values) = each(
       ("DAY", "2027-01-07 2028-02-29"),
