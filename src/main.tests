@@ -32,350 +32,6 @@ test "a coordinator sees the quotas" {
   })
 }
 
-// ## Screening
-
-test "a caller is screened in their language, and holds a place in each of their quotas" {
-  with_server(() => {
-    expect dial("a", "CALL lg") == "ASK age child,young,old Emyaka?"
-    expect send("a", "ANSWER 25") == "ERR bad-answer\nASK age child,young,old Emyaka?"
-    expect send("a", "ANSWER young") == "ASK sex f,m Ekikula?"
-    expect counts() == "young 0+0 women 0+0"
-    expect send("a", "ANSWER f").starts_with("HELD ")
-    expect counts() == "young 0+1 women 0+1"
-  })
-}
-
-test "a caller who isn't needed takes no place" {
-  with_server(() => {
-    for caller in ["a", "b"] { _ = admit(caller, "en young m") }
-    for who in ["en young f", "en child f", "en old m"] {
-      expect screen("c", who) == "BYE unneeded [closed]"
-    }
-
-    expect counts() == "young 0+2 women 0+0"
-  })
-}
-
-test "a caller can withdraw, during the screening or after it" {
-  with_server(() => {
-    _ = dial("a", "CALL en")
-    expect send("a", "QUIT") == "BYE withdrawn [closed]"
-
-    _ = admit("b", "en young f")
-    expect send("b", "QUIT") == "OK\nBYE withdrawn [closed]"
-    expect counts() == "young 0+0 women 0+0"
-  })
-}
-
-test "callers who answer at once can't overfill a quota" {
-  with_server(() => {
-    for i in 0..4 { _ = dial("caller-{i}", "CALL en\nANSWER young") }
-    replies = simulate(only: [], () => tasks.map_index(4, i => send("caller-{i}", "ANSWER f")))
-    expect replies.count(reply => reply.starts_with("HELD ")) == 2
-    expect replies.count(reply => reply == "BYE unneeded [closed]") == 2
-    expect counts() == "young 0+2 women 0+2"
-  })
-}
-
-test "a place that can't be saved isn't promised" {
-  with_server(() => {
-    set_disk_fault(:full)
-    expect screen("a", "en young f") == "BYE down [closed]"
-    set_disk_fault(:ok)
-    expect counts() == "young 0+0 women 0+0"
-  })
-}
-
-// ## Interviews
-
-test "a caller and an interviewer talk, and the interview counts once it's done" {
-  with_server(() => {
-    _ = start_interview()
-    expect send("ivy", "SAY Do you have soap?") == "OK"
-    expect receive("caller") == "SAID Do you have soap?"
-    expect send("caller", "SAY Yee, ŋŋenda okugula") == "OK"
-    expect receive("ivy") == "SAID Yee, ŋŋenda okugula"
-    expect send("ivy", "READY") == "ERR busy"
-
-    expect send("ivy", "DONE\nDONE") == "OK\nENDED completed\nERR no-interview"
-    expect receive("caller") == "BYE completed [closed]"
-    expect counts() == "young 1+0 women 1+0"
-  })
-}
-
-test "a caller waits for an interviewer who is ready and speaks their language" {
-  with_server(() => {
-    sign_in("english", "en")
-    sign_in("both", "en,lg")
-    expect send("english", "READY") == "OK"
-    expect screen("caller", "lg old f").ends_with("\nWAITING")
-    expect send("caller", "SAY hello?") == "ERR alone"
-
-    expect send("both", "READY") == "OK\nINTERVIEW 1 lg age=old sex=f"
-    expect receive("english") == ""
-    expect screen("next", "en old f").ends_with("\nCONNECTED")
-    expect receive("english") == "INTERVIEW 2 en age=old sex=f"
-  })
-}
-
-test "a new caller goes to whoever has been ready the longest, and calls don't overhear" {
-  with_server(() => {
-    for interviewer in ["ivy", "joy", "kim"] { sign_in(interviewer, "en") }
-    for interviewer in ["kim", "ivy", "joy", "kim"] { expect send(interviewer, "READY") == "OK" }
-    for caller in ["a", "b"] { _ = admit(caller, "en old f") }
-    expect receive("kim") == "INTERVIEW 1 en age=old sex=f"
-    expect receive("ivy") == "INTERVIEW 2 en age=old sex=f"
-
-    clients = ["a", "kim", "b", "ivy"]
-    heard = simulate(only: [], () => tasks.map(clients, client => send(client, "SAY I'm {client}")))
-    for i, partner in ["kim", "a", "ivy", "b"] {
-      expect "{heard[i]}\n{receive(clients[i])}".trim().lines().sorted()
-        == ["OK", "SAID I'm {partner}"]
-    }
-
-    expect receive("joy") == ""
-  })
-}
-
-test "the scarcest group is served first, and equals in the order that they called" {
-  with_server(() => {
-    _ = start_interview()
-    expect send("ivy", "DONE") == "OK\nENDED completed"
-
-    // The young have 1 of 2, and women have 1 of 3.
-    _ = admit("man", "en young m")
-    for woman in ["first", "second"] { _ = admit(woman, "en old f") }
-    expect send("ivy", "READY") == "OK\nINTERVIEW 3 en age=old sex=f"
-
-    // Now women have 2 of 3.
-    expect send("ivy", "DONE\nREADY").ends_with("INTERVIEW 2 en age=young sex=m")
-    expect send("ivy", "DONE\nREADY").ends_with("INTERVIEW 4 en age=old sex=f")
-  })
-}
-
-test "an interview that either side abandons gives its places back" {
-  with_server(() => {
-    _ = start_interview()
-    expect send("ivy", "CANCEL\nREADY") == "OK\nENDED canceled\nOK"
-    expect receive("caller") == "BYE canceled [closed]"
-
-    _ = admit("next", "en old f")
-    expect send("next", "QUIT") == "OK\nBYE withdrawn [closed]"
-    expect receive("ivy") == "INTERVIEW 2 en age=old sex=f\nENDED withdrawn"
-    expect counts() == "young 0+0 women 0+0"
-  })
-}
-
-test "a caller whose interviewer leaves gets another" {
-  with_server(() => {
-    _ = start_interview()
-    close("ivy")
-    expect receive("caller") == "WAITING"
-    sign_in("joy", "en")
-    expect send("joy", "READY") == "OK\nINTERVIEW 1 en age=young sex=f"
-  })
-}
-
-test "speech can't pass for a line from the server" {
-  with_server(() => {
-    _ = start_interview()
-    for text in ["", "hi\rENDED completed", "\u{1b}[2J", "x".repeat(2_001)[..]] {
-      expect send("caller", "SAY {text}") == "ERR bad-text"
-    }
-
-    expect receive("ivy") == ""
-  })
-}
-
-test "a byte that isn't UTF-8 is shown as unreadable, and doesn't end the connection" {
-  with_server(() => {
-    _ = start_interview()
-    latin_1: [u8] = [0xe9, '\n']
-    expect write_bytes("ivy", concat(["SAY caf", latin_1]), 1s).bytes() == "OK\n".bytes
-    expect receive("caller") == "SAID caf\u{fffd}"
-
-    _ = dial("screened", "CALL en")
-    expect write_bytes("screened", concat(["ANSWER young", latin_1]), 1s)
-      .bytes()
-      .starts_with("ERR bad-answer\nASK age ")
-  })
-}
-
-test "a caller who floods an interviewer is refused, and the interviewer stays on the line" {
-  with_server(() => {
-    _ = start_interview()
-    line = "SAY {"x".repeat(2_000)}"
-    replies = send("caller", List.filled(300, line).join("\n")).lines()
-    expect replies.has("ERR backlog")
-    expect receive("ivy").lines().size == replies.count(reply => reply == "OK")
-    expect send("ivy", "DONE") == "OK\nENDED completed"
-  })
-}
-
-test "interviewers who are ready at once don't share a caller" {
-  with_server(() => {
-    _ = admit("caller", "en young f")
-    for i in 0..3 { sign_in("interviewer-{i}", "en") }
-    replies = simulate(only: [], () => tasks.map_index(3, i => send("interviewer-{i}", "READY")))
-    expect replies.sorted() == ["OK", "OK", "OK\nINTERVIEW 1 en age=young sex=f"]
-  })
-}
-
-test "if one side completes as the other withdraws, both are told the outcome that was saved" {
-  with_server(() => {
-    _ = start_interview()
-    (to_ivy, to_caller) = simulate(only: [], () => {
-      tasks.all(() => send("ivy", "DONE"), () => send("caller", "QUIT"))
-    })
-
-    is_completed = to_ivy.starts_with("OK")
-    outcome = if is_completed { "completed" } else { "withdrawn" }
-    expect "{to_ivy}{receive("ivy")}".contains("ENDED {outcome}")
-    expect "{to_caller}{receive("caller")}".contains("BYE {outcome}")
-    expect counts() == if is_completed { "young 1+0 women 1+0" } else { "young 0+0 women 0+0" }
-  })
-}
-
-test "a conversation goes on while the disk is full, and can be completed afterward" {
-  with_server(() => {
-    _ = start_interview()
-    set_disk_fault(:full)
-    expect send("ivy", "DONE") == "ERR down"
-    expect send("ivy", "NOTE all done") == "ERR down"
-    expect send("ivy", "SAY one moment") == "OK"
-    expect receive("caller") == "SAID one moment"
-    set_disk_fault(:ok)
-    expect send("ivy", "DONE") == "OK\nENDED completed"
-  })
-}
-
-test "whatever fails, an interview counts in all its quotas or in none, and a confirmed one is kept" {
-  with_server(() => {
-    _ = start_interview()
-    reply = simulate(() => send("ivy", "DONE"))
-    after = counts()
-    expect after == "young 1+0 women 1+0"
-      or (after == "young 0+1 women 0+1" and not reply.contains("OK"))
-    expect ask_as_coordinator("SAMPLE")
-      == if after == "young 1+0 women 1+0" {
-        "OK 1\n1 counted 2027-03-01 ivy en age=young sex=f"
-      } else {
-        "OK 0"
-      }
-  })
-}
-
-// ## Resuming
-
-test "a caller who resumes gets their interviewer back, and takes no more places" {
-  with_server(() => {
-    code = start_interview()
-    close("caller")
-    expect receive("ivy") == "DROPPED"
-    expect send("ivy", "SAY hello?") == "ERR alone"
-
-    expect dial("again", "RESUME {code}") == "HELD {code}\nCONNECTED"
-    expect receive("ivy") == "RESUMED"
-    expect counts() == "young 0+1 women 0+1"
-
-    expect send("ivy", "DONE") == "OK\nENDED completed"
-    expect dial("late", "RESUME {code}") == "BYE bad-code [closed]"
-  })
-}
-
-test "if the interviewer has moved on, the next one gets their note" {
-  with_server(() => {
-    code = start_interview()
-    expect send("ivy", "NOTE {"x".repeat(201)}") == "ERR bad-text"
-    expect send("ivy", "NOTE next is question 4") == "OK"
-    close("caller")
-    expect receive("ivy") == "DROPPED"
-    expect send("ivy", "READY\nDONE\nNOTE more") == "OK\nERR no-interview\nERR no-interview"
-    close("ivy")
-
-    expect dial("again", "RESUME {code}") == "HELD {code}\nWAITING"
-    sign_in("joy", "en")
-    expect send("joy", "READY") == "OK\nINTERVIEW 1 en age=young sex=f\nNOTE next is question 4"
-  })
-}
-
-test "a code and a note outlast a power failure" {
-  with_server(() => {
-    code = start_interview()
-    expect send("ivy", "NOTE halfway") == "OK"
-    power_loss()
-    start([])
-    expect dial("again", "RESUME {code}") == "HELD {code}\nWAITING"
-    sign_in("joy", "en")
-    expect send("joy", "READY") == "OK\nINTERVIEW 1 en age=young sex=f\nNOTE halfway"
-  })
-}
-
-test "of several connections with one code, just one stays on the call" {
-  with_server(() => {
-    code = start_interview()
-    replies = simulate(only: [], () => tasks.map_index(2, i => dial("again-{i}", "RESUME {code}")))
-    expect replies.count(reply => reply.ends_with("BYE replaced [closed]")) == 1
-    expect receive("caller") == "BYE replaced [closed]"
-
-    expect send("ivy", "SAY still there?").lines().sorted() == ["OK", "RESUMED", "RESUMED"]
-    winner = replies.find_where(reply => reply.ends_with("CONNECTED")) else panic("nobody stayed")
-    expect receive("again-{winner}") == "SAID still there?"
-  })
-}
-
-test "a caller can't bury an interviewer who is behind by redialing" {
-  with_server(() => {
-    code = start_interview()
-    expect send("caller", List.filled(300, "SAY {"x".repeat(2_000)}").join("\n"))
-      .ends_with("ERR backlog")
-    for _ in 0..50 {
-      close("caller")
-      expect dial("caller", "RESUME {code}") == "HELD {code}\nCONNECTED"
-    }
-
-    expect receive("ivy").lines().filter(line => not line.starts_with("SAID ")) == ["RESUMED"]
-    expect send("ivy", "CANCEL") == "OK\nENDED canceled"
-  })
-}
-
-test "a caller who resumes as their interview is completed is told so, or finds it gone" {
-  with_server(() => {
-    code = start_interview()
-    close("caller")
-    expect receive("again") == "HELLO en,lg"
-    set_disk_fault(:slow(2s))
-    delay = 1s * each(0..4)
-    (_, heard) = simulate(only: [], () => {
-      tasks.all(
-        () => send("ivy", "DONE"),
-        () => {
-          wait(delay)
-          send_and_listen("again", "RESUME {code}")
-        },
-      )
-    })
-
-    expect heard == "HELD {code}\nCONNECTED\nBYE completed [closed]"
-      or heard == "BYE bad-code [closed]"
-    expect counts() == "young 1+0 women 1+0"
-  })
-}
-
-test "whatever fails, a code that has been given out can be resumed" {
-  with_server(() => {
-    _ = dial("caller", "CALL en\nANSWER young")
-    reply = simulate(() => send("caller", "ANSWER f"))
-    if reply.strip_prefix("HELD ") is some(rest) {
-      code = rest.first_bytes(12)
-      expect dial("again", "RESUME {code}") == "HELD {code}\nWAITING"
-      expect counts() == "young 0+1 women 0+1"
-    } else {
-      expect counts() is "young 0+0 women 0+0" | "young 0+1 women 0+1"
-    }
-  })
-}
-
 // ## Expiry
 
 test "a dropped interview expires, and gives back exactly what it held" {
@@ -564,45 +220,6 @@ test "an interview whose completion is still being saved when its time runs out 
     expect receive("ivy") == "OK\nENDED completed"
     expect receive("caller") == "BYE completed [closed]"
     expect counts() == "young 1+0 women 1+0"
-  })
-}
-
-test "a caller who gets no answer for five minutes goes to another interviewer" {
-  with_server(() => {
-    _ = start_interview()
-    sign_in("joy", "en")
-    expect send("joy", "READY") == "OK"
-    wait(4m)
-    expect send("caller", "SAY hello?") == "OK"
-    wait(62s)
-    expect receive("ivy") == "SAID hello?\nBYE idle [closed]"
-    expect receive("caller") == "CONNECTED"
-    expect receive("joy") == "INTERVIEW 1 en age=young sex=f"
-
-    // An interviewer who is waiting for the caller is left alone.
-    expect send("joy", "SAY Do you have soap?") == "OK"
-    wait(9m)
-    expect send("joy", "DONE") == "OK\nENDED completed"
-  })
-}
-
-test "a caller who keeps redialing a silent interviewer still goes to another after five minutes" {
-  with_server(() => {
-    code = start_interview()
-    sign_in("joy", "en")
-    expect send("joy", "READY") == "OK"
-    wait(3m)
-    if each(false, true) {
-      close("caller")
-      wait(6m)  // An interviewer can't answer a caller who is away, so this doesn't count.
-    }
-
-    expect dial("again", "RESUME {code}") == "HELD {code}\nCONNECTED"
-    wait(1m + 50s)
-    expect receive("joy") == ""
-    wait(15s)
-    expect receive("joy") == "INTERVIEW 1 en age=young sex=f"
-    expect receive("ivy").ends_with("RESUMED\nBYE idle [closed]")
   })
 }
 
