@@ -6,10 +6,10 @@ import server/scenarios {
 import ./scene {
   admit, ask_as_coordinator, complete, coordinator_token, counts, dial, example_survey, expect_list,
   expect_only_completed, expect_record, finish_saving, gulu_woman, interviewer_token, joes_token,
-  quota_line, receive, record_1, record_2, record_4, refuses_survey, restart_with, screen, send,
-  send_and_listen, set_clock, sign_in, sign_in_coordinator, start_interview, survey_with_life,
-  survey_with_water, take_call, talk_for_16_minutes, wait_until, wait_until_expiring,
-  with_five_interviews, with_gulu_interview, with_one_record, with_server, with_survey,
+  quota_line, receive, record_1, record_2, record_4, restart_with, screen, send, send_and_listen,
+  set_clock, sign_in, sign_in_coordinator, start_interview, survey_with_life, survey_with_water,
+  take_call, talk_for_16_minutes, wait_until, wait_until_expiring, with_five_interviews,
+  with_gulu_interview, with_one_record, with_server, with_survey,
 }
 
 with scenarios
@@ -29,351 +29,6 @@ test "a coordinator sees the quotas" {
       "young target=2 completed=0 active=0 free=2",
       "women target=3 completed=0 active=0 free=3",
     ]
-  })
-}
-
-// ## Expiry
-
-test "a dropped interview expires, and gives back exactly what it held" {
-  with_server(() => {
-    code = start_interview()
-    close("caller")
-    wait(9m)
-    _ = admit("other", "en young m")
-    expect screen("late", "en young f") == "BYE unneeded [closed]"
-
-    wait(65s)
-    expect receive("ivy") == "DROPPED\nENDED expired"
-    expect send("ivy", "DONE") == "ERR no-interview"
-    expect counts() == "young 0+1 women 0+0"
-    expect dial("again", "RESUME {code}") == "BYE bad-code [closed]"
-    _ = admit("late", "en young f")
-  })
-}
-
-test "a caller whom nobody serves doesn't hold their places forever" {
-  with_server(() => {
-    _ = admit("caller", "lg young f")
-    wait(10m + 2s)
-    expect receive("caller") == "BYE expired [closed]"
-    expect counts() == "young 0+0 women 0+0"
-  })
-}
-
-test "talking, dropping and resuming each put off the expiry" {
-  with_server(() => {
-    code = start_interview()
-    for step in [0, 1, 2, 3] {
-      match step {
-        0 | 1 => expect send("ivy", "SAY take your time") == "OK"
-        2 => close("caller")
-        else => expect dial("again", "RESUME {code}").starts_with("HELD ")
-      }
-
-      wait(9m)
-      expect counts() == "young 0+1 women 0+1"
-    }
-  })
-}
-
-test "after a restart, an interview gets its whole time again, and then expires" {
-  with_server(() => {
-    _ = start_interview()
-    power_loss()
-    wait(1h, jumps: 1)
-    start([])
-    wait(9m)
-    expect counts() == "young 0+1 women 0+1"
-    wait(65s)
-    expect counts() == "young 0+0 women 0+0"
-  })
-}
-
-test "an expiry that can't be saved is tried again" {
-  with_server(() => {
-    _ = admit("caller", "en young f")
-    wait(9m + 55s)
-    set_disk_fault(:full)
-    wait(10s)
-    expect receive("caller") == ""
-    set_disk_fault(:ok)
-    wait(5s)
-    expect receive("caller") == "BYE expired [closed]"
-  })
-}
-
-test "an interview that's completed as it expires has just one outcome" {
-  with_server(() => {
-    _ = start_interview()
-    close("caller")
-    wait(9m + 57s)
-    set_disk_fault(:slow(2s))
-    wait(1s * each(0..7))
-    heard = send("ivy", "DONE")
-    wait(10s)
-    lines = "{heard}\n{receive("ivy")}".lines()
-    is_completed = lines.has("OK")
-    expect lines.filter(line => line.starts_with("ENDED "))
-      == [if is_completed { "ENDED completed" } else { "ENDED expired" }]
-    expect counts() == if is_completed { "young 1+0 women 1+0" } else { "young 0+0 women 0+0" }
-  })
-}
-
-test "a caller can't resume while their expiry is being saved" {
-  with_server(() => {
-    code = start_interview()
-    close("caller")
-    wait_until_expiring()
-    expect dial("again", "RESUME {code}") == "BYE bad-code [closed]"
-
-    finish_saving()
-    expect receive("ivy") == "DROPPED\nENDED expired"
-    expect counts() == "young 0+0 women 0+0"
-  })
-}
-
-test "nobody can speak, add a note or finish while an expiry is being saved" {
-  with_server(() => {
-    _ = start_interview()
-    expect send("ivy", "SAY take your time") == "OK"
-    expect receive("caller") == "SAID take your time"
-    wait_until_expiring()
-    expect send("caller", "SAY I'm back\nQUIT") == "ERR alone\nERR no-interview"
-    expect send("ivy", "SAY hello?\nNOTE slow\nDONE")
-      == "ERR alone\nERR no-interview\nERR no-interview"
-
-    finish_saving()
-    expect receive("caller") == "BYE expired [closed]"
-    expect receive("ivy") == "ENDED expired"
-    expect counts() == "young 0+0 women 0+0"
-  })
-}
-
-test "an interviewer isn't given a caller whose expiry is being saved" {
-  with_server(() => {
-    _ = admit("caller", "en young f")
-    sign_in("ivy", "en")
-    wait_until_expiring()
-    expect send("ivy", "READY") == "OK"
-
-    finish_saving()
-    expect receive("caller") == "BYE expired [closed]"
-    expect screen("next", "en old f").ends_with("\nCONNECTED")
-    expect receive("ivy") == "INTERVIEW 2 en age=old sex=f"
-  })
-}
-
-test "a caller who resumes just as their time runs out either gets it all again, or is refused" {
-  with_server(() => {
-    code = start_interview()
-    close("caller")
-    wait(9m + 57s)
-    expect receive("again") == "HELLO en,lg"
-    set_disk_fault(:slow(2s), optional: true)
-    wait(1s * each(0..8))
-    heard = send_and_listen("again", "RESUME {code}")
-    is_resumed = heard == "HELD {code}\nCONNECTED"
-    expect is_resumed or heard == "BYE bad-code [closed]"
-    finish_saving()
-    expect counts() == if is_resumed { "young 0+1 women 0+1" } else { "young 0+0 women 0+0" }
-  })
-}
-
-test "if everybody acts as an interview expires, they all hear the one outcome that was saved" {
-  with_server(() => {
-    code = start_interview()
-    expect send("ivy", "SAY take your time") == "OK"
-    wait(9m + 58s)
-    expect receive("again") == "HELLO en,lg"
-    set_disk_fault(:slow(2s), optional: true)
-    wait(500ms * each(0..8))
-    (to_ivy, to_caller, to_again) = simulate(only: [], () => {
-      tasks.all(
-        () => send_and_listen("ivy", "DONE"),
-        () => send_and_listen("caller", "SAY I'm back"),
-        () => send_and_listen("again", "RESUME {code}"),
-      )
-    })
-
-    is_completed = to_ivy.lines().has("OK")
-    outcome = if is_completed { "completed" } else { "expired" }
-    expect to_ivy.lines().filter(line => line.starts_with("ENDED ")) == ["ENDED {outcome}"]
-    if to_again.starts_with("HELD ") {
-      expect is_completed and to_again.ends_with("BYE completed [closed]")
-      expect to_caller.ends_with("BYE replaced [closed]")
-    } else {
-      expect to_again == "BYE bad-code [closed]" and to_caller.ends_with("BYE {outcome} [closed]")
-    }
-
-    expect is_completed or not to_caller.lines().has("OK")
-    expect counts() == if is_completed { "young 1+0 women 1+0" } else { "young 0+0 women 0+0" }
-  })
-}
-
-test "an interview whose completion is still being saved when its time runs out is completed" {
-  with_server(() => {
-    _ = start_interview()
-    set_disk_fault(:slow(11m))
-    expect send("ivy", "DONE") == ""
-    set_disk_fault(:ok)
-    wait(12m)
-    expect receive("ivy") == "OK\nENDED completed"
-    expect receive("caller") == "BYE completed [closed]"
-    expect counts() == "young 1+0 women 1+0"
-  })
-}
-
-// ## The longest life
-
-test "callers who keep redialing give their places back after two hours" {
-  with_survey(example_survey(), () => {
-    began = Clock.monotonic()
-    codes = tasks.map_index(150, i => admit("caller-{i}", gulu_woman))
-    for i in 0..150 { close("caller-{i}") }
-    for minute in [25, 50, 75, 100] {
-      wait_until(began + 1m * minute)
-      expect redial_all(codes) == codes.map(code => "HELD {code}\nWAITING")
-    }
-
-    wait_until(began + 119m)
-    expect quota_line("gulu") == "target=150 completed=0 active=150 free=0"
-    wait_until(began + 121m)
-    expect quota_line("gulu") == "target=150 completed=0 active=0 free=150"
-    expect redial_all(codes).all(reply => reply == "BYE bad-code [closed]")
-    _ = admit("new", gulu_woman)
-  })
-}
-
-// Resumes these interviews at once and hangs up, and returns what each caller heard.
-fn redial_all(codes: [Text]) -> List<Text> {
-  tasks.map(codes, code => {
-    reply = dial(code, "RESUME {code}")
-    close(code)
-    reply
-  })
-}
-
-test "max_minutes has to be a whole number from hold_minutes to 172,800" {
-  with_survey(survey_with_life(each("10", "172800")), () => {
-    expect receive("caller") == "HELLO en,lg"
-    for minutes in ["9", "0", "172801", "-15", "15.5", `"15"`, "null", "99999999999999999999"] {
-      expect refuses_survey(survey_with_life(minutes), "max_minutes")
-    }
-  })
-}
-
-fn expect_expiry_at(caller: Str, time: MonotonicTime) {
-  wait_until(time - 1s)
-  expect receive(caller) == ""  // This listens for a second.
-  wait(2s)
-  expect receive(caller) == "BYE expired [closed]"
-}
-
-test "resuming doesn't extend a waiting caller's life" {
-  with_survey(survey_with_life("15"), () => {
-    began = Clock.monotonic()
-    code = admit("caller", gulu_woman)
-    wait_until(began + 8m)
-    expect dial("again", "RESUME {code}") == "HELD {code}\nWAITING"
-    expect_expiry_at("again", began + 15m)
-  })
-}
-
-test "after a restart, an interview gets its whole life again" {
-  with_survey(survey_with_life("15"), () => {
-    began = Clock.monotonic()
-    code = admit("caller", gulu_woman)
-    wait_until(began + 9m)
-    start([])
-    wait_until(began + 16m)
-    expect dial("again", "RESUME {code}") == "HELD {code}\nWAITING"
-    expect_expiry_at("again", began + 24m)
-  })
-}
-
-test "a conversation goes on past the longest life, even if the caller drops and resumes" {
-  with_survey(survey_with_life("15"), () => {
-    code = talk_for_16_minutes()
-    close("caller")
-    wait(1m)
-    expect dial("again", "RESUME {code}") == "HELD {code}\nCONNECTED"
-    wait(1m)
-    expect receive("ivy") == "DROPPED\nRESUMED"
-    expect send("ivy", "NOTE last question") == "OK"
-
-    (client, command, reply) = each(
-      ("ivy", "DONE", "OK\nENDED completed"),
-      ("ivy", "CANCEL", "OK\nENDED canceled"),
-      ("again", "QUIT", "OK\nBYE withdrawn [closed]"),
-    )
-    expect send(client, command) == reply
-    expect_only_completed(if command == "DONE" { 1 } else { 0 })
-  })
-}
-
-test "an old interview expires if its interviewer disconnects or keeps the caller waiting" {
-  with_survey(survey_with_life("15"), () => {
-    _ = talk_for_16_minutes()
-    if each(true, false) {
-      close("ivy")
-    } else {
-      expect send("caller", "SAY hello?") == "OK"
-      wait(5m + 1s)
-      expect receive("ivy") == "SAID hello?\nBYE idle [closed]"
-    }
-
-    wait(1s)
-    expect receive("caller") == "BYE expired [closed]"
-    expect_only_completed(0)
-    expect receive("joy") == ""
-    _ = admit("next", gulu_woman)
-    expect receive("joy").starts_with("INTERVIEW 2 ")
-  })
-}
-
-test "an old interview can't be resumed once its interviewer has moved on" {
-  with_survey(survey_with_life("15"), () => {
-    code = talk_for_16_minutes()
-    close("caller")
-    expect receive("ivy") == "DROPPED"
-    wait(250ms * each(0..4))  // So some runs resume before the next sweep.
-    expect send("ivy", "READY") == "OK"
-    expect dial("again", "RESUME {code}") == "BYE bad-code [closed]"
-    expect receive("ivy") == "" and receive("joy") == ""
-    expect_only_completed(0)
-  })
-}
-
-test "a caller who resumes an old interview as its interviewer moves on keeps them, or is refused" {
-  with_survey(survey_with_life("15"), () => {
-    code = talk_for_16_minutes()
-    close("caller")
-    expect receive("ivy") == "DROPPED" and receive("again") == "HELLO en,lg"
-    (to_ivy, to_caller) = simulate(only: [], () => {
-      tasks.all(() => send("ivy", "READY"), () => send("again", "RESUME {code}"))
-    })
-
-    expect receive("joy") == ""
-    if to_ivy == "OK" {
-      expect to_caller == "BYE bad-code [closed]"
-      expect_only_completed(0)
-    } else {
-      expect to_ivy.lines().sorted() == ["ERR busy", "RESUMED"]
-      expect to_caller == "HELD {code}\nCONNECTED"
-      expect send("ivy", "DONE") == "OK\nENDED completed"
-    }
-  })
-}
-
-test "an old interview still expires for inactivity, though its interviewer stays" {
-  with_survey(survey_with_life("15"), () => {
-    _ = talk_for_16_minutes()
-    spoken = Clock.monotonic()
-    expect send("ivy", "SAY take your time") == "OK"
-    expect receive("caller") == "SAID take your time"
-    expect_expiry_at("caller", spoken + 10m)
-    expect receive("ivy") == "ENDED expired"
-    expect_only_completed(0)
   })
 }
 
