@@ -1,9 +1,10 @@
 // Signing in, who may send what, and the limits on silent or insistent clients.
-import server/scenarios { checkpoint, wait }
+import server/scenarios { checkpoint, start, wait }
 import ../scene {
-  admit, ask_as_coordinator, coordinator_token, counts, dial, expect_list, expect_record,
-  gulu_woman, interviewer_token, last_line_from, receive, record_1, record_2, record_4, send,
-  sign_in, start_interview, with_five_interviews, with_gulu_interview, with_server,
+  admit, ask_as_coordinator, coordinator_token, counts, dial, example_survey, expect_list,
+  expect_record, gulu_woman, interviewer_token, last_line_from, quota_line, receive, record_1,
+  record_2, record_4, send, sign_in, start_interview, with_five_interviews, with_gulu_interview,
+  with_server, with_survey,
 }
 
 with scenarios
@@ -27,6 +28,14 @@ test "a stranger is sent away, and their later lines aren't run" {
     ] {
       expect dial("stranger", "{line}\nQUOTAS") == "{goodbye} [closed]"
     }
+  })
+}
+
+test "a token with a space signs in a coordinator, but not an interviewer" {
+  with_survey(example_survey(), () => {
+    start(["INTERVIEWERS=ivy:change me interviewer", "COORDINATORS=cora:change me coordinator"])
+    expect dial("ivy", "INTERVIEWER change me interviewer en") == "BYE bad-token [closed]"
+    expect dial("cora", "COORDINATOR change me coordinator") == "OK"
   })
 }
 
@@ -88,6 +97,15 @@ test "a caller can't complete an interview, but the interviewer can after the ca
     expect receive("ivy") == "DROPPED"
     expect counts() == "young 0+1 women 0+1"
     expect send("ivy", "DONE") == "OK\nENDED completed"
+  })
+}
+
+test "a command that takes no words is refused with any, and doesn't end the interview" {
+  with_gulu_interview(_ => {
+    expect send("ivy", "DONE now") == "BYE bad-command [closed]"
+    expect receive("caller") == "WAITING"
+    expect send("caller", "QUIT now") == "BYE bad-command [closed]"
+    expect quota_line("gulu") == "target=150 completed=0 active=1 free=149"
   })
 }
 

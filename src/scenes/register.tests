@@ -103,6 +103,19 @@ test "a coordinator counts the records, split by the fields in the order asked" 
   })
 }
 
+test "two interviewers whose names differ only by a space are counted as one" {
+  with_survey(example_survey(), () => {
+    start(["INTERVIEWERS=ann lee:{interviewer_token},ann_lee:{joes_token}"])
+    for i, token in [interviewer_token, joes_token] {
+      _ = admit("caller-{i}", gulu_woman)
+      sign_in("ann-{i}", "en", token)
+      complete("ann-{i}", 1 + i)
+    }
+
+    expect_list("COUNT BY", ["2 BY=ann_lee"])
+  })
+}
+
 test "a coordinator who stops reading holds nobody up, and later gets the moment that they asked" {
   set_time_limit(120s)
   with_survey(example_survey().replace(`"target": `, `"target": 1`), () => {
@@ -151,6 +164,18 @@ test "an unknown or repeated field, or an unknown answer, is refused" {
     }
 
     expect ask_as_coordinator("SAMPLE sex\nSAMPLE BY") == "ERR bad-answer\nERR bad-answer"
+  })
+}
+
+test "only NEEDED takes a pair twice, and it takes no field but a question" {
+  with_gulu_interview(_ => {
+    expect_list("NEEDED district=gulu sex=female sex=female age=18-29", [
+      "149 age=18-29 sex=female district=gulu area=rural",
+      "149 age=18-29 sex=female district=gulu area=urban",
+    ])
+    expect ask_as_coordinator("NEEDED LANG=en") == "ERR bad-answer"
+    expect ask_as_coordinator("COUNT sex=female sex=female") == "ERR bad-answer"
+    expect send("ivy", "CORRECT sex=female sex=female") == "ERR bad-answer"
   })
 }
 

@@ -5,9 +5,9 @@ import server/scenarios {
 }
 import ../scene {
   admit, ask_as_coordinator, counts, dial, example_survey, expect_list, expect_only_completed,
-  expect_record, gulu_woman, quota_line, receive, refuses_survey, restart_with, screen, send,
-  sign_in, start_interview, survey_file, take_call, wait_until, with_gulu_interview, with_server,
-  with_survey,
+  expect_record, gulu_woman, interviewer_token, joes_token, quota_line, receive, refuses_survey,
+  restart_with, screen, send, sign_in, start_interview, survey_file, take_call, wait_until,
+  with_gulu_interview, with_server, with_survey,
 }
 
 with scenarios
@@ -68,6 +68,42 @@ test "counts and codes outlast a restart that reorders a group's answers" {
     for others in [`["50+"]`, `["50+", "30-49", "18-29"]`, `["50+", "18-29"]`] {
       expect refuses_survey(example_survey().replace(ages, others), "only the quotas' targets")
     }
+  })
+}
+
+test "one call fixes the quotas, even if it's withdrawn, and a new data folder frees them" {
+  with_gulu_interview(_ => {
+    expect send("caller", "QUIT") == "OK\nBYE withdrawn [closed]"
+    without_wakiso = example_survey().cut_text(`{ "name": "wakiso"`).0.cut_last(',').0 + "]}"
+    expect refuses_survey(without_wakiso, "only the quotas' targets can change")
+
+    start(["--listen", "127.0.0.1:8090", "--survey", "survey.json", "--data", "new-data"])
+    expect ask_as_coordinator("QUOTAS").lines()[0] == "OK 8"
+  })
+}
+
+test "an answer that's added later can be given, but can't join a group" {
+  with_gulu_interview(_ => {
+    with_answer = example_survey().replace(`["under-18", `, `["under-12", "under-18", `)
+    restart_with(with_answer)
+    _ = admit("child", "en under-12 female gulu rural")
+    expect quota_line("gulu") == "target=150 completed=0 active=2 free=148"
+
+    in_group = with_answer.replace(`["under-18"]`, `["under-12", "under-18"]`)
+    expect refuses_survey(in_group, "only the quotas' targets can change")
+  })
+}
+
+test "a caller whose language has left the survey can resume, but nobody can serve them" {
+  with_survey(example_survey(), () => {
+    code = admit("caller", gulu_woman)
+    restart_with(example_survey().replace(`["en", "lg"]`, `["lg"]`))
+    expect send("again", "RESUME {code}") == "HELLO lg\nHELD {code}\nWAITING"
+    expect send("ivy", "INTERVIEWER {interviewer_token} en")
+      == "HELLO lg\nBYE bad-language [closed]"
+    expect send("joe", "INTERVIEWER {joes_token} lg") == "HELLO lg\nOK"
+    expect send("joe", "READY") == "OK"
+    expect send("joe", "DONE") == "ERR no-interview"
   })
 }
 

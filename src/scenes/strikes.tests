@@ -3,11 +3,16 @@ import tasks
 import server/scenarios { close, kill, power_loss, set_disk_fault, start, write_file }
 import ../scene {
   admit, ask_as_coordinator, complete, counts, dial, example_survey, expect_list, finish_saving,
-  gulu_woman, interviewer_token, quota_line, receive, record_1, record_2, record_4, screen, send,
-  sign_in, sign_in_coordinator, survey_with_water, take_call, with_five_interviews, with_one_record,
+  gulu_woman, interviewer_token, quota_line, receive, record_1, record_2, record_4, restart_with,
+  screen, send, sign_in, sign_in_coordinator, survey_with_water, take_call, with_five_interviews,
+  with_gulu_interview, with_one_record,
 }
 
 with scenarios
+
+fn survey_with_gulu_target(target: Int) -> Text {
+  example_survey().replace(`"gulu", "target": 150`, `"gulu", "target": ` + "{target}")
+}
 
 test "a strike gives back its places once, and a second changes only the reason" {
   with_five_interviews(() => {
@@ -27,8 +32,7 @@ test "a strike gives back its places once, and a second changes only the reason"
 }
 
 test "a struck interview's place can go to a caller, and it's restored only if all have room" {
-  file = example_survey().replace(`"gulu", "target": 150`, `"gulu", "target": 3`)
-  with_five_interviews(file, () => {
+  with_five_interviews(survey_with_gulu_target(3), () => {
     expect screen("early", gulu_woman) == "BYE unneeded [closed]"
     expect ask_as_coordinator("STRIKE 4 duplicate") == "OK"
     _ = admit("6", gulu_woman)
@@ -42,6 +46,18 @@ test "a struck interview's place can go to a caller, and it's restored only if a
     expect quota_line("gulu") == "target=3 completed=2 active=1 free=0"
     expect quota_line("urban").contains(" completed=2 ")
     expect_list("SAMPLE", [record_1, record_2, record_4])
+  })
+}
+
+test "a target can be lowered to where a struck interview can't be restored, and raised again" {
+  with_gulu_interview(_ => {
+    expect send("ivy", "DONE") == "OK\nENDED completed"
+    expect ask_as_coordinator("STRIKE 1 duplicate") == "OK"
+    restart_with(survey_with_gulu_target(0))
+    expect ask_as_coordinator("RESTORE 1") == "ERR full"
+    restart_with(survey_with_gulu_target(1))
+    expect ask_as_coordinator("RESTORE 1") == "OK"
+    expect quota_line("gulu") == "target=1 completed=1 active=0 free=0"
   })
 }
 
