@@ -1,5 +1,6 @@
 import ./codes { Code }
-import ./quotas { Quota }
+import ./quotas { quota }
+import ./sample { sample_of }
 import ./words { Name }
 
 type Target = Int where 0 <= it <= 6
@@ -29,19 +30,10 @@ test "each needed combination is listed once, with the number of callers who wou
   old_women: Target,
   callers: List<Caller>,
 ) {
-  var sample = Sample.new()
-  sample.revise([
-    Quota {
-      name: "minors",
-      target: minors,
-      group: Frozen.of(Map.of_pairs([("age", ["child", "young"])])),
-    },
-    Quota { name: "women", target: women, group: Frozen.of(Map.of_pairs([("sex", ["f"])])) },
-    Quota {
-      name: "old-women",
-      target: old_women,
-      group: Frozen.of(Map.of_pairs([("age", ["old"]), ("sex", ["f"])])),
-    },
+  var sample = sample_of([
+    quota("minors", minors, [("age", ["child", "young"])]),
+    quota("women", women, [("sex", ["f"])]),
+    quota("old-women", old_women, [("age", ["old"]), ("sex", ["f"])]),
   ])
   for i, caller in callers {
     sample.admit(Code(i), "en", answers_of(caller.age, caller.sex)) catch _ { continue }

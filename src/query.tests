@@ -1,8 +1,8 @@
 import time { Date }
 import server/store
 import ./codes { Code }
-import ./quotas { Answers, Quota }
-import ./sample { Sample }
+import ./quotas { Answers, quota }
+import ./sample { sample_of }
 import ./survey { Question }
 
 // Some begin with another, and some have bytes that sort on either side of "?" and "=".
@@ -32,9 +32,9 @@ fn Entry.cell(self, column: Column) -> Value? {
 }
 
 fn Entry.record(self) -> Record {
-  var answers: Answers = Map.of_pairs([("soap", @soap.word)]), sample = Sample.new()
+  var answers: Answers = Map.of_pairs([("soap", @soap.word)])
   if @water is some(water) { answers["water"] = water.word }
-  sample.revise([Quota { name: "all", target: 1, group: Frozen.of(Map()) }])
+  var sample = sample_of([quota("all", 1, [])])
   sample.admit(Code(0), @language.word, answers)
   Record.new(sample.active[Code(0)], @who.word, Date { year: 2027, month: 1, day: 7 })
 }

@@ -1,12 +1,10 @@
-fn quota(name: Name, target: Count, group: [(Name, List<Name>)]) -> Quota {
-  Quota { name, target, group: Frozen.of(Map.of_pairs(group)) }
-}
+import ./quotas { quota }
 
 fn young_and_women(young: Count, women: Count) -> List<Quota> {
   [quota("young", young, [("age", ["young"])]), quota("women", women, [("sex", ["f"])])]
 }
 
-fn sample_of(revised: [Quota]) -> Sample {
+pub fn sample_of(revised: [Quota]) -> Sample {
   var sample = Sample.new()
   sample.revise(revised)
   sample

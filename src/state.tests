@@ -1,3 +1,4 @@
+import ./quotas { quota }
 import ./sample { holders }
 
 type Number = Int where 1 <= it <= 4
@@ -18,9 +19,9 @@ data Person { groups: [Bool; 3], status: Status }
 // Everybody, the young and women, in the order of a Person's `groups`.
 fn three_quotas(target: Target) -> List<Quota> {
   [
-    Quota { name: "all", target: 5, group: Frozen.of(Map()) },
-    Quota { name: "young", target, group: Frozen.of(Map.of_pairs([("young", ["yes"])])) },
-    Quota { name: "women", target: 2, group: Frozen.of(Map.of_pairs([("woman", ["yes"])])) },
+    quota("all", 5, []),
+    quota("young", target, [("young", ["yes"])]),
+    quota("women", 2, [("woman", ["yes"])]),
   ]
 }
 

@@ -1,3 +1,4 @@
+import ./quotas { quota }
 import ./scene { survey_file }
 
 fn problem_in(survey: Survey) -> Text {
@@ -55,15 +56,17 @@ test "a survey has at most 20,000 combinations of answers" {
 test "a survey has at most 20 questions and 1,000 quotas" {
   var survey = json.decode<Survey>(survey_file)
   question = Question { ..survey.questions[0], answers: ["yes"] }
-  quota = copy survey.quotas[0]
   for i in 2..20 {
     survey.questions.push(Question { ..question, name: "question-{i}" })
   }
 
-  for i in 3..1_000 { survey.quotas.push(Quota { ..quota, name: "quota-{i}" }) }
+  for i in 3..1_000 {
+    survey.quotas.push(quota("quota-{i}", 0, [("age", ["child"])]))
+  }
+
   expect problem_in(survey) == ""
 
-  survey.quotas.push(Quota { ..quota, name: "one-more" })
+  survey.quotas.push(quota("one-more", 0, [("age", ["child"])]))
   expect problem_in(survey) == "there are over 1000 quotas"
   survey.questions.push(Question { ..question, name: "one-more" })
   expect problem_in(survey) == "there are over 20 questions"
@@ -72,9 +75,8 @@ test "a survey has at most 20 questions and 1,000 quotas" {
 test "the groups list at most 200,000 answers, which test/load.py shows that the server can carry" {
   var survey = json.decode<Survey>(survey_file)
   for i in 3..200 { survey.questions[0].answers.push("age-{i}") }
-  group: Frozen<Map<Name, List<Name>>> =
-    Frozen.of(Map.of_pairs([("age", survey.questions[0].answers)]))
-  survey.quotas = List.filled_by(1_000, i => Quota { name: "quota-{i}", target: 1, group })
+  ages = survey.questions[0].answers
+  survey.quotas = List.filled_by(1_000, i => quota("quota-{i}", 1, [("age", ages)]))
   expect problem_in(survey) == ""
 
   survey.quotas[each(0, 999)].group.edit_value(listed => { listed["sex"] = ["f"] })

@@ -1,6 +1,7 @@
 // Random days at the call center. After every step, the switchboard has to be in order.
 import sim
-import ./quotas { Quota }
+import ./quotas { quota }
+import ./sample { sample_of }
 
 const hold = 10m
 
@@ -34,11 +35,7 @@ type Center {
 }
 
 fn open_center(longest_life: Duration = 40m) -> Center {
-  var sample = Sample.new()
-  sample.revise([
-    Quota { name: "women", target: 7, group: Frozen.of(Map.of_pairs([("sex", ["f"])])) },
-    Quota { name: "men", target: 4, group: Frozen.of(Map.of_pairs([("sex", ["m"])])) },
-  ])
+  sample = sample_of([quota("women", 7, [("sex", ["f"])]), quota("men", 4, [("sex", ["m"])])])
   Center { sample, board: Switchboard.new(longest_life), longest_life }
 }
 
