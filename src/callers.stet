@@ -16,7 +16,7 @@ pub fn call(edit connection: Connection, survey: Survey, spoken: Str) {
 
   var answers: Answers = Map()
   for question in survey.questions {
-    if memory.is_exhausted() { return wire.send(edit connection, "BYE down") }
+    if memory.is_exhausted(state.reserve()) { return wire.send(edit connection, "BYE down") }
     answers[question.name] = ask(edit connection, question, language) else return
   }
 

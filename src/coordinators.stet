@@ -141,7 +141,7 @@ fn work_out<T: Copy + Owned>(
   make: pure fn(State) -> T? allowing tasks.Pauses,
 ) -> Frozen<T>? {
   connection.flush()
-  made = memory.make_list(() => {
+  made = memory.make_list(state.reserve, () => {
     saved = database.state()
     cores.compute(() => Frozen.of(make(saved.value) else fail BadAnswer {}))
   }) catch e {

@@ -40,7 +40,7 @@ claim never uses rate.Rates except [doorway.check_token, doorway.check_code, doo
 claim never uses saved_state.Database.state except [
   coordinators.serve,
   doorway.check_code,
-  memory.needs,
+  state.reserve,
   relay.change,
 ]
 
@@ -95,7 +95,7 @@ fn main() {
   memory.check_survey(setup.survey.quotas)
   board = relay.new(setup.survey.longest_life())
   with saved_state.Store = database.open_in(options.data.path()), relay.Board = take board {
-    memory.check_data()
+    memory.check_data(state.reserve())
     state.revise(setup.survey.quotas)
     database.upkeep().run(() => {
       serve(options.listen, setup)

@@ -1,5 +1,6 @@
 // What's saved on disk, and the changes to it. Each returns only once it's safely there.
 import error
+import tasks
 import time { Date }
 import server/config
 import server/rules
@@ -53,8 +54,8 @@ spec fn keeps_records(before: State, after: State) -> Bool {
 
 pub const database = saved_state.Database<State>.new()
 
-// A change couldn't be confirmed. It may still turn out to have been saved.
-pub data Down {}
+// The memory to keep free for the saved sample.
+pub fn reserve() -> memory.Reserve { memory.reserve_for(database.state().sample) }
 
 // Why an interview ends. A completion can't be saved without an interviewer's name for its record.
 pub type Cause = completed_by(Text) | canceled | withdrawn | expired
@@ -70,6 +71,63 @@ pub fn Cause.outcome(self) -> Outcome {
   }
 }
 
+// ## Saving
+
+// A change couldn't be confirmed. It may still turn out to have been saved.
+pub data Down {}
+
+// Which changes give way when the memory or the disk is nearly full.
+type Urgency =
+  // The register only grows. New calls stop first, so that those under way can be completed.
+  | new_call
+  // A note or a correction can make the sample larger, and its interview can go on without it. So
+  // the store may refuse it, and keep its last room for the changes below.
+  | can_wait
+  // An ending frees places or keeps finished work. A strike or a restore changes just one record,
+  // and has to work after the register has filled the memory for good.
+  | even_when_full
+
+// Makes a change in its turn, and returns its result once it's on disk. `apply` is given the time.
+fn save<T: Copy + Owned, E: Copy + Owned>(
+  urgency: Urgency,
+  apply: fn(edit State, Moment) -> T fails E,
+) -> T fails E | Down {
+  // If memory runs out, just the isolated task is stopped, and the client still gets a reply.
+  saved = memory.save_in_turn(
+    reserve,
+    () => tasks.isolated(() => commit(urgency, apply)),
+  ) catch tasks.StopReport(report) {
+    fail log_failure(report)
+  }
+
+  saved else fail Down {}
+}
+
+fn commit<T: Copy + Owned, E: Copy + Owned>(
+  urgency: Urgency,
+  apply: fn(edit State, Moment) -> T fails E,
+) -> T fails E | Down {
+  if urgency is :new_call and not memory.has_room_for_caller(reserve()) {
+    Log.line("can't admit a caller: memory is nearly full")
+    fail Down {}
+  }
+
+  database.change(rules.no_caller(), (state, tx) => {
+    if urgency is :even_when_full { tx.allow_when_full() }
+    apply(edit state, tx.now)
+  }) catch error.Error(e) {
+    fail log_failure(e)
+  }
+}
+
+fn log_failure(failure: any Shown) -> Down {
+  Log.line("can't save a change: {failure}")
+  Down {}
+}
+
+// ## The changes
+
+// This comes before any client, so it takes no turn, and a failure stops the start.
 pub fn revise(revised: [Quota]) {
   database.change(
     rules.no_caller(),
@@ -92,31 +150,17 @@ pub fn admit(language: Name, answers: Answers) -> Code {
     }
   }
 
-  memory.in_turn(() => {
-    // The register only grows. New calls stop first, so that those under way can be completed.
-    if not memory.has_room_for_caller() {
-      Log.line("can't admit a caller: memory is nearly full")
-      fail Down {}
-    }
-
-    database.change(rules.no_caller(), (state, _) => {
-      var code = codes.random()
-      while state.sample.active.has(code) { code = codes.random() }
-      state.sample.admit(code, language, answers)
-      code
-    })
-  }) catch error.Error(e) {
-    fail log_failure(e)
-  }
+  save(:new_call, (state, _) => {
+    var code = codes.random()
+    while state.sample.active.has(code) { code = codes.random() }
+    state.sample.admit(code, language, answers)
+    code
+  })
 }
 
 // Returns false if the interview has ended.
 pub fn set_note(code: Code, note: Note) -> Bool {
-  memory.in_turn(() => {
-    database.change(rules.no_caller(), (state, _) => state.sample.set_note(code, note))
-  }) catch error.Error(e) {
-    fail log_failure(e)
-  }
+  save(:can_wait, (state, _) => state.sample.set_note(code, note))
 }
 
 // Returns false if the interview has ended.
@@ -125,11 +169,7 @@ pub fn correct(code: Code, corrections: Answers) -> Bool {
     saved_state.Database.change returned _ and Sample.correct returned result
   }
 
-  memory.in_turn(() => {
-    database.change(rules.no_caller(), (state, _) => state.sample.correct(code, corrections))
-  }) catch error.Error(e) {
-    fail log_failure(e)
-  }
+  save(:can_wait, (state, _) => state.sample.correct(code, corrections))
 }
 
 // Ends these interviews, and returns the ones that hadn't ended already.
@@ -139,12 +179,7 @@ pub fn end(ending: [Code], cause: Cause) -> List<Code> {
       and end_each(ending: ending, cause: cause) returned result
   }
 
-  memory.in_turn(() => database.change(rules.no_caller(), (state, tx) => {
-    tx.allow_when_full()
-    end_each(edit state, ending, cause, time.date(tx.now))
-  })) catch error.Error(e) {
-    fail log_failure(e)
-  }
+  save(:even_when_full, (state, now) => end_each(edit state, ending, cause, time.date(now)))
 }
 
 fn end_each(edit state: State, ending: [Code], cause: Cause, today: Date) -> List<Code> {
@@ -190,12 +225,7 @@ pub fn strike(number: Int, reason: Name) {
       and State.strike(number: number, reason: reason) returned _
   }
 
-  memory.in_turn(() => database.change(rules.no_caller(), (state, tx) => {
-    tx.allow_when_full()
-    state.strike(number, reason)
-  })) catch error.Error(e) {
-    fail log_failure(e)
-  }
+  save(:even_when_full, (state, _) => state.strike(number, reason))
 }
 
 fn State.strike(edit self, number: Int, reason: Name) {
@@ -216,12 +246,7 @@ pub fn restore(number: Int) {
     saved_state.Database.change returned _ and State.restore(number: number) returned _
   }
 
-  memory.in_turn(() => database.change(rules.no_caller(), (state, tx) => {
-    tx.allow_when_full()
-    state.restore(number)
-  })) catch error.Error(e) {
-    fail log_failure(e)
-  }
+  save(:even_when_full, (state, _) => state.restore(number))
 }
 
 fn State.restore(edit self, number: Int) fails Full {
@@ -250,9 +275,4 @@ pub fn erase_ended() {
   database.erase_removed_data() catch e {
     fail config.exit_error(1, "ended interviews couldn't be erased from the data files: {e}")
   }
-}
-
-fn log_failure(failure: error.Error) -> Down {
-  Log.line("can't save a change: {failure}")
-  Down {}
 }
