@@ -4,11 +4,12 @@ import tasks
 import server/listener { Connection }
 import ./memory
 import ./needs
+import ./pairs { parse_needed_filter }
 import ./query { Query, Vocabulary }
 import ./records { Record }
 import ./sample { Full, holders }
 import ./state { Down, State, database }
-import ./survey { Question, Survey }
+import ./survey { Survey }
 import ./wire
 import ./words { Name }
 
@@ -48,7 +49,7 @@ fn send_quotas(edit connection: Connection) {
 
 fn send_needs(edit connection: Connection, survey: Survey, filter: Str) {
   found = work_out(edit connection, saved => {
-    narrowed = try narrow(survey.questions, filter)
+    narrowed = needs.narrow(survey.questions, try parse_needed_filter(survey, filter))
     (needs.list(saved.sample, narrowed), narrowed)
   }) else return
 
@@ -56,18 +57,6 @@ fn send_needs(edit connection: Connection, survey: Survey, filter: Str) {
   send_list(edit connection, needed, need => {
     "{need.free} {wire.describe_answers(needs.combination(questions, need.position))}"
   })
-}
-
-// Leaves just one answer to each question that's in a filter such as "sex=female area=rural".
-fn narrow(questions: [Question], filter: Str) -> List<Question>? {
-  var narrowed = copy questions
-  for word in filter.words() {
-    (name, answer) = word.cut('=')
-    edit question = narrowed.first_where(each => each.name == name) else return none
-    question.answers = [try question.answer(try answer)]
-  }
-
-  narrowed
 }
 
 // ## The register

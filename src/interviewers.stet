@@ -1,5 +1,6 @@
 // An interviewer's connection, after they have signed in.
 import server/listener { Connection }
+import ./pairs { parse_corrections }
 import ./quotas { Answers }
 import ./relay { Seat }
 import ./sample { Misfit, Sample }
@@ -77,19 +78,6 @@ fn correct(seat: Seat, survey: Survey, pairs: Str) -> Text {
   }
 
   if is_saved { "OK" } else { "ERR no-interview" }
-}
-
-// Reads one or more pairs, such as "district=mbale area=urban".
-fn parse_corrections(survey: Survey, pairs: Str) -> Answers? {
-  var corrections: Answers = Map()
-  for pair in pairs.words() {
-    (name, answer) = pair.cut('=')
-    question = try survey.question(name)
-    if corrections.has(question.name) { return none }
-    corrections[question.name] = try question.answer(try answer)
-  }
-
-  if corrections.is_empty() { none } else { corrections }
 }
 
 // Returns false if this interviewer has no interview.

@@ -9,6 +9,16 @@ import ./survey { Question }
 // A combination is kept as its position, because thousands of Answers would take too much memory.
 pub data Need { position: Int, free: Int, rank: Int }
 
+// Leaves just the chosen answer to each question that has one.
+pub fn narrow(questions: [Question], chosen: Answers) -> List<Question> {
+  var narrowed = copy questions
+  for edit question in narrowed {
+    if chosen.get(question.name) is some(answer) { question.answers = [answer] }
+  }
+
+  narrowed
+}
+
 // Lists the needed combinations of these questions' answers, in the order that they'd be served.
 pub fn list(sample: Sample, questions: [Question]) -> List<Need> {
   free_places = sample.tallies.map(tally => sample.free_places(tally))

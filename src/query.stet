@@ -1,5 +1,6 @@
 // What a coordinator can ask of the register: which records match, and how many of each kind.
 import time { Date }
+import ./pairs { parse_pair }
 import ./records { Record, Register }
 import ./survey { Survey }
 import ./words { Name }
@@ -37,21 +38,26 @@ fn Field.value_in(self, record: Record) -> Text? {
   }
 }
 
-// Any other value is taken for a mistake, which mustn't pass for a filter that matches nothing.
-fn Field.can_be(self, value: Str, known: Vocabulary) -> Bool {
-  match self {
-    :question(name) => known.survey.question(name)?.answer(value) is not none
-    :interviewer => known.interviewers.has(value) or @is_on_a_record(value, known.register)
-    :language => known.survey.language(value) is not none or @is_on_a_record(value, known.register)
-    :day => Date.parse(value) is not none
-  }
-}
-
 fn Field.is_on_a_record(self, value: Str, register: Register) -> Bool {
   register.all().any(row => row.read(record => @value_in(record) == value))
 }
 
 data Filter { field: Field, value: Text }
+
+// Reads a `field=value` whose value the field can have. Any other value is taken for a mistake,
+// which mustn't pass for a filter that matches nothing.
+fn Filter.parse(known: Vocabulary, field: Field, word: Str) -> Filter? {
+  value = try word.cut('=').1
+  is_known = match field {
+    :question(_) => parse_pair(known.survey, word) is not none
+    :interviewer => known.interviewers.has(value) or field.is_on_a_record(value, known.register)
+    :language =>
+      known.survey.language(value) is not none or field.is_on_a_record(value, known.register)
+    :day => Date.parse(value) is not none
+  }
+
+  if is_known { Filter { field, value } } else { none }
+}
 
 pub type Query { filters: List<Filter> = [], split_by: List<Field> = [] }
 
@@ -64,11 +70,10 @@ pub fn Query.parse(known: Vocabulary, text: Str) -> Query? {
     if seen.has(field) { return none }
     seen.push(field)
 
-    if wanted is some(value) {
-      if not field.can_be(value, known) { return none }
-      query.filters.push(Filter { field, value })
-    } else {
+    if wanted is none {
       query.split_by.push(field)
+    } else {
+      query.filters.push(try Filter.parse(known, field, word))
     }
   }
 
