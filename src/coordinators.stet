@@ -1,21 +1,15 @@
 // A coordinator's connection, after they have signed in.
-import cores
-import tasks
 import server/listener { Connection }
-import ./memory
+import ./lists { NoList }
 import ./needs
 import ./pairs { parse_needed_filter }
 import ./query { Query, Vocabulary }
 import ./records { Record }
 import ./sample { Full, holders }
-import ./state { Down, State, database }
+import ./state { Down, database }
 import ./survey { Survey }
 import ./wire
 import ./words { Name }
-
-const bytes_per_batch = 8 << 10
-
-data BadAnswer {}
 
 // `interviewers` has their names as a record would show them.
 pub fn serve(edit connection: Connection, survey: Survey, interviewers: [Text]) {
@@ -30,6 +24,8 @@ pub fn serve(edit connection: Connection, survey: Survey, interviewers: [Text]) 
       ("STRIKE", rest) => wire.send(edit connection, strike(rest))
       ("RESTORE", digits) => wire.send(edit connection, restore(digits))
       else => return wire.send(edit connection, "BYE bad-command")
+    } catch NoList(why) {
+      wire.send(edit connection, "ERR {why.word}")
     }
   }
 }
@@ -48,13 +44,15 @@ fn send_quotas(edit connection: Connection) {
 }
 
 fn send_needs(edit connection: Connection, survey: Survey, filter: Str) {
-  found = work_out(edit connection, saved => {
-    narrowed = needs.narrow(survey.questions, try parse_needed_filter(survey, filter))
+  connection.flush()
+  found = lists.make(saved => {
+    chosen = parse_needed_filter(survey, filter) else fail NoList.bad_answer
+    narrowed = needs.narrow(survey.questions, chosen)
     (needs.list(saved.sample, narrowed), narrowed)
-  }) else return
+  })
 
   (needed, questions) = found.value
-  send_list(edit connection, needed, need => {
+  lists.send(edit connection, needed, need => {
     "{need.free} {wire.describe_answers(needs.combination(questions, need.position))}"
   })
 }
@@ -63,13 +61,15 @@ fn send_needs(edit connection: Connection, survey: Survey, filter: Str) {
 
 // Every line comes from one saved state, however long the coordinator takes to read them.
 fn send_records(edit connection: Connection, survey: Survey, interviewers: [Text], filters: Str) {
-  found = work_out(edit connection, saved => {
+  connection.flush()
+  found = lists.make(saved => {
     known = Vocabulary { survey, interviewers, register: saved.register }
-    ((try Query.parse_filters(known, filters)).find(saved.register), copy saved.register)
-  }) else return
+    asked = Query.parse_filters(known, filters) else fail NoList.bad_answer
+    (asked.find(saved.register), copy saved.register)
+  })
 
   (numbers, register) = found.value
-  send_list(edit connection, numbers, number => {
+  lists.send(edit connection, numbers, number => {
     describe_record(number, register.get(number) else panic("it was found in this state"))
   })
 }
@@ -81,12 +81,14 @@ fn describe_record(number: Int, record: Record) -> Text {
 }
 
 fn send_counts(edit connection: Connection, survey: Survey, interviewers: [Text], fields: Str) {
-  lines = work_out(edit connection, saved => {
+  connection.flush()
+  lines = lists.make(saved => {
     known = Vocabulary { survey, interviewers, register: saved.register }
-    (try Query.parse(known, fields)).count(saved.register)
-  }) else return
+    asked = Query.parse(known, fields) else fail NoList.bad_answer
+    asked.count(saved.register)
+  })
 
-  send_list(edit connection, lines.value, line => line)
+  lists.send(edit connection, lines.value, line => line)
 }
 
 // Returns the reply.
@@ -119,44 +121,4 @@ fn restore(digits: Str) -> Text {
 fn find_record(digits: Str) -> Int? {
   number = try digits.parse_digits(10)
   if database.state().register.has(number) { number } else { none }
-}
-
-// ## Long lists
-
-// Makes a list from the saved state while calls go on. `make` returns none if the request isn't
-// acceptable. If this returns none, the coordinator has been told why.
-fn work_out<T: Copy + Owned>(
-  edit connection: Connection,
-  make: pure fn(State) -> T? allowing tasks.Pauses,
-) -> Frozen<T>? {
-  connection.flush()
-  made = memory.make_list(state.reserve, () => {
-    saved = database.state()
-    cores.compute(() => Frozen.of(make(saved.value) else fail BadAnswer {}))
-  }) catch e {
-    wire.send(edit connection, match e {
-      BadAnswer(_) => "ERR bad-answer"
-      memory.Shortage(_) => "ERR no-memory"
-    })
-
-    return none
-  }
-
-  if made is none { wire.send(edit connection, "ERR busy") }
-  made
-}
-
-// Makes each batch of lines only when the last has been sent, and lets calls go on between them.
-fn send_list<T>(edit connection: Connection, items: [T], describe: fn(T) -> Text) {
-  var batch = "OK {items.size}"
-  for item in items {
-    if batch.size < bytes_per_batch {
-      batch.add("\n{describe(item)}")
-    } else {
-      wire.send(edit connection, replace(edit batch, describe(item)))
-      if not tasks.yield_now() { fail listener.EndReason.aborted }
-    }
-  }
-
-  wire.send(edit connection, batch)
 }

@@ -103,9 +103,6 @@ pub fn save_in_turn<T, E>(reserve: concurrent fn() -> Reserve, save: fn() -> T f
   })
 }
 
-// A list would have taken the room that's kept for the active interviews.
-pub data Shortage {}
-
 // Lists that are made at once can't see each other's needs, so each has to have this much to spare.
 const spare_per_list = 64 * megabyte
 
@@ -116,21 +113,16 @@ const list_percent = 75
 // The runtime's count of the memory in use can be about half this old.
 const settling_time = 20ms
 
-// Runs `make` in the memory that's to spare. Returns none if it's stopped for any other reason.
-// The result has to be frozen, so that it counts as data for as long as it takes to send.
-pub fn make_list<T: Owned, E: Copy>(
-  reserve: concurrent fn() -> Reserve,
-  make: concurrent fn() -> Frozen<T>? fails E,
-) -> Frozen<T>? fails E | Shortage {
-  try slots.run_when_free("lists", () => max(spare(reserve()) / spare_per_list, 1), forever, () => {
+// Waits until a list can be made beside those under way, and then calls `make` with the bytes that
+// it may take, which can be 0 or less. Returns none if it's canceled first.
+pub fn list_in_turn<T, E>(reserve: concurrent fn() -> Reserve, make: fn(Int) -> T fails E) -> T?
+    fails E {
+  slots.run_when_free("lists", () => max(spare(reserve()) / spare_per_list, 1), forever, () => {
     if spare(reserve()) < 2 * spare_per_list { _ = tasks.sleep(settling_time) }
-
-    kept = reserve()
-    room = (spare(kept) - kept.connections) * list_percent / 100
-    if room <= 0 { fail Shortage {} }
-    tasks.isolated(tasks.Limits { memory: room }, make) catch tasks.StopReport(report) {
-      if report.reason is :memory { fail Shortage {} }
-      none
-    }
+    make(room_for_list(reserve()))
   })
+}
+
+fn room_for_list(reserve: Reserve) -> Int {
+  (spare(reserve) - reserve.connections) * list_percent / 100
 }
