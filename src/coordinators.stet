@@ -5,7 +5,7 @@ import ./needs
 import ./pairs { parse_needed_filter }
 import ./query { Query, Vocabulary }
 import ./records { Record }
-import ./sample { Full, holders }
+import ./sample { Refusal, holders }
 import ./state { Down, database }
 import ./survey { Survey }
 import ./wire
@@ -109,7 +109,7 @@ fn restore(digits: Str) -> Text {
   number = find_record(digits) else return "ERR no-record"
   state.restore(number) catch e {
     return match e {
-      Full(_) => "ERR full"
+      Refusal(refusal) => "ERR {refusal.name}"
       Down(_) => "ERR down"
     }
   }

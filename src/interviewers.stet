@@ -3,7 +3,7 @@ import server/listener { Connection }
 import ./pairs { parse_corrections }
 import ./quotas { Answers }
 import ./relay { Seat }
-import ./sample { Misfit, Sample }
+import ./sample { Refusal, Sample }
 import ./state
 import ./survey { Survey }
 import ./switchboard { Switchboard }
@@ -72,7 +72,7 @@ fn correct(seat: Seat, survey: Survey, pairs: Str) -> Text {
   corrections = parse_corrections(survey, pairs) else return "ERR bad-answer"
   is_saved = save_corrections(seat, corrections) catch e {
     return match e {
-      Misfit(misfit) => "ERR {misfit.name}"
+      Refusal(refusal) => "ERR {refusal.name}"
       state.Down(_) => "ERR down"
     }
   }
@@ -82,7 +82,7 @@ fn correct(seat: Seat, survey: Survey, pairs: Str) -> Text {
 
 // Returns false if this interviewer has no interview.
 fn save_corrections(seat: Seat, corrections: Answers) -> Bool {
-  // The activity comes before the save, or the interview could expire during it. A misfit undoes
+  // The activity comes before the save, or the interview could expire during it. A refusal undoes
   // the activity here. The save checks again, since someone else may take the place first.
   code = relay.change((board, sample) => {
     own = try board.record_activity(seat.client)

@@ -27,9 +27,15 @@ pub Interview is Equal
 pub data Tally { quota: Quota, completed: Count = 0 }
 
 pub type Outcome = completed | canceled | withdrawn | expired
-pub type Refusal = unneeded | busy
-pub type Misfit = unneeded | full
-pub data Full {}
+
+// Why an interview can't have the places that a call, a correction or a restore asks for. The
+// client is told the case's name. Each method's claims say which ones it can fail with.
+pub type Refusal =
+  | unneeded  // It would be in no quota, or a new caller's quota is full.
+  | full      // A quota that a correction or a restore would put it in has no free place.
+  | busy      // Too many interviews are active to start another.
+
+// Why the survey file doesn't fit the saved sample, which stops the server from starting.
 pub type Conflict = groups_changed | below_taken(quota: Name)
 
 pub type Sample {
@@ -93,6 +99,7 @@ pub fn Sample.admit(edit self, code: Code, language: Name, answers: Answers) fai
 
   claim succeeds == (is_in_some and all_have_room and old @active.size < max_active)
   claim if is_in_some and all_have_room { never fails :unneeded }
+  claim never fails :full
 
   // **A caller takes a place in all their quotas or in none.**
   claim if fails { identical(self, old self) }
@@ -149,7 +156,7 @@ pub fn Sample.set_note(edit self, code: Code, note: Note) -> Bool {
 
 // Returns an active interview's answers as they'd be after these corrections, if the quotas would
 // take them. It needs no free place in a quota where it holds one already.
-pub fn Sample.check_correction(self, code: Code, corrections: Answers) -> Answers fails Misfit {
+pub fn Sample.check_correction(self, code: Code, corrections: Answers) -> Answers fails Refusal {
   require @active.has(code)
 
   claim if succeeds {
@@ -159,6 +166,7 @@ pub fn Sample.check_correction(self, code: Code, corrections: Answers) -> Answer
   // It's refused exactly when it would leave the caller in no quota, or put one over its target.
   spec was = @active[code].answers
   spec now = quotas.corrected(was, corrections)
+  claim never fails :busy
   claim (fails :unneeded) == every tally in @tallies { not tally.quota.covers(now) }
   claim (fails :full) == any tally in @tallies {
     taken = tally.completed + holders(@active, tally.quota)
@@ -167,18 +175,19 @@ pub fn Sample.check_correction(self, code: Code, corrections: Answers) -> Answer
 
   before = @active[code].answers
   after = quotas.corrected(before, corrections)
-  if not @tallies.any(tally => tally.quota.covers(after)) { fail Misfit.unneeded }
+  if not @tallies.any(tally => tally.quota.covers(after)) { fail Refusal.unneeded }
   for tally in @tallies {
     is_joined = tally.quota.covers(after) and not tally.quota.covers(before)
-    if is_joined and @free_places(tally) <= 0 { fail Misfit.full }
+    if is_joined and @free_places(tally) <= 0 { fail Refusal.full }
   }
 
   after
 }
 
 // Replaces some of an interview's answers, which moves its places. Returns false if it has ended.
-pub fn Sample.correct(edit self, code: Code, corrections: Answers) -> Bool fails Misfit {
+pub fn Sample.correct(edit self, code: Code, corrections: Answers) -> Bool fails Refusal {
   claim fails == ((old @active).has(code) and (old self).check_correction(code, corrections) fails)
+  claim never fails :busy
   claim if succeeds { result == (old @active).has(code) }
   claim if fails or not result { identical(self, old self) }
 
@@ -266,11 +275,12 @@ pub fn Sample.strike(edit self, answers: Answers) {
 }
 
 // Counts a struck interview that had these answers again.
-pub fn Sample.restore(edit self, answers: Answers) fails Full {
+pub fn Sample.restore(edit self, answers: Answers) fails Refusal {
   claim fails == (old self).is_full_for(answers)
+  claim if fails { fails :full }
   claim if fails { identical(self, old self) } else { @is_recounted(old self, answers, 1) }
 
-  if not @has_room_for(answers) { fail Full {} }
+  if not @has_room_for(answers) { fail Refusal.full }
   for edit tally in @tallies {
     if tally.quota.covers(answers) { tally.completed += 1 }
   }

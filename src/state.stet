@@ -10,7 +10,7 @@ import ./codes { Code }
 import ./memory
 import ./quotas { Answers, Quota }
 import ./records { Record, Register }
-import ./sample { Conflict, Full, Outcome, Sample }
+import ./sample { Conflict, Outcome, Refusal, Sample }
 import ./words { Name, Note }
 
 // The sample is one value and not a set of tables, so that its rules can be claims about its type.
@@ -249,7 +249,7 @@ pub fn restore(number: Int) {
   save(:even_when_full, (state, _) => state.restore(number))
 }
 
-fn State.restore(edit self, number: Int) fails Full {
+fn State.restore(edit self, number: Int) fails Refusal {
   // **A restore takes all of those places or none,** and is refused only if a quota is full.
   claim (old @register).row(number) is some(was)
     and fails == (was.struck_for is not none and (old @sample).is_full_for(was.answers))
@@ -259,6 +259,7 @@ fn State.restore(edit self, number: Int) fails Full {
       @sample.is_recounted(old @sample, was.answers, 1)
     }
 
+  claim if fails { fails :full }
   claim @register.differs_only_at(old @register, number)
   claim if succeeds {
     @register.row(number) is some(now) and now.struck_for is none

@@ -97,7 +97,7 @@ fn take_step(edit state: State, edit model: Model, step: Step) {
     }
     :restore(number) => if state.register.has(number) {
       if model.status(number) is :struck and not model.fits(model.people[number - 1]) {
-        expect state.restore(number) fails Full {}
+        expect state.restore(number) fails :full
       } else {
         state.restore(number)
         model.people[number - 1].status = :counted

@@ -32,6 +32,7 @@ pub type Notice =
   | ended(Outcome)
   | unresponsive
 
+// Why the switchboard can't do what a client asks just now. The client is told the case's name.
 pub type Obstacle = alone | backlog | busy
 
 // `languages` is empty for a caller.
