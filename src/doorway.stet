@@ -2,7 +2,7 @@
 // An address can't get out of here. Each function returns a bare verdict or a token's name, can't
 // fail, sends nothing, and has no port through which to leave it for other code.
 import net
-import server/auth_throttle { Outcome }
+import server/auth_throttle
 import server/config
 import server/rate
 import server/saved_state
@@ -11,11 +11,15 @@ import ./state { database }
 
 pub type CallsPerHour = Int where 1 <= it <= 1_000_000
 
-// No case may hold a value, since that could come from the address. Such a type has no `all`, so
-// the claims that use it would stop compiling.
-pub type Verdict = valid | invalid | try_later
+// The verdict on a token, which holds its owner's name if it's valid. It has to stay the library's
+// own type: the claim that it's passed on untouched is what shows that the name isn't an address.
+pub type VerdictWithName = auth_throttle.Outcome<Text>
 
-pub fn check_token(socket: net.Conn, token: Str, tokens: config.Tokens) -> Outcome<Text>
+// The verdict on a code. No case may hold a value, since that could come from the address. Such a
+// type has no `all`, so the claims that use it would stop compiling.
+pub type BareVerdict = valid | invalid | try_later
+
+pub fn check_token(socket: net.Conn, token: Str, tokens: config.Tokens) -> VerdictWithName
     fails nothing uses network.io, Clock, Log, rate.Rates {
   claim never uses network except [auth_throttle.verify_token_text]
 
@@ -26,18 +30,18 @@ pub fn check_token(socket: net.Conn, token: Str, tokens: config.Tokens) -> Outco
 }
 
 // A code is valid while its interview is active. One that couldn't be parsed is a wrong try too.
-pub fn check_code(socket: net.Conn, code: Code?) -> Verdict fails nothing
+pub fn check_code(socket: net.Conn, code: Code?) -> BareVerdict fails nothing
     uses network.io, Clock, Log, rate.Rates, saved_state.Store.state {
   claim never uses network except [auth_throttle.from_conn]
-  claim Verdict.all.has(result)
+  claim BareVerdict.all.has(result)
 
-  verdict(auth_throttle.attempt(auth_throttle.from_conn(socket), () => {
+  bare(auth_throttle.attempt(auth_throttle.from_conn(socket), () => {
     if database.state().sample.active.has(try code) { code } else { none }
   }))
 }
 
-fn verdict<T>(outcome: Outcome<T>) -> Verdict {
-  match outcome {
+fn bare<T>(verdict: auth_throttle.Outcome<T>) -> BareVerdict {
+  match verdict {
     :valid(_) => :valid
     :invalid => :invalid
     :try_later => :try_later

@@ -3,8 +3,9 @@ import shared_state { SharedState }
 import tasks
 import server/listener { Connection }
 import ./codes { Code }
+import ./outcomes { OutcomeWithName }
 import ./sample { Interview, Sample }
-import ./state { Cause, database }
+import ./state { database }
 import ./switchboard { ClientId, Notice, Switchboard }
 import ./wire { Request }
 import ./words { Name, Speech }
@@ -120,10 +121,10 @@ pub fn say(seat: Seat, text: Str) -> Text {
 }
 
 // Ends the interview that a client is in, and returns the reply.
-pub fn finish(seat: Seat, cause: Cause) -> Text {
+pub fn finish(seat: Seat, outcome: OutcomeWithName) -> Text {
   // It ends only this client's interview, and confirms that only once it's on disk.
   claim before state.end(ending, saved) {
-    saved == cause
+    saved == outcome
       and any Switchboard.record_activity(_, client) returned some(code) {
         client == seat.client and ending == [code]
       }
@@ -132,7 +133,7 @@ pub fn finish(seat: Seat, cause: Cause) -> Text {
   claim (result == "OK") == any state.end(_, _) returned ended { not ended.is_empty() }
 
   code = record_activity(seat) else return "ERR no-interview"
-  ended = end([code], cause) catch _ { return "ERR down" }
+  ended = end([code], outcome) catch _ { return "ERR down" }
   if ended.is_empty() { "ERR no-interview" } else { "OK" }
 }
 
@@ -142,14 +143,14 @@ pub fn record_activity(seat: Seat) -> Code? {
 
 // If two tasks end an interview at once, the store decides between them, and only the one that
 // ended it tells its two sides.
-fn end(ending: [Code], cause: Cause) -> List<Code> {
+fn end(ending: [Code], outcome: OutcomeWithName) -> List<Code> {
   // **The outcome that they're told is the one that has been saved.**
   claim before Switchboard.end_call(_, code, told) {
-    any state.end(_, saved) returned ended { saved.outcome() == told and ended.has(code) }
+    any state.end(_, saved) returned ended { saved.without_name() == told and ended.has(code) }
   }
 
-  ended = state.end(ending, cause)
-  change((board, _) => for code in ended { board.end_call(code, cause.outcome()) })
+  ended = state.end(ending, outcome)
+  change((board, _) => for code in ended { board.end_call(code, outcome.without_name()) })
   ended
 }
 
@@ -164,8 +165,8 @@ pub fn expire_interviews(hold: Duration) {
 
 fn expire_due(hold: Duration) {
   // What's ended is what the sweep has marked.
-  claim before state.end(ending, cause) {
-    cause is :expired
+  claim before state.end(ending, outcome) {
+    outcome is :expired
       and any Switchboard.sweep(_, _, time) returned due { time == hold and due == ending }
   }
 

@@ -7,6 +7,7 @@
 import bytes { Bytes }
 import server/store
 import ./codes { Code }
+import ./outcomes { Outcome }
 import ./quotas { Answers, Count, Quota }
 import ./words { Name, Note }
 
@@ -25,8 +26,6 @@ pub Interview is Bytes
 pub Interview is Equal
 
 pub data Tally { quota: Quota, completed: Count = 0 }
-
-pub type Outcome = completed | canceled | withdrawn | expired
 
 // Why an interview can't have the places that a call, a correction or a restore asks for. The
 // client is told the case's name. Each method's claims say which ones it can fail with.

@@ -8,9 +8,10 @@ import server/saved_state
 import server/store
 import ./codes { Code }
 import ./memory
+import ./outcomes { OutcomeWithName }
 import ./quotas { Answers, Quota }
 import ./records { Record, Register }
-import ./sample { Conflict, Outcome, Refusal, Sample }
+import ./sample { Conflict, Refusal, Sample }
 import ./words { Name, Note }
 
 // The sample is one value and not a set of tables, so that its rules can be claims about its type.
@@ -56,20 +57,6 @@ pub const database = saved_state.Database<State>.new()
 
 // The memory to keep free for the saved sample.
 pub fn reserve() -> memory.Reserve { memory.reserve_for(database.state().sample) }
-
-// Why an interview ends. A completion can't be saved without an interviewer's name for its record.
-pub type Cause = completed_by(Text) | canceled | withdrawn | expired
-
-pub fn Cause.outcome(self) -> Outcome {
-  claim (result is :completed) == (self is :completed_by(_))
-
-  match self {
-    :completed_by(_) => :completed
-    :canceled => :canceled
-    :withdrawn => :withdrawn
-    :expired => :expired
-  }
-}
 
 // ## Saving
 
@@ -173,18 +160,23 @@ pub fn correct(code: Code, corrections: Answers) -> Bool {
 }
 
 // Ends these interviews, and returns the ones that hadn't ended already.
-pub fn end(ending: [Code], cause: Cause) -> List<Code> {
+pub fn end(ending: [Code], outcome: OutcomeWithName) -> List<Code> {
   claim if succeeds {
     saved_state.Database.change returned _
-      and end_each(ending: ending, cause: cause) returned result
+      and end_each(ending: ending, outcome: outcome) returned result
   }
 
-  save(:even_when_full, (state, now) => end_each(edit state, ending, cause, time.date(now)))
+  save(:even_when_full, (state, now) => end_each(edit state, ending, outcome, time.date(now)))
 }
 
-fn end_each(edit state: State, ending: [Code], cause: Cause, today: Date) -> List<Code> {
-  claim before Sample.end(_, code, saved) { ending.has(code) and saved == cause.outcome() }
-  claim before State.end(_, _, given, day) { given == cause and day == today }
+fn end_each(
+  edit state: State,
+  ending: [Code],
+  outcome: OutcomeWithName,
+  today: Date,
+) -> List<Code> {
+  claim before Sample.end(_, code, saved) { ending.has(code) and saved == outcome.without_name() }
+  claim before State.end(_, _, given, day) { given == outcome and day == today }
   claim every code: Code {
     result.has(code) == (ending.has(code) and (old state).sample.active.has(code))
       and state.sample.active.has(code)
@@ -193,16 +185,16 @@ fn end_each(edit state: State, ending: [Code], cause: Cause, today: Date) -> Lis
 
   var ended = List<Code>()
   for code in ending {
-    if state.end(code, cause, today) { ended.push(code) }
+    if state.end(code, outcome, today) { ended.push(code) }
   }
 
   ended
 }
 
 // Returns false if the interview had ended already.
-fn State.end(edit self, code: Code, cause: Cause, today: Date) -> Bool {
+fn State.end(edit self, code: Code, outcome: OutcomeWithName, today: Date) -> Bool {
   // **A completion leaves one record, and no other ending leaves any.**
-  claim if cause is :completed_by(name) and (old @sample).active.get(code) is some(ended) {
+  claim if outcome is :completed_by(name) and (old @sample).active.get(code) is some(ended) {
     @register.differs_only_at(old @register, ended.number)
       and identical(@register.row(ended.number), some(Record.new(ended, name, today)))
   } else {
@@ -211,11 +203,11 @@ fn State.end(edit self, code: Code, cause: Cause, today: Date) -> Bool {
 
   claim counts_follow_records(old self, self) and keeps_records(old self, self)
 
-  if cause is :completed_by(interviewer) and @sample.active.get(code) is some(interview) {
+  if outcome is :completed_by(interviewer) and @sample.active.get(code) is some(interview) {
     @register.insert(interview.number, Record.new(interview, interviewer, today))
   }
 
-  @sample.end(code, cause.outcome())
+  @sample.end(code, outcome.without_name())
 }
 
 // `number` has to be a record's.

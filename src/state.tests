@@ -5,9 +5,9 @@ type Number = Int where 1 <= it <= 4
 type Target = Int where 1 <= it <= 4
 
 type Step =
-  | call(is_young: Bool, is_woman: Bool, end: Cause?)
+  | call(is_young: Bool, is_woman: Bool, end: OutcomeWithName?)
   | correct(number: Number, is_young: Bool?, is_woman: Bool?)
-  | finish(Number, Cause)
+  | finish(Number, OutcomeWithName)
   | strike(Number)
   | restore(Number)
   | retarget(Target)
@@ -48,11 +48,11 @@ fn Model.fits(self, person: Person) -> Bool {
 
 fn Model.status(self, number: Int) -> Status { @people.get(number - 1)?.status else :gone }
 
-fn finish(edit state: State, edit model: Model, number: Int, cause: Cause) {
+fn finish(edit state: State, edit model: Model, number: Int, outcome: OutcomeWithName) {
   is_active = model.status(number) is :active
-  expect state.end(Code(number), cause, Date { year: 2027, month: 1, day: 7 }) == is_active
+  expect state.end(Code(number), outcome, Date { year: 2027, month: 1, day: 7 }) == is_active
   if is_active {
-    model.people[number - 1].status = if cause is :completed_by(_) { :counted } else { :gone }
+    model.people[number - 1].status = if outcome is :completed_by(_) { :counted } else { :gone }
   }
 }
 
@@ -87,10 +87,10 @@ fn take_step(edit state: State, edit model: Model, step: Step) {
       if not model.fits(person) { return }
       model.people.push(person)
       state.sample.admit(Code(model.people.size), "en", answers)
-      if ending is some(cause) { finish(edit state, edit model, model.people.size, cause) }
+      if ending is some(outcome) { finish(edit state, edit model, model.people.size, outcome) }
     }
     :correct(number, young, woman) => correct_person(edit state, edit model, number, young, woman)
-    :finish(number, cause) => finish(edit state, edit model, number, cause)
+    :finish(number, outcome) => finish(edit state, edit model, number, outcome)
     :strike(number) => if state.register.has(number) {
       state.strike(number, "duplicate")
       model.people[number - 1].status = :struck

@@ -4,8 +4,9 @@
 // A client is known only by a counter, so there's no network address here to give away.
 import shared_state { KeyQueue, Table, Visitor }
 import ./codes { Code }
+import ./outcomes { Outcome }
 import ./priority { can_serve, turn }
-import ./sample { Interview, Outcome, Sample }
+import ./sample { Interview, Sample }
 import ./words { Name, Speech }
 
 // How many notices a client can fall behind before speech to it is refused.

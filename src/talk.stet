@@ -49,14 +49,14 @@ pub fn handle_connection(edit connection: Connection, setup: Setup) {
   // **Only interviewers can hear a caller or complete an interview, and only coordinators can see
   // the counts and the records.**
   claim before relay.seat_interviewer(_) { has_shown(setup.interviewers) }
-  claim before state.end(_, cause) { cause is :withdrawn or has_shown(setup.interviewers) }
+  claim before state.end(_, outcome) { outcome is :withdrawn or has_shown(setup.interviewers) }
   claim before state.set_note(_, _) { has_shown(setup.interviewers) }
   claim before state.correct(_, _) { has_shown(setup.interviewers) }
   claim before coordinators.serve(_, _, _) { has_shown(setup.coordinators) }
 
   // The name for a record comes from the token, so it can't be a caller's code or address.
-  claim before state.end(_, cause) {
-    if cause is :completed_by(word) {
+  claim before state.end(_, outcome) {
+    if outcome is :completed_by(word) {
       any words.as_one_word(name) returned word_made {
         word_made == word and doorway.check_token(tokens: setup.interviewers) returned :valid(name)
       }
