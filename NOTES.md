@@ -62,6 +62,8 @@ None.
   `RESUME` gets `BYE bad-code`, speech gets `ERR alone`, and `NOTE`, `CORRECT`, `DONE`, `CANCEL` and
   `QUIT` get `ERR no-interview`. An earlier `DONE` still counts. If the server stops before the
   expiry is on disk, the interview is active again at the restart.
+- A caller whose interviewer leaves an interview that's over gets `WAITING`, unless it has had its
+  longest life. They get no other interviewer either way.
 - While a `DONE`, `CANCEL` or `QUIT` is being saved, the interview goes on, since the save may fail.
   A caller who resumes then gets `HELD`, followed by the outcome.
 - After a restart, every active interview gets its whole idle time again. Callers have to resume and

@@ -142,7 +142,7 @@ pub type Switchboard {
   }
 
   // Only a sweep makes a call expire.
-  claim every method except [sweep] {
+  claim every method except [sweep, mark_expiring] {
     every code: Code {
       if is_expiring(@calls, code) { is_expiring(old @calls, code) }
     }
@@ -174,7 +174,7 @@ pub type Switchboard {
   }
 
   // Nor is a call forgotten while its interview goes on, which would let it begin again.
-  claim every method except [end_call, sweep] {
+  claim every method except [end_call, sweep, clear_ended] {
     every code: Code {
       if (old @calls).has(code) { @calls.has(code) }
     }
@@ -484,8 +484,15 @@ fn Switchboard.find_interviewer(edit self, sample: Sample, code: Code, caller: C
     other == code or identical(@calls.get(other), (old @calls).get(other))
   }
 
-  if @calls.at(code).is_outlived(@now) { return }  // Their next notice is that it has expired.
-  if @calls.at(code).is_expiring { return @tell(caller, :waiting) }
+  // A call that's over gets no interviewer, and its caller will be told that it has expired once
+  // that's on disk. If it's outlived, losing its interviewer is what ends it, so `WAITING` would
+  // promise a place in line that it never gets. If it's only idle, they hear as usual that their
+  // interviewer has gone, since an expiry isn't given away before it's saved.
+  if @calls.at(code).is_over(@now) {
+    if not @calls.at(code).is_outlived(@now) { @tell(caller, :waiting) }
+    return
+  }
+
   ready = ready_in_order(@ready)
   interviewer = ready.first_where(id => can_serve(@clients.at(id).languages, sample, code))
     else return @tell(caller, :waiting)
@@ -652,8 +659,11 @@ pub fn Switchboard.dismiss_unresponsive(edit self, sample: Sample) {
   }
 }
 
-// Returns the active interviews that are outlived, or have had no activity for as long as `hold`,
-// and marks them as expiring. Each is returned again until it has ended.
+// Brings the calls into line with the clock and the saved sample. It clears those whose interview
+// has already ended, marks those that are due as expiring, and starts the clocks that are missing.
+// A call is due if it's outlived, or has had no activity for as long as `hold`.
+//
+// Returns the active interviews that are due. Each is returned again until it has ended.
 pub fn Switchboard.sweep(edit self, sample: Sample, hold: Duration) -> List<Code> {
   // **An interview expires exactly when it has been idle for the whole time, or has had its longest
   // life and has no interviewer.**
@@ -672,46 +682,54 @@ pub fn Switchboard.sweep(edit self, sample: Sample, hold: Duration) -> List<Code
   claim every code, _ in sample.active { @calls.has(code) }
 
   due = due_calls(@calls, @now, hold)
-  for at, code in due {
-    invariant every other: Code {
-      due[..at].has(other) or identical(@calls.get(other), (old @calls).get(other))
-    }
+  @clear_ended(sample, due)  // This comes first, so that it sees only earlier sweeps' marks.
+  @mark_expiring(due)
+  @start_missing_clocks(sample)
+  due.filter(code => sample.active.has(code))
+}
 
-    invariant every other in due[..at] {
-      if sample.active.has(other) { is_expiring(@calls, other) }
-    }
+// Ends the calls that were already expiring, if their interview has ended. The task that ended it
+// has had since the last sweep to give the real outcome, so it must have been stopped.
+fn Switchboard.clear_ended(edit self, sample: Sample, due: [Code]) {
+  claim every code: Code {
+    identical(@calls.get(code), (old @calls).get(code))
+      or (due.has(code) and not sample.active.has(code) and not @calls.has(code))
+  }
 
-    invariant every other: Code {
-      if @calls.get(other) is some(after) {
-        (old @calls).get(other) is some(before)
-          and after.caller == before.caller
-          and after.interviewer == before.interviewer
-          and (after.is_expiring or not before.is_expiring)
-      }
-    }
-
-    call = @calls.at(code)
-    if call.is_expiring and not sample.active.has(code) {
-      // The task that ended this interview has had since the last sweep to give the real outcome,
-      // so it must have been stopped.
+  for code in due {
+    if @calls.get(code)?.is_expiring == true and not sample.active.has(code) {
       @end_call(code, :expired)
+    }
+  }
+}
+
+// Skips the calls that have just been cleared.
+fn Switchboard.mark_expiring(edit self, due: [Code]) {
+  claim every code: Code {
+    if due.has(code) and (old @calls).get(code) is some(call) {
+      identical(@calls.get(code), some(Call { ..call, is_expiring: true }))
     } else {
-      @calls.put(code, Call { ..call, is_expiring: true })
+      identical(@calls.get(code), (old @calls).get(code))
     }
   }
 
-  // An interview has no call after a restart, or if its caller never heard that it was saved. Its
-  // time starts now.
-  spec marked = @calls
-  for code, _ in sample.active {
-    invariant every other: Code {
-      identical(@calls.get(other), marked.get(other)) or not (old @calls).has(other)
-    }
+  for code in due {
+    if @calls.get(code) is some(call) { @calls.put(code, Call { ..call, is_expiring: true }) }
+  }
+}
 
+// An interview has no call after a restart, or if its caller never heard that it was saved. Its
+// idle time and its life start now.
+fn Switchboard.start_missing_clocks(edit self, sample: Sample) {
+  claim every code, _ in sample.active { @calls.has(code) }
+  claim every code: Code {
+    identical(@calls.get(code), (old @calls).get(code))
+      or (sample.active.has(code) and not (old @calls).has(code))
+  }
+
+  for code, _ in sample.active {
     if not @calls.has(code) { @calls.put(code, Call.new(@now, @longest_life)) }
   }
-
-  due.filter(code => sample.active.has(code))
 }
 
 fn due_calls(calls: Table<Code, Call>, now: MonotonicTime, hold: Duration) -> List<Code> {

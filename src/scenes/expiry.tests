@@ -137,6 +137,20 @@ test "an interviewer isn't given a caller whose expiry is being saved" {
   })
 }
 
+test "a caller whose interviewer leaves while their expiry is being saved waits, but gets no other" {
+  with_server(() => {
+    _ = start_interview()
+    expect send("ivy", "SAY take your time") == "OK"
+    sign_in("joy", "en")
+    expect send("joy", "READY") == "OK"
+    wait_until_expiring()
+    close("ivy")
+    finish_saving()
+    expect receive("caller") == "SAID take your time\nWAITING\nBYE expired [closed]"
+    expect receive("joy") == ""
+  })
+}
+
 test "a caller who resumes just as their time runs out either gets it all again, or is refused" {
   with_server(() => {
     code = start_interview()
