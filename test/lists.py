@@ -7,23 +7,13 @@ import random
 import sys
 
 sys.dont_write_bytecode = True
-from harness import EXAMPLE, Server, all_send, call, fill_register, long_survey, name, take_calls
+from harness import (
+    EXAMPLE, LARGEST_SIZES, Server, complete, fill_register, long_survey, name, run_checks,
+    take_calls,
+)
 
 MEGABYTES = int(os.environ.get("MEGABYTES", 32))
 random.seed(1)
-
-
-# Returns none for a list that's refused.
-def read_list(coordinator):
-    reply = coordinator.read()
-    if reply == "ERR no-memory":
-        return None
-    return [coordinator.read() for _ in range(int(reply.removeprefix("OK ")))]
-
-
-def ask(coordinator, request):
-    coordinator.send(request)
-    return read_list(coordinator)
 
 
 def total_of(lines):
@@ -42,23 +32,25 @@ def draw_adult():
 
 def check_fine_count(server, total):
     cora = server.coordinator()
-    lines = ask(cora, "COUNT district age sex area BY LANG DAY")
+    lines = cora.ask("COUNT district age sex area BY LANG DAY", may_lack_memory=True)
     print(f"{total} records:", "no memory" if lines is None else f"{len(lines)} lines")
     assert lines is None or total_of(lines) == total
-    assert len(ask(cora, "QUOTAS")) == 5
-    assert ask(cora, "COUNT") == [str(total)]
-    assert total_of(ask(cora, "COUNT district age sex area")) == total
-    assert len(ask(cora, "SAMPLE")) == total
+    assert len(cora.ask("QUOTAS")) == 5
+    assert cora.ask("COUNT") == [str(total)]
+    assert total_of(cora.ask("COUNT district age sex area")) == total
+    assert len(cora.ask("SAMPLE")) == total
 
 
-with Server(DISTRICTS, MEGABYTES) as server:
-    total = fill_register(server, draw_adult)
-    check_fine_count(server, total)
-with Server(DISTRICTS, MEGABYTES, keeps_data=True) as server:
-    check_fine_count(server, total)
+def check_short_records():
+    with Server(DISTRICTS, MEGABYTES) as server:
+        total = fill_register(server, draw_adult)
+        check_fine_count(server, total)
+    with Server(DISTRICTS, MEGABYTES, keeps_data=True) as server:
+        check_fine_count(server, total)
+
 
 # The longest lines, and the most combinations.
-LONGEST = long_survey([200, 10, 10] + [1] * 17, 1, 0)
+LONGEST = long_survey(LARGEST_SIZES, 1, 0)
 FIELDS = [question["name"] for question in LONGEST["questions"]] + ["BY", "LANG", "DAY"]
 
 
@@ -72,8 +64,9 @@ def draw_request():
 
 
 # Coordinators keep asking for any list, and read nothing until the last interview is completed.
-with Server(LONGEST, 32) as server:
-    held = call([draw_anybody() for _ in range(60)])
+# Returns the clients, who stay connected for as long as they're kept.
+def check_lists_beside_calls(server):
+    held = server.call([draw_anybody() for _ in range(60)])
     interviewers = [server.interviewer(number) for number in range(60)]
     take_calls(interviewers)
     total = fill_register(server, draw_anybody)
@@ -83,11 +76,11 @@ with Server(LONGEST, 32) as server:
         for _ in range(4):
             asked.append((server.coordinator(), draw_request()))
             asked[-1][0].send(asked[-1][1])
-        all_send(interviewers[first : first + 5], "DONE", "OK", "ENDED completed")
+        complete(interviewers[first : first + 5])
 
     refused = 0
     for cora, request in asked:
-        lines = read_list(cora)
+        lines = cora.read_list(may_lack_memory=True)
         if lines is None:
             refused += 1
         elif request.startswith("COUNT"):
@@ -96,21 +89,33 @@ with Server(LONGEST, 32) as server:
             assert total <= len(lines) <= total + 60
         else:
             assert len(lines) == {"QUOTAS": 1, "NEEDED": 20_000}[request]
-        assert len(ask(cora, "QUOTAS")) == 1
+        assert len(cora.ask("QUOTAS")) == 1
     print(f"{total} long records: {refused} of {len(asked)} lists at once had no memory")
 
     # What they held is free again.
-    assert len(ask(cora, "SAMPLE")) == total + 60 and len(ask(cora, "NEEDED")) == 20_000
+    assert len(cora.ask("SAMPLE")) == total + 60 and len(cora.ask("NEEDED")) == 20_000
+    return held, interviewers, asked
 
+
+def check_refused_lists(server):
     # These can't all fit. Those who are refused stay connected.
     fill_register(server, draw_anybody)
     crowd = [server.coordinator() for _ in range(16)]
     for cora in crowd:
         cora.send(" ".join(["COUNT", *FIELDS]))
-    assert None in [read_list(cora) for cora in crowd]
-    assert all(len(ask(cora, "QUOTAS")) == 1 for cora in crowd)
+    assert None in [cora.read_list(may_lack_memory=True) for cora in crowd]
+    assert all(len(cora.ask("QUOTAS")) == 1 for cora in crowd)
 
     # A refusal doesn't spoil the request that's right behind it.
     cora.send(" ".join(["COUNT", *FIELDS]), "COUNT", "SAMPLE")
-    read_list(cora)
-    assert total_of(read_list(cora)) == len(read_list(cora))
+    cora.read_list(may_lack_memory=True)
+    assert total_of(cora.read_list()) == len(cora.read_list())
+
+
+def check_long_records():
+    with Server(LONGEST, 32) as server:
+        _still_connected = check_lists_beside_calls(server)
+        check_refused_lists(server)
+
+
+run_checks(check_short_records, check_long_records)
