@@ -3,18 +3,17 @@
 # that changes stay quick and that listings hold nobody up. A second run fills a small memory.
 # slow/full-register.sh raises RECORDS to 100,000.
 import itertools
-import json
 import os
-import socket
 import statistics
-import subprocess
+import sys
 import time
 from collections import Counter
 from concurrent.futures import ThreadPoolExecutor
 
-PORT = int(os.environ["PORT"])
+sys.dont_write_bytecode = True
+from harness import PROMPT, Server, complete, fill_register, name, run_checks, take_calls, timed
+
 RECORDS = int(os.environ.get("RECORDS", 30_000))
-INTERVIEWER_TOKEN, COORDINATOR_TOKEN = "i" * 32, "c" * 32
 INTERVIEWERS = 50
 QUESTIONS = {
     "age": ["18-29", "30-49", "50+"],
@@ -23,113 +22,43 @@ QUESTIONS = {
     "area": ["rural", "urban"],
 }
 COMBINATIONS = itertools.cycle(itertools.product(*QUESTIONS.values()))
+SURVEY = {
+    "languages": ["en"],
+    "questions": [
+        {"name": question, "answers": answers, "prompts": {"en": "?"}}
+        for question, answers in QUESTIONS.items()
+    ],
+    "quotas": [
+        {"name": answer, "target": 1_000_000, "group": {question: [answer]}}
+        for question, answers in QUESTIONS.items()
+        for answer in answers
+    ],
+}
 
 # The answers of each completed interview, as its interviewer saw them, by number.
 completed = {}
 
 
-class Client:
-    def __init__(self, *lines):
-        self.socket = socket.create_connection(("127.0.0.1", PORT), timeout=60)
-        self.reader = self.socket.makefile(encoding="utf-8")
-        assert self.read() == "HELLO en"
-        self.send(*lines)
-
-    def send(self, *lines):
-        self.socket.sendall("".join(line + "\n" for line in lines).encode())
-
-    def read(self):
-        return self.reader.readline().rstrip("\n")
-
-    def do(self, line):
-        self.send(line)
-        assert self.read() == "OK"
-
-    def read_list(self):
-        return [self.read() for _ in range(int(self.read().removeprefix("OK ")))]
+def next_call():
+    return "en", next(COMBINATIONS)
 
 
-def start(data="data", **settings):
-    questions = [
-        {"name": name, "answers": answers, "prompts": {"en": "?"}}
-        for name, answers in QUESTIONS.items()
-    ]
-    quotas = [
-        {"name": answer, "target": 1_000_000, "group": {name: [answer]}}
-        for name, answers in QUESTIONS.items()
-        for answer in answers
-    ]
-    with open("survey.json", "w") as file:
-        json.dump({"languages": ["en"], "questions": questions, "quotas": quotas}, file)
-    server = subprocess.Popen(
-        [os.environ["PROGRAM"], "--listen", f"127.0.0.1:{PORT}"]
-        + ["--survey", "survey.json", "--data", data],
-        env={
-            **os.environ,
-            **settings,
-            "INTERVIEWERS": f"ivy:{INTERVIEWER_TOKEN}",
-            "COORDINATORS": f"cora:{COORDINATOR_TOKEN}",
-        },
-        stdout=subprocess.PIPE,
-    )
-    assert server.stdout.readline().startswith(b"listening on")
-    return server
-
-
-def sign_in(line):
-    client = Client(line)
-    assert client.read() == "OK"
-    return client
-
-
-def new_coordinator():
-    return sign_in(f"COORDINATOR {COORDINATOR_TOKEN}")
-
-
-def screen(count):
-    callers = [
-        Client("CALL en", *(f"ANSWER {answer}" for answer in next(COMBINATIONS)))
-        for _ in range(count)
-    ]
+def admit(server, count):
+    callers = [caller for caller, _ in server.call([next_call() for _ in range(count)])]
+    assert len(callers) == count
     for caller in callers:
-        assert all(caller.read().startswith("ASK ") for _ in QUESTIONS)
-    return callers, [caller.read() for caller in callers]
-
-
-def admit(count):
-    callers, replies = screen(count)
-    for caller, reply in zip(callers, replies):
-        assert reply.startswith("HELD ") and caller.read() == "WAITING"
+        caller.expect("WAITING")
     return callers
 
 
-def take_call(interviewer):
-    interviewer.do("READY")
-    _, number, _, answers = interviewer.read().split(" ", 3)
-    completed[int(number)] = answers
-    return number
-
-
-def finish(interviewers):
-    for interviewer in interviewers:
-        interviewer.send("DONE")
-    for interviewer in interviewers:
-        assert [interviewer.read(), interviewer.read()] == ["OK", "ENDED completed"]
-
-
-def timed(action):
-    began = time.monotonic()
-    action()
-    return time.monotonic() - began
-
-
 # The median seconds that each kind of change takes.
-def time_changes(interviewer):
-    coordinator, callers, rounds = new_coordinator(), [], []
+def time_changes(server, interviewer):
+    coordinator, callers, rounds = server.coordinator(), [], []
     for _ in range(50):
-        times = {"admission": timed(lambda: callers.extend(admit(1)))}
-        number = take_call(interviewer)
-        times["DONE"] = timed(lambda: finish([interviewer]))
+        times = {"admission": timed(lambda: callers.extend(admit(server, 1)))}
+        [(number, answers)] = take_calls([interviewer]).items()
+        completed[number] = answers
+        times["DONE"] = timed(lambda: complete([interviewer]))
         times["STRIKE"] = timed(lambda: coordinator.do(f"STRIKE {number} duplicate"))
         times["RESTORE"] = timed(lambda: coordinator.do(f"RESTORE {number}"))
         rounds.append(times)
@@ -137,24 +66,38 @@ def time_changes(interviewer):
 
 
 def expected_records():
-    return [f"{number} counted ivy en {completed[number]}" for number in sorted(completed)]
+    by = name("i", 0)
+    return [f"{number} counted {by} en {completed[number]}" for number in sorted(completed)]
 
 
 def without_dates(lines):
     return [" ".join(words[:2] + words[3:]) for words in map(str.split, lines)]
 
 
-def check_calls_go_on(interviewer, request):
-    [caller] = admit(1)
-    take_call(interviewer)
-    assert caller.read() == "CONNECTED"
+# A coordinator stops reading meanwhile, and later gets the register as it was when they asked.
+def check_changes_stay_quick(server, interviewer, with_few):
+    stalled, as_asked = server.coordinator(), expected_records()
+    stalled.send("SAMPLE")
+    stalled.expect(f"OK {len(as_asked)}")
+    for kind, seconds in time_changes(server, interviewer).items():
+        print(f"{kind}: {with_few[kind]:.4f} s with a few records, {seconds:.4f} s with {RECORDS}")
+        assert seconds < 5 * with_few[kind] + 0.02
+    server.coordinator().do(f"STRIKE {len(as_asked)} duplicate")
+    assert without_dates([stalled.read() for _ in as_asked]) == as_asked
+    stalled.do(f"RESTORE {len(as_asked)}")
+
+
+def check_calls_go_on(server, interviewer, request):
+    [caller] = admit(server, 1)
+    completed.update(take_calls([interviewer]))
+    caller.expect("CONNECTED")
 
     def speak():
         caller.do("SAY hello")
-        assert interviewer.read() == "SAID hello"
+        interviewer.expect("SAID hello")
 
     # The requests are sent at once, and the unknown command after them ends the connection.
-    coordinator, delays, began = new_coordinator(), [], time.monotonic()
+    coordinator, delays, began = server.coordinator(), [], time.monotonic()
     repeats = 20
     coordinator.send(*[request] * repeats, "BYE")
     with ThreadPoolExecutor(1) as pool:
@@ -167,40 +110,12 @@ def check_calls_go_on(interviewer, request):
     print(f"{request}: {each:.3f} s each, speech waited at most {max(delays):.3f} s")
     # Speech passes in the middle of a request. Work gives way only every few milliseconds.
     assert statistics.median(delays) < max(each / 2, 0.01)
-    finish([interviewer])
+    complete([interviewer])
 
 
-server = start()
-try:
-    interviewers = [sign_in(f"INTERVIEWER {INTERVIEWER_TOKEN} en") for _ in range(INTERVIEWERS)]
-    ivy = interviewers[0]
-    with_few = time_changes(ivy)
-    while len(completed) < RECORDS:
-        callers = admit(INTERVIEWERS)
-        for interviewer in interviewers:
-            take_call(interviewer)
-        finish(interviewers)
-
-    # This coordinator stops reading, and later gets the register as it was when they asked.
-    stalled, as_asked = new_coordinator(), expected_records()
-    stalled.send("SAMPLE")
-    assert stalled.read() == f"OK {len(as_asked)}"
-    for kind, seconds in time_changes(ivy).items():
-        print(f"{kind}: {with_few[kind]:.4f} s with a few records, {seconds:.4f} s with {RECORDS}")
-        assert seconds < 5 * with_few[kind] + 0.02
-    new_coordinator().do(f"STRIKE {len(as_asked)} duplicate")
-    assert without_dates([stalled.read() for _ in as_asked]) == as_asked
-    stalled.do(f"RESTORE {len(as_asked)}")
-
-    check_calls_go_on(ivy, "SAMPLE")
-    check_calls_go_on(ivy, "COUNT age sex district area BY LANG DAY")
-
-    server.kill()
-    server.wait()
-    began = time.monotonic()
-    server = start()
-    print(f"restarted in {time.monotonic() - began:.2f} s")
-    cora = new_coordinator()
+def check_records_outlast_a_kill(server):
+    print(f"restarted in {timed(server.kill_and_restart):.2f} s")
+    cora = server.coordinator()
     cora.send("SAMPLE", "COUNT age sex district area", "QUOTAS")
     assert without_dates(cora.read_list()) == expected_records()
     kinds = Counter(completed.values())
@@ -210,34 +125,40 @@ try:
         f"completed={given[answer]}" for answers in QUESTIONS.values() for answer in answers
     ]
 
-    server.terminate()
-    assert server.wait(10) == 0
 
-    server = start("small-data", STET_MEMORY="32M")
-    ivy = sign_in(f"INTERVIEWER {INTERVIEWER_TOKEN} en")
-    early = admit(1)
-    take_call(ivy)
-    interviewers = [sign_in(f"INTERVIEWER {INTERVIEWER_TOKEN} en") for _ in range(INTERVIEWERS)]
-    replies, total = [], 1
-    while "BYE down" not in replies:
+def check_large_register():
+    with Server(SURVEY, limits=PROMPT) as server:
+        interviewers = [server.interviewer() for _ in range(INTERVIEWERS)]
+        ivy = interviewers[0]
+        with_few = time_changes(server, ivy)
+        while len(completed) < RECORDS:
+            callers = admit(server, INTERVIEWERS)
+            completed.update(take_calls(interviewers))
+            complete(interviewers)
+            for caller in callers:
+                caller.close()
+
+        check_changes_stay_quick(server, ivy, with_few)
+        check_calls_go_on(server, ivy, "SAMPLE")
+        check_calls_go_on(server, ivy, "COUNT age sex district area BY LANG DAY")
+        check_records_outlast_a_kill(server)
+
+
+def check_changes_with_memory_full():
+    with Server(SURVEY, 32, limits=PROMPT) as server:
+        ivy, [early] = server.interviewer(), admit(server, 1)
+        take_calls([ivy])
+        total = 1 + fill_register(server, next_call, at_once=INTERVIEWERS)
+        print(f"32 MB was full at {total} records")
         assert total < RECORDS
-        callers, replies = screen(INTERVIEWERS)
-        held = sum(reply.startswith("HELD ") for reply in replies)
-        assert held + replies.count("BYE down") == INTERVIEWERS
-        for interviewer in interviewers[:held]:
-            take_call(interviewer)
-        finish(interviewers[:held])
-        total += held
 
-    print(f"32 MB was full at {total} records")
-    finish([ivy])
-    cora = new_coordinator()
-    for line in ["STRIKE 1 duplicate", "STRIKE 2 duplicate", "RESTORE 2"]:
-        cora.do(line)
-    cora.send("COUNT", "SAMPLE")
-    assert cora.read_list() == [str(total - 1)] and len(cora.read_list()) == total
+        complete([ivy])
+        early.expect("CONNECTED", "BYE completed")
+        cora = server.coordinator()
+        for line in ["STRIKE 1 duplicate", "STRIKE 2 duplicate", "RESTORE 2"]:
+            cora.do(line)
+        cora.send("COUNT", "SAMPLE")
+        assert cora.read_list() == [str(total - 1)] and len(cora.read_list()) == total
 
-    server.terminate()
-    assert server.wait(10) == 0
-finally:
-    server.kill()
+
+run_checks(check_large_register, check_changes_with_memory_full)
