@@ -5,13 +5,13 @@ None.
 
 ## Rules that must always hold
 1. **Quotas.** Completed and active interviews together never exceed any quota.
-2. **Places.** A caller, or a restored interview, takes a place in all their quotas or in none, and a
-   caller isn't turned away as unneeded while all of them have room. An interview that expires, is
+2. **Places.** A caller, or a restored interview, takes a place in all their quotas or in none, and
+   a caller isn't turned away as unneeded while all of them have room. An interview that expires, is
    abandoned or is struck gives back exactly what it held, once. A completed one counts once in each
    of those quotas.
-3. **Records.** Each completion leaves one record, saved together with it, and no other ending leaves
-   any. The record has the answers as last corrected. It stays and keeps its facts, and its number is
-   never reused. Each quota's completed count equals its group's counted records, plus its
+3. **Records.** Each completion leaves one record, saved together with it, and no other ending
+   leaves any. The record has the answers as last corrected. It stays and keeps its facts, and its
+   number is never reused. Each quota's completed count equals its group's counted records, plus its
    completions from before there were records.
 4. **Corrections.** Only the answers that a correction names change, and one that's refused changes
    none.
@@ -27,8 +27,8 @@ None.
    A restart never loses a count, or changes who belongs to a quota once a caller has been admitted.
 8. **Who may do what.** Only interviewers can complete an interview, and only the one who is on it
    can correct it. Only coordinators can see the counts, or see, strike or restore a record.
-9. **Privacy.** No interviewer ever sees, and no record holds, a caller's network address or the code
-   that resumes their interview. After a clean stop, the data files hold nothing of an ended
+9. **Privacy.** No interviewer ever sees, and no record holds, a caller's network address or the
+   code that resumes their interview. After a clean stop, the data files hold nothing of an ended
    interview but its record and counts, and so no code or note.
 10. **Memory.** Within the limits that README.md gives, short memory never keeps an admitted caller
     from being completed, or leaves a request unanswered.
@@ -36,12 +36,10 @@ None.
 ## Other rules
 
 ### Screening
-- Calls are text. The interviewer records the survey's answers, and the relay keeps none of them.
-- The scarcest group is the one with the smallest share of its target completed, and a caller counts
-  as their scarcest group. Their other groups don't break a tie.
+- A caller takes their turn by their scarcest group, and their other groups don't break a tie.
 - A person can answer twice, since callers are anonymous.
-- Places are held from the last screening answer, even if no interviewer is signed in. A quota that's
-  full only of held places still turns callers away, though those places may come back.
+- Places are held from the last screening answer, even if no interviewer is signed in. A quota
+  that's full only of held places still turns callers away, though those places may come back.
 
 ### Waiting for an interviewer
 - If an interviewer disconnects, or keeps a caller waiting for five minutes, the caller goes back in
@@ -80,8 +78,8 @@ None.
   shows it, and `COUNT` still gives it its own line.
 - A record's date is the day on which its `DONE` was saved. In its interviewer's name, any kind of
   space or control character becomes `_`, so two names that differ only there count as one.
-- A record's number is given in digits alone, and leading zeros don't matter. `RESTORE` with anything
-  after the number gets `ERR no-record`. A restore forgets the strike's reason.
+- A record's number is given in digits alone, and leading zeros don't matter. `RESTORE` with
+  anything after the number gets `ERR no-record`. A restore forgets the strike's reason.
 - A struck interview holds no place, so a target can be lowered to where it can't be restored.
 
 ### Connections

@@ -1,36 +1,108 @@
 # Interview Quota Gate
 
-A relay for an anonymous call-in survey. It screens each caller, holds a place for them in every
-quota that they match, and connects them to an interviewer who speaks their language, scarcest group
-first. It speaks lines of text over TCP, so a client can be `nc`, an app or a phone gateway.
+This server helps an anonymous call-in survey reach a balanced sample. You set quotas for the groups
+that you need, such as 220 rural women and 300 people under thirty, and the groups may overlap.
+Three kinds of people then connect to it:
 
-## Running it
+- **Callers** are the volunteers. Each answers a few screening questions. If all their quotas have
+  room, the server holds a place for them in each, and otherwise it turns them away.
+- **Interviewers** are each given one caller at a time, in a language that they speak. Callers from
+  the scarcest group go first, which is the one with the smallest share of its target completed.
+- **Coordinators** see which interviews are complete, and which kinds of caller are still needed.
+
+Calls are lines of text over TCP, so a client can be `nc`, an app or a phone gateway. The
+interviewer asks the survey's own questions and writes down the answers, since the server keeps none
+of those.
+
+## Trying it
+Build the server, and start it on the example survey. It logs a few lines, including a warning that
+it has no data yet, and is ready when it prints `listening on 127.0.0.1:7000`.
 
     stet build
     export INTERVIEWERS=ivy:change-me-interviewer COORDINATORS=cora:change-me-coordinator
-    tmp/main --listen 127.0.0.1:7000 --survey survey.example.json --data data
+    tmp/main --listen 127.0.0.1:7000 --survey survey.example.json --data tmp/trial
 
-Each variable is a comma-separated list of `name:token`. Make real tokens from 16 random bytes.
-An interviewer's name goes on the record of each interview that they complete.
-There's no TLS, so on an untrusted network put a TLS proxy or a VPN in front.
+Open a new terminal for each person as they come up, and run `nc 127.0.0.1 7000` in it. Below, the
+first word says whose terminal it is, and you type what follows `>`. Your code and date will differ.
 
-Then run `nc 127.0.0.1 7000` in two terminals. Here `>` marks what you type.
+The caller answers the screening questions, and gets a code with which to resume if she's cut off.
 
-    Caller                                  Interviewer
-      HELLO en,lg                             HELLO en,lg
-    > CALL en                               > INTERVIEWER change-me-interviewer en,lg
-      ASK age under-18,18-29,30-49,50+ …      OK
-    > ANSWER 18-29
-      (and so on: female, gulu, rural)
-      HELD 482019377561
-      WAITING                               > READY
-                                              OK
-      CONNECTED                               INTERVIEW 1 en age=18-29 sex=female district=gulu area=rural
-                                            > SAY Is there soap at home today?
-      SAID Is there soap at home today?       OK
-                                            > DONE
-                                              OK
-      BYE completed                           ENDED completed
+    caller        HELLO en,lg
+    caller      > CALL en
+    caller        ASK age under-18,18-29,30-49,50+ How old are you?
+    caller      > ANSWER 18-29
+    caller        ASK sex female,male Are you a woman or a man?
+    caller      > ANSWER female
+    caller        ASK district gulu,mbale,wakiso Which district do you live in?
+    caller      > ANSWER gulu
+    caller        ASK area rural,urban Do you live in a village or a town?
+    caller      > ANSWER rural
+    caller        HELD 482019377561
+    caller        WAITING
+
+An interviewer signs in, takes the call and completes the interview.
+
+    interviewer   HELLO en,lg
+    interviewer > INTERVIEWER change-me-interviewer en,lg
+    interviewer   OK
+    interviewer > READY
+    interviewer   OK
+    interviewer   INTERVIEW 1 en age=18-29 sex=female district=gulu area=rural
+    caller        CONNECTED
+    interviewer > SAY Is there soap at home today?
+    interviewer   OK
+    caller        SAID Is there soap at home today?
+    caller      > SAY Yes, there is.
+    caller        OK
+    interviewer   SAID Yes, there is.
+    interviewer > DONE
+    interviewer   OK
+    interviewer   ENDED completed
+    caller        BYE completed
+
+A coordinator sees that interview's record, what's left of each quota, and how many more young women
+from Gulu would fit.
+
+    coordinator   HELLO en,lg
+    coordinator > COORDINATOR change-me-coordinator
+    coordinator   OK
+    coordinator > SAMPLE
+    coordinator   OK 1
+    coordinator   1 counted 2027-01-08 ivy en age=18-29 sex=female district=gulu area=rural
+    coordinator > QUOTAS
+    coordinator   OK 9
+    coordinator   children target=0 completed=0 active=0 free=0
+    coordinator   under-thirty target=300 completed=1 active=0 free=299
+    coordinator   thirty-and-over target=300 completed=0 active=0 free=300
+    coordinator   rural-women target=220 completed=1 active=0 free=219
+    coordinator   rural-men target=220 completed=0 active=0 free=220
+    coordinator   urban target=160 completed=0 active=0 free=160
+    coordinator   gulu target=150 completed=1 active=0 free=149
+    coordinator   mbale target=150 completed=0 active=0 free=150
+    coordinator   wakiso target=300 completed=0 active=0 free=300
+    coordinator > NEEDED age=18-29 sex=female district=gulu
+    coordinator   OK 2
+    coordinator   149 age=18-29 sex=female district=gulu area=urban
+    coordinator   149 age=18-29 sex=female district=gulu area=rural
+
+The urban ones come first, since no urban interview has been completed. Stop the server with Ctrl-C.
+
+## Running a real survey
+1. Write the survey file, as the next section describes. Settle its quotas and every answer that
+   belongs in their groups now, since only the targets can change later.
+2. Give each interviewer and coordinator a token, made from 16 random bytes, as
+   `openssl rand -hex 16` does. `INTERVIEWERS` and `COORDINATORS` are each a comma-separated list of
+   `name:token`. An interviewer's name goes on the record of each interview that they complete.
+   **An interviewer's token can't have a space.** The server would start, but they could never sign
+   in.
+3. Start the server with **a new data folder.** One trial call that's admitted fixes the quotas in
+   its folder for good, even if the caller then withdraws.
+4. On a network that you don't trust, put a TLS proxy or a VPN in front, since the server has no
+   TLS. A proxy has to limit each caller's calls and guesses itself (see Limits).
+5. Follow the survey with `QUOTAS` and `NEEDED`. To change a target or a token, restart the server
+   on the same folder. Callers then resume by their codes, and interviewers sign in again.
+6. After the last call, wait until `QUOTAS` shows that no interview is active. Then stop the server
+   with Ctrl-C or SIGTERM, which erases the codes and notes.
 
 ## The survey file
 [survey.example.json](survey.example.json) shows the form. Each question has its answers and a
@@ -46,6 +118,10 @@ stays, even if the caller drops and resumes. It expires as soon as it has no int
 The file is read at startup. Once a caller has been admitted, a quota's target can still change, but
 not to below its completed and active interviews, and the quotas and their groups can't. Their
 order doesn't matter, and nor does the order of a group's questions or answers.
+
+You can add an answer to a question later, but **it can't join a group.** If you add `under-12` to
+the example's ages, such a caller is admitted through their other quotas. If you also add it to the
+group of `children`, the server refuses to start.
 
 ## The protocol
 The server sends `HELLO` with its languages, and the client's first line says who it is. A request
@@ -93,10 +169,13 @@ had. `CANCEL` then keeps it out of the sample.
 | `STRIKE number reason` | Stops counting an interview, and frees its places at once. The record stays. The reason is 1 to 32 of `a-z`, `0-9`, `-`, `+` and `_`, and striking again changes only that |
 | `RESTORE number` | Counts a struck interview again, if all its quotas have room. It does nothing to a counted one |
 
-A field is a question's name, `BY` (the interviewer), `LANG` or `DAY`. A filter is `field=value`, and
-a record has to match them all. A question that a record lacks is counted as `?`, and matches no
-filter. Each answer shows one moment, however slowly it's read. An unknown or repeated field gets
-`ERR bad-answer`, and so does a filter with any value but these:
+`NEEDED` shows only the combinations that have the answers given. It ignores a pair that's repeated.
+Two answers to one question get `ERR bad-answer`, as does anything but a question and its answer.
+
+In `SAMPLE` and `COUNT`, a field is a question's name, `BY` (the interviewer), `LANG` or `DAY`. A
+filter is `field=value`, and a record has to match them all. A question that a record lacks is
+counted as `?`, and matches no filter. Each answer shows one moment, however slowly it's read. An
+unknown or repeated field gets `ERR bad-answer`, and so does a filter with any value but these:
 - A question takes one of its answers.
 - `DAY` takes a real date, written as YYYY-MM-DD.
 - `LANG` takes a language of today's survey, or of any record, even a struck one.
