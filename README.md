@@ -217,14 +217,24 @@ it ends, what doesn't go into a record leaves the data files within a day, or at
 Data from before there were records still opens. Its completions stay in `QUOTAS`, but can't be
 listed, counted by `COUNT` or struck. Once there's a record, an older build won't open the data.
 
-## What's proved
-The proofs cover the steps behind the commands, and take Stet's store and its other libraries on
-trust. What surrounds those steps is only tested: reading the survey file and each client's lines,
-running the right step for each command or hang-up, and wording and sending the answer. So it's only
-tested that `DONE` counts an interview and `CANCEL` doesn't, and that a step gets the answers,
-languages, code or speech that the client sent. Any other gap is given with its rule.
+## What's proved, and what's only tested
+A rule that's **proved** has been checked by the compiler for every input. One that's **only
+tested** has held in the cases that the tests try. The proofs take Stet's store and its other
+libraries on trust.
 
-**Quotas**
+### Around every command
+The proofs cover the steps behind the commands, and not what surrounds those steps.
+
+**Only tested**
+- The survey file and each client's lines are read and checked correctly, so that a step gets the
+  answers, languages, code or speech that the client sent.
+- Each command or hang-up runs the right step. For example, `DONE` counts an interview and `CANCEL`
+  doesn't.
+- Each answer is worded and sent correctly.
+- Idle connections are closed, and the limits on each address and on memory are kept.
+
+### Quotas
+**Proved**
 - Completed and active interviews together never exceed any quota.
 - A caller is admitted exactly when they're in some quota, all their quotas have room, and fewer
   than 1,000 interviews are active, unless the save fails or memory is short. They then take one
@@ -232,62 +242,88 @@ languages, code or speech that the client sent. Any other gap is given with its 
   and the next number. A caller whom these rules turn away changes nothing.
 - An interview ends at most once. It then gives back exactly what it held, or if it was completed,
   counts once in each of those quotas.
-- A note changes nothing but one interview's note. That it's the sender's own is only tested.
+- A note changes nothing but one interview's note.
 - A correction changes just the named answers of one interview, which gives up its old places and
   takes its new ones at once. The quotas refuse it, and nothing changes, exactly when it would put
-  one over its target or leave the caller in none. The order of the answers is only tested.
+  one over its target or leave the caller in none.
 - Once a caller has been admitted, changing the survey file loses no active interview or completed
   count, and moves nobody into or out of a quota. A group is never refused for its order.
 - A combination's number in `NEEDED` is the free places in its tightest quota, and is above 0
-  exactly when its quotas would take such a caller. Listing them all, in order, is only tested.
+  exactly when its quotas would take such a caller.
 
-**Records**
+**Only tested**
+- A note goes on the sender's own interview.
+- Corrected answers keep their order.
+- `NEEDED` lists all the needed combinations, in order, and `QUOTAS` shows the right numbers.
+
+### Records
+**Proved**
 - Each quota's completed count stays in step with its group's counted records. They differ only by
   its completions from before there were records.
 - A completion is saved together with one record, which has the interview's number, language and
-  answers. No other ending leaves a record. Its date is only tested.
+  answers. No other ending leaves a record.
 - A record is never removed, and nothing in it changes but whether it's struck, and why.
 - A strike takes one from the completed count of each of that interview's quotas, unless it's
   already struck. A restore puts them all back, unless it's already counted. The quotas refuse a
   restore, and nothing changes, exactly when the record is struck and one of them is full. Neither
   command touches another quota, another record or an active interview.
-- All that `SAMPLE` and `COUNT` show is only tested.
 
-**Saving**
+**Only tested**
+- A record has the right date.
+- `SAMPLE` and `COUNT` show the right records and numbers.
+
+### Saving
+**Proved**
 - `DONE`, `CANCEL`, `QUIT`, `CORRECT`, `STRIKE` and `RESTORE` get `OK` only after the store has
-  confirmed the change. That it then survives a crash or a power failure is only tested.
+  confirmed the change.
 - `DONE`, `CANCEL` and `QUIT` end only the sender's own interview, and both sides are given the
   outcome that was saved. But if a save is cut short, as it can be when memory runs out, they may
   later be told `expired`, whatever was saved.
 
-**Calls**
+**Only tested**
+- A confirmed change survives a crash or a power failure.
+- A clean stop keeps the active interviews, and erases the codes and notes of ended ones.
+
+### Calls
+**Proved**
 - A call has at most one caller and one interviewer, and nobody is given an interview in a language
   that they don't speak.
 - An interviewer who becomes ready gets a caller if any is waiting in their languages: the one in
   the scarcest group, and of equals the one who was admitted first.
 - A caller who needs an interviewer, and whose interview isn't over, gets the first in the line of
   ready interviewers who speaks their language. One who resumes gets their own back, if that one is
-  still there. It's only tested that the line has everyone who is ready, longest first, and that
-  nobody waits while one of those could serve them.
+  still there.
 - Speech that's accepted is queued once for the other person on the call, and for nobody else.
 
-**Expiry and resuming**
+**Only tested**
+- The line of interviewers has everyone who is ready, longest first, and no caller waits while one
+  of those could serve them.
+- A caller whose interviewer is silent is handed on.
+- An interviewer who isn't reading falls only so far behind.
+
+### Expiry and resuming
+**Proved**
 - The check for expiry picks exactly the interviews that have been inactive for the time allowed,
   and those that have had their longest life and have no interviewer. After that, nobody can join
   one, speak on it or revive it while the server runs.
 - Once an interview's longest life has begun, nothing extends or shortens it while the server runs.
   When it's up and there's no interviewer, the interview can't be resumed or given to one.
-- Joining an interview, being connected and accepted speech each count as activity. The other kinds
-  of activity are only tested.
-- It's only tested that those two times are the survey's, that a life begins promptly at admission
-  or a restart, and that the check runs every second until a stop begins, and saves what it picks.
+- Joining an interview, being connected and accepted speech each count as activity.
 - A caller joins only the interview that they've just started or whose code they gave, and only if
-  it's still going. That codes are hard to guess is neither proved nor tested.
+  it's still going.
 
-**Privacy and access**
+**Only tested**
+- Those two times are the survey's, and a life begins promptly at admission or a restart.
+- The check runs every second until a stop begins, and saves what it picks.
+- The other kinds of activity, which NOTES.md lists, put off an expiry too.
+
+**Neither proved nor tested**
+- Codes are hard to guess.
+
+### Privacy and access
+**Proved**
 - Only the listener and three functions in src/doorway.stet, which limit abuse, can read a network
-  address. Those three can't send it or hand it to the rest of the server. That they don't log it
-  is only tested.
+  address. Those three can't send it or hand it to the rest of the server.
 - A signed-in interviewer is sent only fixed lines, speech, and an interview's number, language,
   answers and note. Those four aren't made from the caller's code, though a caller can say it.
 - Only a connection that has given an interviewer's token can become one, or complete, cancel,
@@ -297,16 +333,19 @@ languages, code or speech that the client sent. Any other gap is given with its 
   `COUNT`, `STRIKE` or `RESTORE`. An interview's number does show how many callers have been
   admitted, and `BYE unneeded` or `ERR full` may show that a quota is full.
 - A new record holds no code, note or address. Besides the language and answers, its only text comes
-  from the name on the interviewer's token. Replacing that name's spaces is only tested.
+  from the name on the interviewer's token.
 
-It's checked at run time, and not proved, that the survey file's quotas have different names, that
-an interviewer has a language, that only an interviewer is made ready, that the longest life is
-above 0, that the clock never goes back, that a new record's number is unused, that a strike or a
-restore finds its record, and that a strike takes no count below 0.
+**Only tested**
+- Those three functions don't log an address.
+- A record has `_` for each space in its interviewer's name.
 
-The rest is only tested. That includes the survey file's other checks, the numbers that `QUOTAS`
-shows, handing on a caller whose interviewer is silent, the bound on an interviewer's backlog, idle
-connections, what a stop keeps and erases, and the limits on each address and on memory.
+### Checked while the server runs
+These aren't proved, but are checked each time that they matter.
+- The survey file's quotas have different names, and the longest life is above 0.
+- An interviewer has a language, and only an interviewer is made ready.
+- The clock never goes back.
+- A new record's number is unused, a strike or a restore finds its record, and a strike takes no
+  count below 0.
 
 ## Limits
 A survey can have 20 questions, 20,000 combinations of answers and 1,000 quotas, whose groups can
