@@ -58,7 +58,7 @@ def long_survey(sizes, quota_count, listed, target=1_000_000):
     return {"languages": ["en"], "questions": questions, "quotas": quotas}
 
 
-# Each of its 1,000 groups lists 200 answers: 163 to the first question, and all those to the others.
+# Each of its 1,000 groups lists 200 answers: 163 to the first question, and all to the others.
 def widest_survey():
     return long_survey(LARGEST_SIZES, 1000, 163, target=1000)
 
@@ -181,8 +181,8 @@ class Server:
         client.do(f"COORDINATOR {COORDINATOR_TOKEN}")
         return client
 
-    # Makes these calls at once, each of which is a language and its answers. Returns each caller with
-    # the line that ended their screening.
+    # Makes these calls at once, each of which is a language and its answers. Returns each caller
+    # with the line that ended their screening.
     def screen(self, calls):
         callers = [self.connect(f"CALL {language}") for language, _ in calls]
         for caller, (_, answers) in zip(callers, calls):

@@ -78,8 +78,8 @@ def lap(what):
     last_lap = now
 
 
-# Twenty callers race for the six places of one district, and then the rest call. Returns the callers
-# and their codes.
+# Twenty callers race for the six places of one district, and then the rest call. Returns the
+# callers and their codes.
 def check_admitting(server, pool):
     screened = list(pool.map(lambda _: call_from(server, 0), range(20)))
     assert sum(reply == "BYE unneeded" for _, reply in screened) == 14
