@@ -348,17 +348,39 @@ These aren't proved, but are checked each time that they matter.
   count below 0.
 
 ## Limits
+**An ordinary survey needs 128 MB of memory and a limit of 4,096 open files.** On a survey the size
+of the example, that's enough for 10,000 completed interviews and 1,000 at once, which is the most
+that can be active. With the example's 600 completed, 32 MB is enough for about 200 at once.
+
+The server uses the memory that `STET_MEMORY` gives, as in `STET_MEMORY=128M`, or else the
+container's or the machine's. `STET_MEMORY` can't be under `16M`, or the server won't start.
+
+### Connections
+A hard limit of 1,024 open files (`ulimit -Hn`) allows only 704 connections, and 4,096 allows about
+3,000. Each caller, interviewer and coordinator takes one. Once they're all taken, even by callers
+in the screening, an interviewer can get `BYE busy`.
+
+Speech can be 2,000 bytes, and a note can be 200.
+
+### The disk
+Speech goes on while the disk is full or slow, but **a disk that hangs stops speech too.** After
+about a minute, the whole server can stop answering until the disk is back.
+
+After a clean stop, the server refuses a data file that has been cut short. But **after a kill, such
+a file opens without its later records,** and only the log says so.
+
+### The size of a survey
 A survey can have 20 questions, 20,000 combinations of answers and 1,000 quotas, whose groups can
 list 200,000 answers in all. 1,000 interviews can be active. Each saved change writes all the quotas
 and active interviews. With 1,000 of each, that takes about a tenth of a second, or about a second
 with the widest groups (slow/full-line.sh).
 
-The number of records is limited only by memory (`STET_MEMORY`, or else the container's or the
-machine's). 100,000 take about 70 MB on the example's questions, or 370 MB on the longest 20. With
-that many on the example's, changes are as quick as with a few, and `SAMPLE` or `COUNT` takes about
-a tenth of a second while calls go on (slow/full-register.sh). A coordinator who reads none of an
-answer for a minute is disconnected.
+The number of records is limited only by memory. 100,000 take about 70 MB on the example's
+questions, or 370 MB on the longest 20. With that many on the example's, changes are as quick as
+with a few, and `SAMPLE` or `COUNT` takes about a tenth of a second while calls go on
+(slow/full-register.sh). A coordinator who reads none of an answer for a minute is disconnected.
 
+### Working out the memory
 **A new caller gets `BYE down` unless the data, and room to complete the active interviews, fit in
 70% of the memory.** That room is 8 MB, plus 400 bytes for each quota and each answer that a group
 lists, plus 41 KB for each active interview and 1,200 bytes for each of its answers. Changes that
@@ -368,16 +390,18 @@ wouldn't fit in it together wait their turn (slow/any-memory.sh).
 full or gets `ERR no-memory`, and the connection stays open (slow/full-lists.sh).
 
 To start at all, the server needs 12 MB, plus 1 KB for each quota and each answer that a group
-lists, which is 209 MB for the widest survey. With less, or with too little for the data that it has
-saved and its active interviews, it says that "the survey needs more memory" and exits with 2.
+lists, which is 209 MB for the widest survey. Where that sum is under 16 MB, `STET_MEMORY` still has
+to be at least `16M`. With less than the sum, or with too little for the data that it has saved and
+its active interviews, it says that "the survey needs more memory" and exits with 2.
 
 The room allows for a caller and an interviewer on every active interview, and about 200 other
 connections. A client who is behind on speech counts as ten. If more than that fill the memory,
 callers get `BYE down` during the screening, and a change can get `ERR down` until they've gone.
 
-Speech can be 2,000 bytes and a note 200. One Internet address can start 120 calls an hour
-(`--calls-per-hour`). Local and private addresses aren't limited, so a proxy or a gateway there has
-to do that itself.
+### Abuse
+One Internet address can start 120 calls an hour (`--calls-per-hour`), and is slowed if it keeps
+guessing codes or tokens. Local and private addresses aren't limited, so a proxy or a gateway there
+has to do that itself.
 
 With the defaults, a script at one Internet address can keep about **240** interviews going by
 making new calls: 120 an hour, for two hours each. Each holds a place in all its quotas, so that's
@@ -391,10 +415,15 @@ together can hold more for one life, up to the 1,000 that can be active. A resta
 and every address's calls. And an interview lasts past its life while an interviewer is on it.
 
 ## The code
-- **sample** and **quotas** have the quota rules, **records** has what's kept of a completed
-  interview, and **state** saves the two in step. **query** filters and counts the records.
-  **memory** keeps room for the saves, and gives the lists what's left.
-- **switchboard** has who is waiting and talking, **priority** says who is next, and **needs** works
-  out the combinations. None of them waits or touches the network.
+- **sample** and **quotas** have the quota rules, **outcomes** has the ways that an interview can
+  end, and **records** has what's kept of a completed one. **state** saves the sample and the
+  records in step. **memory** keeps room for the saves, and gives the lists what's left.
+- **switchboard** has who is waiting and talking, **priority** says who is next, **needs** works out
+  the combinations, and **query** filters and counts the records. None of them waits or touches the
+  network.
 - **talk** greets a connection and hands it to **callers**, **interviewers** or **coordinators**.
-  **relay** joins those to the switchboard and the saved sample, and runs the expiry.
+  **relay** joins the first two to the switchboard and the saved sample, and runs the expiry.
+  **lists** makes and sends a coordinator's lists, and **doorway** limits each address.
+- **survey**, **wire**, **pairs**, **words** and **codes** read and check what comes in.
+
+AGENTS.md says where the tests are.
